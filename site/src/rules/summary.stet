@@ -1,0 +1,50 @@
+// What a summer's trips add up to.
+import ./harvest { Fate, Trip }
+
+pub data Tally { eaten: Int = 0, preserved: Int = 0, composted: Int = 0 }
+
+pub fn tally(trips: [Trip]) -> Tally {
+  // Everything harvested is counted once, under its own fate.
+  claim result.eaten + result.preserved + result.composted == trips.size
+  claim result.eaten == trips.count(trip => trip.fate == :eaten)
+  claim result.preserved == trips.count(trip => trip.fate == :preserved)
+  claim result.composted == trips.count(trip => trip.fate == :composted)
+
+  var counts = Tally {}
+  for trip in trips {
+    match trip.fate {
+      :eaten => counts.eaten += 1
+      :preserved => counts.preserved += 1
+      :composted => counts.composted += 1
+    }
+  }
+
+  counts
+}
+
+// How many gifts passed between each pair of homes on their way to a kitchen. The lower home comes
+// first. A gift that ends on a compost heap wears no path.
+pub fn friendly_paths(trips: [Trip]) -> Map<(Int, Int), Int> {
+  var wear = Map<(Int, Int), Int>()
+  for trip in trips {
+    if not trip.found_kitchen() { continue }
+    for i in 1..trip.stops.size {
+      (giver, taker) = (trip.stops[i - 1], trip.stops[i])
+      wear.get_or_insert((min(giver, taker), max(giver, taker)), 0) += 1
+    }
+  }
+
+  wear
+}
+
+// The vegetable that changed hands most often. A tie goes to a zucchini, and then to the first
+// picked.
+pub fn most_regifted(trips: [Trip]) -> Trip? {
+  claim (result is none) == (every trip in trips { trip.stops.size == 1 })
+  claim if result is some(winner) {
+    trips.has(winner) and every trip in trips { trip.stops.size <= winner.stops.size }
+  }
+
+  winner = try trips.min_by(trip => (-trip.passes(), trip.bed.crop != :zucchini))
+  if winner.passes() > 0 { winner } else { none }
+}
