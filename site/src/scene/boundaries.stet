@@ -30,7 +30,7 @@ pub view BoundaryArt(layout: Layout, edge: Edge, boundary: Boundary) {
           <Fence from={-84} to={-12} is_vertical={is_vertical}/>
           <Fence from={60} to={84} is_vertical={is_vertical}/>
         }
-        <g transform="translate({opening.pair()})"><Gate/></g>
+        <g transform="translate({opening.moved(0.0, 7.0).pair()}) scale(0.85)"><Gate/></g>
       }
     }
   </g>

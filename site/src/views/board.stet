@@ -1,11 +1,15 @@
 // The picture of the street, in layers from the ground up.
+import ../rules/snapshot { gardens_of }
 import ../rules/street { Street }
 import ../scene/boundaries { BoundaryArt }
-import ../scene/ground { Ground, Lawn, Pond, Tree }
+import ../scene/gardens { LotArt }
+import ../scene/ground { Ground }
 import ../scene/layout { Layout }
 
 pub view Board(street: Street) {
   layout = Layout { grid: street.grid }
+
+  gardens = gardens_of(street, [], [])
 
   <svg id="board" viewBox="0 0 {layout.size().pair()}" role="group" aria-label="The street">
     <Ground layout={layout}/>
@@ -13,12 +17,8 @@ pub view Board(street: Street) {
       <BoundaryArt layout={layout} edge={edge} boundary={street.boundary(edge)}/>
     }
     for lot, content in street.lots key lot {
-      <g transform="translate({layout.center(lot).pair()})">
-        match content {
-          :tree => <Tree/>
-          :pond => <Pond/>
-          else => <Lawn lot={lot}/>
-        }
+      <g data-lot={lot + 1} transform="translate({layout.center(lot).pair()})">
+        <LotArt lot={lot} content={content} garden={gardens[lot]}/>
       </g>
     }
   </svg>
