@@ -1,10 +1,10 @@
 // What grows on the street, and who is there to want it.
 
-pub table Crop | one: Str   | many: Str {
-  zucchini     | "zucchini" | "zucchini"
-  tomato       | "tomato"   | "tomatoes"
-  cucumber     | "cucumber" | "cucumbers"
-  pumpkin      | "pumpkin"  | "pumpkins"
+pub table Crop | title: Str | one: Str   | many: Str {
+  zucchini     | "Zucchini" | "zucchini" | "zucchini"
+  tomato       | "Tomato"   | "tomato"   | "tomatoes"
+  cucumber     | "Cucumber" | "cucumber" | "cucumbers"
+  pumpkin      | "Pumpkin"  | "pumpkin"  | "pumpkins"
 }
 
 // A number of these in words, such as "3 tomatoes".
