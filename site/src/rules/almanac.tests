@@ -1,0 +1,23 @@
+import ./harvest { harvest_of }
+import ./summary { Tally, tally }
+
+test "every ribbon of every summer can be won with the pieces in its tray" {
+  summer = summers[each(0..summers.size)]
+  expect summer.kit.allows(summer.answer) and summer.chore(summer.answer) is none
+  expect summer.ribbons(harvest_of(summer.answer)) == summer.goals.size
+}
+
+test "no ribbon is won by doing nothing" {
+  summer = summers[each(0..summers.size)]
+  expect summer.chore(summer.kit.bare) is not none
+    or summer.ribbons(harvest_of(summer.kit.bare)) == 0
+}
+
+test "the largest puzzle adds up as it did in a separate prototype" {
+  expect tally(harvest_of(glut.answer)) == Tally { eaten: 34, preserved: 18 }
+}
+
+test "a plot can't be left out of reach" {
+  street = street_of("*|.|P|K|z\n- - - - -\nz|.|F|.|~\n=========\nz|B|S|.|*")
+  expect plot.chore(street) == "Nobody can reach the plot at No. 6."
+}

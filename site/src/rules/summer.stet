@@ -1,0 +1,48 @@
+// A summer is one puzzle, or the free street that has no goals.
+import ./beds { tender_of }
+import ./building { Kit }
+import ./goals { Goal }
+import ./harvest { Trip }
+import ./pieces { all_pieces }
+import ./street { Street, address }
+
+pub data Summer {
+  // Saved games and shared links use the id, so it mustn't change.
+  key id: Text,
+  title: Text,
+  story: Text,
+  hint: Text,
+  kit: Kit,
+  goals: List<Goal>,
+  // A street that wins every ribbon. With no goals, it's an example to start from.
+  answer: Street,
+}
+
+pub fn Summer.is_free(self) -> Bool { @goals.is_empty() }
+
+pub fn Summer.opening(self) -> Street {
+  if @is_free() { @answer } else { @kit.bare }
+}
+
+pub fn Summer.ribbons(self, trips: [Trip]) -> Int { @goals.count(goal => goal.is_met(trips)) }
+
+// What has to be done before the harvest, if anything. A puzzle can't be made easier by leaving a
+// surplus in the tray or out of reach.
+pub fn Summer.chore(self, street: Street) -> Text? {
+  if street.homes().is_empty() { return "Somebody has to live here first." }
+  if @is_free() { return none }
+
+  unplaced = all_pieces.filter(piece => not piece.goes_on_edge() and @kit.left(street, piece) > 0)
+  if unplaced.size > 2 { return "Place every household and plot first." }
+  if unplaced.size > 0 {
+    return "Place {unplaced.map(piece => "the {piece.title().lower_ascii()}").join(" and ")} first."
+  }
+
+  for lot, content in street.lots {
+    if content is :plot(_) and tender_of(street, lot) is none {
+      return "Nobody can reach the plot at {address(lot)}."
+    }
+  }
+
+  none
+}
