@@ -1,9 +1,13 @@
-import ./rules/sketch { street_of }
+import widgets/tooltips
 import ./views/board { Board }
+import ./views/masthead { Masthead }
+import ./views/notebook { Notebook }
 
 view Page() {
   <main class="light">
-    <h1>"Too Many Zucchini"</h1>
-    <Board street={street_of("z|G|U#F+P\n- + # - -\nt|.|K|c|p\n====+====\n*|S|B|.|~")}/>
+    <Masthead/>
+    <Notebook/>
+    <Board/>
+    <tooltips.Tooltips/>
   </main>
 }

@@ -2,14 +2,47 @@ import test_tabs { css, open_tab }
 
 with test_tabs
 
-test "the street is drawn with its gates and hedges" {
+test "each summer has its own street and goals" {
   tab = open_tab("/")
+  expect tab.texts(css("h2")) == ["Over the Fence"] and tab.count(css("[data-lot]")) == 10
+  tab.click("Good Hedges")
+  expect tab.texts(css("h2")) == ["Good Hedges"] and tab.count(css("[data-lot]")) == 15
+  expect tab.count(css(".boundary-gate")) == 1
+  expect tab.texts(css(".goals li"))[0] == "Compost 2 or fewer"
+  tab.click("Your Own Street")
   expect tab.count(css(".boundary-gate")) == 3 and tab.count(css(".boundary-hedge")) == 2
 }
 
 test "each home shows what it grows and what it wants" {
   tab = open_tab("/")
-  expect tab.count(css("[data-lot='5'] .ripening .crop-tomato")) == 3
-  expect tab.texts(css("[data-lot='5'] .appetite")) == ["4", "3"]
+  expect tab.count(css("[data-lot='2'] .ripening .crop-zucchini")) == 6
+  expect tab.texts(css("[data-lot='7'] .appetite")) == ["1", "5"]
   expect tab.texts(css("[data-lot='3'] .refusal")) == ["No, thanks"]
+}
+
+test "the forecast adds up the street, and marks a glut" {
+  tab = open_tab("/")
+  expect tab.texts(css(".forecast li")) == [
+    "8 zucchini room for 5",
+    "2 tomatoes room for 6",
+    "0 cucumbers room for 0",
+    "2 pumpkins room for 3",
+  ]
+  expect tab.texts(css(".glut")) == ["8 zucchini room for 5"]
+}
+
+test "stepping stones join neighbors, and a hose joins a plot to its home" {
+  tab = open_tab("/")
+  expect tab.count(css(".stones")) == 2
+  expect tab.count(css(".stones[d='M314.0 134.0 L494.0 134.0']")) == 1
+  tab.click("The Great Glut")
+  expect tab.attribute(css(".hose"), "d") == "M134.0 314.0 L134.0 134.0"
+}
+
+test "on a phone, the street runs down the page and fits it" {
+  tab = open_tab("/")
+  tab.resize(360, 740)
+  tab.click("Your Own Street")
+  expect tab.attribute(css("#board"), "viewBox") == "0 0 828.0 1116.0"
+  expect not tab.overflows_horizontally(css("html"))
 }

@@ -1,25 +1,34 @@
 // The picture of the street, in layers from the ground up.
 import ../rules/snapshot { gardens_of }
-import ../rules/street { Street }
 import ../scene/boundaries { BoundaryArt }
 import ../scene/gardens { LotArt }
 import ../scene/ground { Ground }
-import ../scene/layout { Layout }
+import ../scene/paths { Connections }
+import ../state/game
+import ../state/screen
 
-pub view Board(street: Street) {
-  layout = Layout { grid: street.grid }
+pub view Board() {
+  live gardens = gardens_of(game.street, [], [])
+  live size = screen.layout.size()
 
-  gardens = gardens_of(street, [], [])
-
-  <svg id="board" viewBox="0 0 {layout.size().pair()}" role="group" aria-label="The street">
-    <Ground layout={layout}/>
-    for i, edge in street.grid.edges() key i {
-      <BoundaryArt layout={layout} edge={edge} boundary={street.boundary(edge)}/>
-    }
-    for lot, content in street.lots key lot {
-      <g data-lot={lot + 1} transform="translate({layout.center(lot).pair()})">
-        <LotArt lot={lot} content={content} garden={gardens[lot]}/>
-      </g>
-    }
-  </svg>
+  <div class="stage">
+    <svg
+      id="board"
+      viewBox="0 0 {@size.pair()}"
+      style.--shape={@size.x / @size.y}
+      role="group"
+      aria-label="The street"
+    >
+      <Ground layout={screen.layout}/>
+      <Connections layout={screen.layout} street={game.street}/>
+      for i, edge in game.street.grid.edges() key i {
+        <BoundaryArt layout={screen.layout} edge={edge} boundary={game.street.boundary(edge)}/>
+      }
+      for lot, content in game.street.lots key lot {
+        <g data-lot={lot + 1} transform="translate({screen.layout.center(lot).pair()})">
+          <LotArt lot={lot} content={content} garden={@gardens[lot]}/>
+        </g>
+      }
+    </svg>
+  </div>
 }

@@ -1,0 +1,11 @@
+// The summer that's being played, and its street.
+import ../rules/almanac { summers }
+import ../rules/summer { Summer }
+
+pub var summer = summers[0]
+pub var street = summers[0].opening()
+
+pub fn open(chosen: Summer) {
+  @summer = chosen
+  @street = chosen.opening()
+}

@@ -1,0 +1,24 @@
+aside { grid-area: notebook; display: grid; align-content: safe center; gap: 10px; overflow-y: auto }
+
+section {
+  display: grid;
+  gap: 8px;
+  padding: 14px 16px;
+  border: 1px solid var(--crease);
+  border-radius: 14px;
+  background: var(--pale-paper);
+}
+
+h2 { margin: 0; font-size: 1.35rem }
+h3 { margin: 0; color: var(--faded-ink); font-size: 0.9rem }
+p { margin: 0; line-height: 1.4 }
+.forecast { margin: 0; padding: 0; list-style: none }
+.forecast li { display: flex; align-items: center; gap: 6px; padding: 1px 0 }
+.forecast span { margin-left: auto; color: var(--faded-ink) }
+.forecast .glut span { color: var(--tomato); font-weight: 700 }
+
+@media (max-width: 899px) {
+  aside { display: contents }
+  .story { grid-area: story }
+  .figures { grid-area: figures }
+}

@@ -1,0 +1,39 @@
+// The column beside the street, with the summer's story, its goals and its crops.
+import icons { Icon }
+import ../rules/beds { beds_of }
+import ../rules/households { Crop, appetite }
+import ../scene/vegetables { CropIcon }
+import ../state/game
+
+pub view Notebook() {
+  <aside>
+    <section class="story">
+      <h2>{game.summer.title}</h2>
+      <p>{game.summer.story}</p>
+      <ul class="goals">
+        for i, goal in game.summer.goals key i {
+          <li><Icon name={icons.award}/>{goal.wording()}</li>
+        }
+      </ul>
+    </section>
+    <section class="figures"><Forecast/></section>
+  </aside>
+}
+
+view Forecast() {
+  live beds = beds_of(game.street)
+  live households = game.street.homes().filter_map(home => game.street.household(home))
+
+  <h3>"On the street so far"</h3>
+  <ul class="forecast">
+    for crop in Crop.all {
+      growing = @beds.filter(bed => bed.crop == crop).sum(bed => bed.yield)
+      wanted = @households.sum(household => appetite(household, crop))
+      <li class.glut={growing > wanted}>
+        <CropIcon crop={crop}/>
+        <b>"{crop.counted(growing)} "</b>
+        <span>"room for {wanted}"</span>
+      </li>
+    }
+  </ul>
+}
