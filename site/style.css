@@ -23,3 +23,4 @@ body { background: var(--paper); color: var(--ink) }
 .inked { fill: none; stroke: var(--ink); stroke-width: 1.8; stroke-linejoin: round; stroke-linecap: round }
 .shadow { fill: #2c4a1e; opacity: 0.16 }
 .crop-icon { display: inline-block; flex: none; width: 1.7em; vertical-align: middle }
+.toasts { --toasts-inset: auto 1rem 8.5rem auto }

@@ -1,7 +1,12 @@
 main {
   display: grid;
-  grid-template: "masthead masthead" auto "board notebook" minmax(0, 1fr) "bench bench" auto / minmax(0, 1fr) 330px;
-  gap: 14px 20px;
+  grid-template:
+    "masthead masthead" auto
+    "board notebook" minmax(0, 1fr)
+    "caption notebook" 38px
+    "bench bench" auto
+    / minmax(0, 1fr) 330px;
+  gap: 10px 20px;
   max-width: 1640px;
   height: max(100dvh, 600px);
   min-height: 0;
@@ -13,7 +18,7 @@ main {
 
 @media (max-width: 899px) {
   main {
-    grid-template: "masthead" "story" "board" "bench" "figures" / minmax(0, 1fr);
+    grid-template: "masthead" "story" "board" "caption" minmax(58px, auto) "bench" "figures" / minmax(0, 1fr);
     height: auto;
     padding: 10px;
   }

@@ -1,4 +1,6 @@
+import widgets/toasts
 import widgets/tooltips
+import ./views/bench { Bench }
 import ./views/board { Board }
 import ./views/masthead { Masthead }
 import ./views/notebook { Notebook }
@@ -7,7 +9,9 @@ view Page() {
   <main class="light">
     <Masthead/>
     <Notebook/>
+    <Bench/>
     <Board/>
+    <toasts.ToastList/>
     <tooltips.Tooltips/>
   </main>
 }

@@ -54,7 +54,8 @@ pub fn Kit.put(self, street: Street, held: Held, spot: Spot) -> Street {
   changed
 }
 
-fn Kit.check_fit(self, piece: Piece, spot: Spot) {
+// Fails with the reason if a piece could never go on this spot.
+pub fn Kit.check_fit(self, piece: Piece, spot: Spot) {
   match spot {
     :lot(_) => if piece.goes_on_edge() { fail Refusal.needs_edge }
     :edge(edge) => {

@@ -1,5 +1,6 @@
 // The summer that's being played, and its street.
 import ../rules/almanac { summers }
+import ../rules/street { Street }
 import ../rules/summer { Summer }
 
 pub var summer = summers[0]
@@ -9,3 +10,5 @@ pub fn open(chosen: Summer) {
   @summer = chosen
   @street = chosen.opening()
 }
+
+pub fn rebuild(changed: Street) { @street = changed }

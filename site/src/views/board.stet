@@ -6,6 +6,7 @@ import ../scene/ground { Ground }
 import ../scene/paths { Connections }
 import ../state/game
 import ../state/screen
+import ./targets { Targets }
 
 pub view Board() {
   live gardens = gardens_of(game.street, [], [])
@@ -29,6 +30,7 @@ pub view Board() {
           <LotArt lot={lot} content={content} garden={@gardens[lot]}/>
         </g>
       }
+      <Targets/>
     </svg>
   </div>
 }

@@ -2,6 +2,7 @@
 import ../rules/almanac { summers }
 import ../scene/vegetables { CropIcon }
 import ../state/game
+import ../state/moves
 
 pub view Masthead() {
   <header>
@@ -13,7 +14,7 @@ pub view Masthead() {
           aria-label={summer.title}
           data-tip={summer.title}
           aria-current={if summer.id == game.summer.id { "step" }}
-          on.click={game.open(summer)}
+          on.click={moves.open(summer)}
         >
           if summer.is_free() { "Free" } else { "{i + 1}" }
         </button>
