@@ -24,3 +24,7 @@ body { background: var(--paper); color: var(--ink) }
 .shadow { fill: #2c4a1e; opacity: 0.16 }
 .crop-icon { display: inline-block; flex: none; width: 1.7em; vertical-align: middle }
 .toasts { --toasts-inset: auto 1rem 8.5rem auto }
+
+.fate-eaten { color: var(--leaf) }
+.fate-preserved { color: #1d7385 }
+.fate-composted { color: #85491f }

@@ -53,3 +53,33 @@ pub view Vegetable(crop: Crop) {
 pub view CropIcon(crop: Crop) {
   <svg class="crop-icon" viewBox="-24 -20 48 40" aria-hidden="true"><Vegetable crop={crop}/></svg>
 }
+
+// A zucchini gains airs as it travels: a face, a bow, a mustache, and at last a top hat.
+pub view Gift(crop: Crop, passes: Int) {
+  <Vegetable crop={crop}/>
+  if crop != :zucchini { return }
+  <g class="inked" transform="rotate(-24)">
+    <g stroke-width="0.6">
+      if passes >= 1 {
+        for x in [-12, -6] {
+          <circle cx={x} cy="-2" r="2.8" fill="#fff"/>
+          <circle cx={F64(x) + 0.7} cy="-1.7" r="1" fill="#3d3023"/>
+        }
+        <path d="M-11.5 3.5 q2.5 4 5 0z" fill="#f48fa6"/>
+      }
+      if passes >= 2 {
+        <path d="M5 -6.3 h3 v12.7 l-3 0.5z M6.5 -6.5 q-8 -7 -6 -0.5z q8 -8 6 -1z" fill="#e8503a"/>
+      }
+      if passes >= 3 {
+        <path
+          d="M-9 1.5 q-2 -1.5 -4 0.5 t-4 -0.5 q2 5 8 1.5 q6 3.5 8 -1.5 q-2 2.5 -4 0.5 t-4 -0.5z"
+          fill="#e2b85c"
+        />
+      }
+      if passes >= 5 {
+        <path d="M-16 -6.5 v-1.5 h3 l-1 -9 h10 l-1 9 h3 v1.5z" fill="#3d3023"/>
+        <path d="M-13.2 -11 h8.4 v2 h-8.4z" fill="#f2b632"/>
+      }
+    </g>
+  </g>
+}

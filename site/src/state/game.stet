@@ -6,6 +6,8 @@ import ../rules/summer { Summer }
 pub var summer = summers[0]
 pub var street = summers[0].opening()
 
+pub live chore = @summer.chore(@street)
+
 pub fn open(chosen: Summer) {
   @summer = chosen
   @street = chosen.opening()

@@ -1,12 +1,24 @@
 // The things that a player does which touch more than one part of the state.
+import widgets/toasts
 import ../rules/summer { Summer }
 import ./game
 import ./hand
+import ./playback
 
 // Nothing that refers to the street may outlast a change to it.
-fn tidy_up() { hand.let_go() }
+fn tidy_up() {
+  hand.let_go()
+  playback.stop()
+}
 
 pub fn open(summer: Summer) {
   tidy_up()
   game.open(summer)
+}
+
+pub fn toggle_harvest() {
+  if playback.is_harvest { return playback.stop() }
+  if game.chore is some(chore) { return toasts.show(chore, kind: :warning) }
+  tidy_up()
+  playback.start()
 }

@@ -5,11 +5,13 @@ import ../scene/gardens { LotArt }
 import ../scene/ground { Ground }
 import ../scene/paths { Connections }
 import ../state/game
+import ../state/playback
 import ../state/screen
 import ./targets { Targets }
+import ./travelers { Travelers }
 
 pub view Board() {
-  live gardens = gardens_of(game.street, [], [])
+  live gardens = gardens_of(game.street, playback.begun, playback.over)
   live size = screen.layout.size()
 
   <div class="stage">
@@ -30,7 +32,7 @@ pub view Board() {
           <LotArt lot={lot} content={content} garden={@gardens[lot]}/>
         </g>
       }
-      <Targets/>
+      if playback.is_harvest { <Travelers/> } else { <Targets/> }
     </svg>
   </div>
 }

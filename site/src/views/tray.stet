@@ -4,6 +4,7 @@ import ../rules/pieces { Piece, all_pieces, piece_at }
 import ../scene/piece_icon { PieceIcon }
 import ../state/game
 import ../state/hand
+import ../state/playback
 import ./descriptions { describe }
 
 pub view Tray() {
@@ -34,7 +35,9 @@ view TrayPiece(piece: Piece) {
 pub view Advice() {
   <div class="advice">
     <p role="status">
-      if hand.held is some(held) {
+      if playback.is_harvest {
+        "Each gift goes to the hungriest neighbor who hasn't had it yet. In a tie, the lowest house number gets it."
+      } else if hand.held is some(held) {
         <b>"{held.piece.title()}. "</b>
         "{describe(held.piece)} "
         if held.piece.goes_on_edge() {
