@@ -18,6 +18,8 @@
 }
 
 body { background: var(--paper); color: var(--ink) }
+.light { --secondary: #f1e6c8; --muted: #f1e6c8; --accent: #f1e6c8; --popover: var(--pale-paper) }
+h1, h2, h3 { font-family: var(--font-heading) }
 
 /* Every drawing shares one pen. */
 .inked { fill: none; stroke: var(--ink); stroke-width: 1.8; stroke-linejoin: round; stroke-linecap: round }

@@ -54,3 +54,36 @@ test "a double click on Harvest doesn't stop it again" {
   tab.double_click("Harvest!")
   expect tab.is_visible("Pause")
 }
+
+test "a perfect summer wins three ribbons, and wears each path by its gifts" {
+  tab = open_tab("/")
+  harvest_first_summer(tab)
+  expect tab.texts(css("aside h3")) == ["0 of 18 vegetables accounted for"]
+  expect tab.count(css(".friendly")) == 0 and tab.count(css(".won")) == 0
+  tab.click("Results")
+  expect tab.texts(css("aside .tally li")) == ["10 eaten", "8 preserved", "0 composted"]
+  expect tab.texts(css("aside .won b")) == ["Won: 0", "Won: 0", "Won: 3"]
+  expect tab.count(css("#board .friendly")) == 4
+
+  // Nine gifts pass between the family and the pickler, and four across the lane from them.
+  expect tab.attribute(css("#board .friendly[stroke-width='25']"), "d")
+    == "M674.0 134.0 L854.0 134.0"
+  expect tab.attribute(css("#board .friendly[stroke-width='19']"), "d")
+    == "M314.0 386.0 L494.0 386.0"
+}
+
+test "a poor summer leaves compost heaps at the dead ends" {
+  tab = open_tab("/")
+  place(tab, "Large family", 5)
+  place(tab, "Pickler", 9)
+  tab.click("Harvest!")
+  tab.click("Results")
+
+  // The gardener and the grump compost each other's zucchini, and the family its own cucumbers.
+  expect tab.texts(css("#board .pile.fate-composted")) == ["2", "5", "2"]
+  expect tab.texts(css("#board .pile.fate-eaten")) == ["1", "1", "2"]
+  expect tab.texts(css("[data-lot='7'] .fate-preserved")) == ["5"]
+  expect tab.texts(css("aside .tally li")) == ["4 eaten", "5 preserved", "9 composted"]
+  expect tab.texts(css("aside .goals b")) == ["Missed: 9", "Missed: 9", "Missed: 0"]
+  expect tab.count(css("#board .friendly")) == 2
+}

@@ -3,12 +3,21 @@ import ./harvest { Fate, Trip }
 
 pub data Tally { eaten: Int = 0, preserved: Int = 0, composted: Int = 0 }
 
+pub fn Tally.of(self, fate: Fate) -> Int {
+  match fate {
+    :eaten => @eaten
+    :preserved => @preserved
+    :composted => @composted
+  }
+}
+
 pub fn tally(trips: [Trip]) -> Tally {
   // Everything harvested is counted once, under its own fate.
   claim result.eaten + result.preserved + result.composted == trips.size
   claim result.eaten == trips.count(trip => trip.fate == :eaten)
   claim result.preserved == trips.count(trip => trip.fate == :preserved)
   claim result.composted == trips.count(trip => trip.fate == :composted)
+  claim every fate: Fate { result.of(fate) == trips.count(trip => trip.fate == fate) }
 
   var counts = Tally {}
   for trip in trips {

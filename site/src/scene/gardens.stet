@@ -1,7 +1,9 @@
 // What stands on a lot, drawn around the lot's center.
+import ../rules/harvest { Fate }
 import ../rules/households { Crop, Household, appetite }
 import ../rules/snapshot { Garden }
 import ../rules/street { Lot }
+import ./fates { FateArt }
 import ./ground { Lawn, Pond, Tree }
 import ./houses { House }
 import ./people { Resident }
@@ -43,6 +45,7 @@ view Home(household: Household, garden: Garden) {
     rx="7"
     fill="#e0c291"
   />
+  for row in 0..(household.yield + 1) / 2 { <path class="furrow" d="M45 {row * 15 - 60} h28"/> }
   for i in 0..garden.ripening {
     <g class="ripening" transform="translate({50 + i % 2 * 18} {i / 2 * 15 - 60}) scale(0.52)">
       <Vegetable crop={household.grows}/>
@@ -51,6 +54,18 @@ view Home(household: Household, garden: Garden) {
   <g transform="translate(-30 17)"><House household={household}/></g>
   <g transform="translate(33 32)"><Resident household={household}/></g>
   <Appetites household={household} garden={garden}/>
+  <Pile fate={:eaten} count={garden.ended.eaten} transform="translate(-58 20) scale(0.85)"/>
+  <Pile fate={:preserved} count={garden.ended.preserved} transform="translate(-58 20) scale(0.9)"/>
+  <Pile fate={:composted} count={garden.ended.composted} transform="translate(62 -8) scale(1.15)"/>
+}
+
+view Pile(fate: Fate, count: Int, transform: Str) {
+  if count == 0 { return }
+  <g class="pile fate-{fate.name}" transform={transform}>
+    <FateArt fate={fate}/>
+    <circle cx="14" cy="12" r="10" fill="currentColor"/>
+    <text x="14" y="17">{count}</text>
+  </g>
 }
 
 // A sign with how many more of each crop the household wants.

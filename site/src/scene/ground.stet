@@ -2,7 +2,6 @@
 import ./layout { Layout, lane_width, lot_side }
 
 pub view Ground(layout: Layout) {
-  <rect width={layout.size().x} height={layout.size().y} fill="#8fbf68"/>
   for lot in 0..layout.grid.size() {
     is_pale = (lot / layout.grid.columns + lot % layout.grid.columns) % 2 == 0
     corner = layout.center(lot).moved(-lot_side / 2.0, -lot_side / 2.0)

@@ -49,9 +49,9 @@ pub fn Layout.middle(self, edge: Edge) -> Point {
 // Whether the boundary itself runs down the page.
 pub fn Layout.is_vertical(self, edge: Edge) -> Bool { (edge.high == edge.low + 1) != @is_upright }
 
-// The lane's center line, from one side of the drawing to the other.
+// The lane's center line, which runs on past both ends of the street.
 pub fn Layout.lane(self) -> Text {
   across = margin + F64(@grid.lane_row) * lot_side + lane_width / 2.0
   length = F64(@grid.columns) * lot_side + 2.0 * margin
-  line_through([@oriented(0.0, across), @oriented(length, across)])
+  line_through([@oriented(-length, across), @oriented(2.0 * length, across)])
 }

@@ -4,7 +4,7 @@ test "the lane pushes the far lots away" {
   layout = Layout { grid }
   expect layout.size().pair() == "576.0 468.0"
   expect layout.center(2).pair() == "468.0 108.0" and layout.center(3).pair() == "108.0 360.0"
-  expect layout.lane() == "M0.0 234.0 L576.0 234.0"
+  expect layout.lane() == "M-576.0 234.0 L1152.0 234.0"
   expect layout.is_vertical(Edge(0, 1)) and not layout.is_vertical(Edge(0, 3))
 }
 

@@ -1,5 +1,16 @@
-.stage { grid-area: board; display: grid; place-items: center }
-svg { width: 100%; border-radius: 18px; box-shadow: 0 5px 0 #6f9d4d; user-select: none }
+.stage {
+  grid-area: board;
+  display: grid;
+  place-items: center;
+  overflow: clip;
+  border-radius: 18px;
+  background:
+    radial-gradient(#f4f7d9 2px, transparent 2.5px) 11px 7px / 83px 61px,
+    radial-gradient(#7aad56 3px, transparent 3.5px) 0 0 / 47px 37px,
+    #8fbf68;
+}
+
+svg { width: 100%; overflow: visible; user-select: none }
 
 /* In a wide window, the street is as large as will fit without scrolling. */
 @media (min-width: 900px) {

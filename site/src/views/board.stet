@@ -3,7 +3,7 @@ import ../rules/snapshot { gardens_of }
 import ../scene/boundaries { BoundaryArt }
 import ../scene/gardens { LotArt }
 import ../scene/ground { Ground }
-import ../scene/paths { Connections }
+import ../scene/paths { Connections, FriendlyPaths }
 import ../state/game
 import ../state/playback
 import ../state/screen
@@ -24,6 +24,7 @@ pub view Board() {
     >
       <Ground layout={screen.layout}/>
       <Connections layout={screen.layout} street={game.street}/>
+      <FriendlyPaths layout={screen.layout} street={game.street} trips={playback.over}/>
       for i, edge in game.street.grid.edges() key i {
         <BoundaryArt layout={screen.layout} edge={edge} boundary={game.street.boundary(edge)}/>
       }

@@ -1,8 +1,9 @@
-aside { grid-area: notebook; display: grid; align-content: safe center; gap: 10px; overflow-y: auto }
+aside { grid-area: notebook; display: grid; grid-template-rows: 1fr auto; gap: 10px; overflow-y: auto }
 
 section {
   display: grid;
-  gap: 8px;
+  align-content: start;
+  gap: 10px;
   padding: 14px 16px;
   border: 1px solid var(--crease);
   border-radius: 14px;

@@ -1,22 +1,29 @@
 // The column beside the street, with the summer's story, its goals and its crops.
-import icons { Icon }
 import ../rules/beds { beds_of }
 import ../rules/households { Crop, appetite }
 import ../scene/vegetables { CropIcon }
 import ../state/game
+import ../state/playback
+import ./scores { GoalList, TallyRow }
 
 pub view Notebook() {
   <aside>
     <section class="story">
       <h2>{game.summer.title}</h2>
       <p>{game.summer.story}</p>
-      <ul class="goals">
-        for i, goal in game.summer.goals key i {
-          <li><Icon name={icons.award}/>{goal.wording()}</li>
-        }
-      </ul>
+      <GoalList
+        goals={game.summer.goals}
+        trips={if playback.is_finished { playback.trips } else { none }}
+      />
     </section>
-    <section class="figures"><Forecast/></section>
+    <section class="figures">
+      if playback.is_harvest {
+        <h3>"{playback.over.size} of {playback.trips.size} vegetables accounted for"</h3>
+        <TallyRow trips={playback.over}/>
+      } else {
+        <Forecast/>
+      }
+    </section>
   </aside>
 }
 
