@@ -1,5 +1,7 @@
 import widgets/toasts
 import widgets/tooltips
+import ./gazette/gazette { Gazette }
+import ./state/playback
 import ./views/bench { Bench }
 import ./views/board { Board }
 import ./views/masthead { Masthead }
@@ -11,6 +13,7 @@ view Page() {
     <Notebook/>
     <Bench/>
     <Board/>
+    if playback.shows_gazette { <Gazette/> }
     <toasts.ToastList/>
     <tooltips.Tooltips/>
   </main>

@@ -56,7 +56,7 @@ test "pressing a new hedge again picks it up, and it can't go on the lane" {
 test "a piece isn't carried into another summer" {
   tab = open_tab("/")
   tab.click("Your Own Street")
-  tab.click("No. 23, large family")
+  tab.click("No. 21, large family")
   tab.click("Over the Fence")
   tab.click("No. 1, lawn")
   expect tab.is_visible("No. 1, lawn")

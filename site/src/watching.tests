@@ -20,7 +20,9 @@ test "the harvest plays, pauses, and ends with the beds bare and the signs count
   expect tab.value("Time of summer") == "2" and tab.count(css(".traveler")) > 0
   tab.click("Play")
   tab.click("Hurry")
-  expect becomes_true(5s, () => tab.is_visible("Watch again"))
+  expect becomes_true(5s, () => tab.is_visible("Close"))
+  tab.click("Close")
+  expect tab.is_visible("Watch again")
   expect tab.count(css("#board .ripening")) == 0 and tab.count(css(".traveler")) == 0
   expect tab.texts(css("[data-lot='4'] .appetite")) == ["✓", "✓", "✓", "1"]
 }

@@ -254,12 +254,12 @@ const free = Summer {
   },
   goals: [],
   answer: street_of("""
-    z|G|.|t|S|*
+    .|G|U|z#.|*
     - - - - - -
-    z|U+.|F#B|p
-    ==+===+====
-    G|U|K|U|P|c
-    - - # - - -
-    ~|z|.|G|F|.
+    t|S|B|.#.|.
+    ==+=+======
+    U+z|G|U|P|F
+    - - - - - -
+    ~|P|F|K|.|.
     """),
 }

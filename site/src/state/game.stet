@@ -6,6 +6,7 @@ import ../rules/summer { Summer }
 pub var summer = summers[0]
 pub var street = summers[0].opening()
 
+pub live next_summer = summers.get((summers.find(@summer) else panic("an unknown summer")) + 1)
 pub live chore = @summer.chore(@street)
 
 pub fn open(chosen: Summer) {

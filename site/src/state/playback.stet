@@ -10,6 +10,7 @@ const hurry = 3.0
 pub var is_harvest = false
 pub var is_playing = false
 pub var is_hurried = false
+pub var shows_gazette = false
 
 // In beats.
 pub var clock = 0.0
@@ -30,6 +31,7 @@ pub fn start() {
 
 pub fn stop() {
   @is_harvest = false
+  @shows_gazette = false
   @is_playing = false
 }
 
@@ -44,7 +46,12 @@ pub fn wind_to(chosen: Int) {
   @clock = F64(chosen)
 }
 
-pub fn finish() { wind_to(@length) }
+pub fn finish() {
+  wind_to(@length)
+  @shows_gazette = true
+}
+
+pub fn close_gazette() { @shows_gazette = false }
 
 task run_clock {
   run while @is_playing

@@ -1,0 +1,49 @@
+import test_tabs { css, open_tab }
+import ./helpers { harvest_first_summer, place }
+
+with test_tabs
+
+test "the Gazette traces the most regifted vegetable" {
+  tab = open_tab("/")
+  harvest_first_summer(tab)
+  tab.click("Results")
+  expect tab.texts(css("dialog h2")) == ["Otis the Zucchini Changes Hands 3 Times"]
+  expect tab.has_text(css("hgroup"), "Finds a kitchen at No. 5, weighing 10 pounds.")
+  expect tab.texts(css(".diary b"))
+    == ["Keen gardener, No. 2", "Grump, No. 3", "Large family, No. 4", "Pickler, No. 5"]
+  expect tab.texts(css(".map .stop")) == ["A", "B", "C", "D"] and tab.count(css(".leg")) == 3
+  for x in [332, 512, 692] {
+    expect tab.count(css(".leg[d='M{x}.0 108.0 L{x + 180}.0 108.0']")) == 1
+  }
+
+  expect tab.attribute(css(".stop", text: "D"), "transform") == "translate(872.0 108.0)"
+  expect tab.texts(css("dialog .tally li")) == ["10 eaten", "8 preserved", "0 composted"]
+
+  tab.click("Next summer")
+  expect tab.texts(css("h2")) == ["The Plot Thickens"] and tab.is_visible("Harvest!")
+}
+
+test "it reports a sad end too, and offers another try" {
+  tab = open_tab("/")
+  place(tab, "Large family", 9)
+  place(tab, "Pickler", 5)
+  tab.click("Harvest!")
+  tab.click("Results")
+
+  // Neither the baker nor the sauce maker wants the family's cucumbers.
+  expect tab.texts(css("hgroup h2")) == ["Otis the Cucumber Changes Hands Twice"]
+  expect tab.texts(css("hgroup p")) == ["Laid to rest on the heap at No. 7"]
+  expect tab.has_text(css(".diary"), "composted it after dark")
+  tab.click("Try another way")
+  expect tab.count(css("dialog")) == 0 and tab.is_visible("No. 5, pickler")
+}
+
+test "it can be closed and opened again" {
+  tab = open_tab("/")
+  harvest_first_summer(tab)
+  tab.click("Results")
+  tab.press("escape")
+  expect tab.count(css("dialog")) == 0
+  tab.click("Results")
+  expect tab.count(css("dialog .won")) == 3
+}
