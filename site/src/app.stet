@@ -1,6 +1,7 @@
 import widgets/toasts
 import widgets/tooltips
 import ./gazette/gazette { Gazette }
+import ./state/keys
 import ./state/playback
 import ./views/bench { Bench }
 import ./views/board { Board }
@@ -8,7 +9,7 @@ import ./views/masthead { Masthead }
 import ./views/notebook { Notebook }
 
 view Page() {
-  <main class="light">
+  <main class="light" on.keydown={keys.press(event)}>
     <Masthead/>
     <Notebook/>
     <Bench/>

@@ -47,3 +47,16 @@ test "it can be closed and opened again" {
   tab.click("Results")
   expect tab.count(css("dialog .won")) == 3
 }
+
+test "an empty street has no harvest, and a hermit's has no map" {
+  tab = open_tab("/")
+  tab.click("Your Own Street")
+  tab.click("Clear")
+  tab.click("Harvest!")
+  expect tab.has_text(css(".toast"), "Somebody has to live here first.")
+  place(tab, "Grump", 1)
+  tab.click("Harvest!")
+  tab.click("Results")
+  expect tab.texts(css("dialog h2")) == ["Nothing Crosses a Single Fence"]
+  expect tab.texts(css("dialog .tally li")) == ["0 eaten", "0 preserved", "2 composted"]
+}

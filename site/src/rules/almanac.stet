@@ -6,6 +6,12 @@ import ./summer { Summer }
 
 pub const summers: List<Summer> = [fence, plot, lane, hedges, shortcut, fair, grumps, glut, free]
 
+pub fn summer_with_id(id: Str) -> Summer? { summers.first_where(summer => summer.id == id) }
+
+pub fn summer_after(summer: Summer) -> Summer? {
+  summers.get((try summers.find_where(other => other.id == summer.id)) + 1)
+}
+
 // This is more of each piece than any street has room for.
 const plenty = 99
 

@@ -4,6 +4,7 @@ import ./building { Kit }
 import ./goals { Goal }
 import ./harvest { Trip }
 import ./pieces { all_pieces }
+import ./sketch
 import ./street { Street, address }
 
 pub data Summer {
@@ -22,6 +23,12 @@ pub fn Summer.is_free(self) -> Bool { @goals.is_empty() }
 
 pub fn Summer.opening(self) -> Street {
   if @is_free() { @answer } else { @kit.bare }
+}
+
+// Reads a sketch from outside the page. It's none unless the player could have built that street.
+pub fn Summer.read_street(self, text: Str) -> Street? {
+  street = try sketch.parse(text)
+  if @kit.allows(street) { street } else { none }
 }
 
 pub fn Summer.ribbons(self, trips: [Trip]) -> Int { @goals.count(goal => goal.is_met(trips)) }

@@ -1,17 +1,36 @@
 // The summer that's being played, and its street.
-import ../rules/almanac { summers }
+import extra/undo { History }
+import ../rules/almanac { summer_after }
 import ../rules/street { Street }
 import ../rules/summer { Summer }
+import ./progress
 
-pub var summer = summers[0]
-pub var street = summers[0].opening()
+pub var summer = progress.last_summer()
+pub var street = progress.last_street(progress.last_summer())
+pub var history = History<Street>.new()
 
-pub live next_summer = summers.get((summers.find(@summer) else panic("an unknown summer")) + 1)
+pub live next_summer = summer_after(@summer)
 pub live chore = @summer.chore(@street)
 
 pub fn open(chosen: Summer) {
+  if chosen.id == @summer.id { return }
   @summer = chosen
-  @street = chosen.opening()
+  @street = progress.last_street(chosen)
+  @history.clear()
+  progress.save_summer(chosen)
 }
 
-pub fn rebuild(changed: Street) { @street = changed }
+pub fn rebuild(changed: Street) {
+  if changed == @street { return }
+  @history.record(@street)
+  @street = changed
+  progress.save_street(@summer, @street)
+}
+
+pub fn step_back() {
+  if @history.undo(edit @street) { progress.save_street(@summer, @street) }
+}
+
+pub fn step_forward() {
+  if @history.redo(edit @street) { progress.save_street(@summer, @street) }
+}

@@ -22,3 +22,18 @@ pub fn toggle_harvest() {
   tidy_up()
   playback.start()
 }
+
+pub fn undo() {
+  tidy_up()
+  game.step_back()
+}
+
+pub fn redo() {
+  tidy_up()
+  game.step_forward()
+}
+
+pub fn clear() {
+  tidy_up()
+  game.rebuild(game.summer.kit.bare)
+}

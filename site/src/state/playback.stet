@@ -3,6 +3,7 @@
 import ../rules/harvest { Neighborhood, harvest_of }
 import ../rules/schedule { begun_by, last_beat, over_by, schedule }
 import ./game
+import ./progress
 
 const milliseconds_per_beat = 850.0
 const hurry = 3.0
@@ -44,6 +45,7 @@ pub fn toggle_hurry() { @is_hurried = not @is_hurried }
 pub fn wind_to(chosen: Int) {
   @is_playing = false
   @clock = F64(chosen)
+  if @is_finished { progress.award(game.summer, game.summer.ribbons(@trips)) }
 }
 
 pub fn finish() {

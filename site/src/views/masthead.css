@@ -18,6 +18,15 @@ nav button {
 
 nav button:hover { border-color: var(--leaf) }
 nav button[aria-current] { border-color: var(--leaf); background: var(--leaf); color: white }
+.pips { display: flex; gap: 3px }
+.pips i { width: 7px; height: 7px; border: 1px solid #bfae88; border-radius: 50% }
+.pips .earned { border-color: #b9831a; background: var(--marigold) }
+.tools { display: flex }
+.tools button { padding-inline: 8px }
+
+@media (max-width: 1270px) {
+  .tools span { display: none }
+}
 
 @media (max-width: 899px) {
   nav { order: 1; width: 100%; gap: 3px }

@@ -1,0 +1,75 @@
+import test_tabs { css, open_blank_tab, open_tab }
+import ./helpers { harvest_first_summer, place }
+
+with test_tabs
+
+test "a reload keeps the summer, each street and the best ribbons" {
+  tab = open_tab("/")
+  harvest_first_summer(tab)
+  tab.click("Results")
+  tab.click("Try another way")
+  place(tab, "No. 5, pickler", 9)
+  tab.click("Harvest!")
+  tab.click("Results")
+  tab.click("Next summer")
+  tab.reload()
+  expect tab.texts(css("h2")) == ["The Plot Thickens"]
+  expect tab.count(css(".earned")) == 3 and tab.count(css("nav :first-child .earned")) == 3
+  tab.click("Over the Fence")
+  expect tab.is_visible("No. 9, pickler")
+}
+
+test "two tabs that play different summers keep each other's streets" {
+  (first, second) = (open_tab("/"), open_tab("/"))
+  second.click("Across the Lane")
+  place(first, "Pickler", 1)
+  place(second, "Baker", 4)
+  first.reload()
+  expect first.is_visible("No. 4, baker")
+  first.click("Over the Fence")
+  expect first.is_visible("No. 1, pickler")
+}
+
+test "a saved street that doesn't fit its summer is ignored" {
+  tab = open_blank_tab()
+  tab.store(
+    :local,
+    "too-many-zucchini",
+    `{"current":"gone","sketches":{"fence":"P|P\n===\nP|P"},"ribbons":{"lane":2}}`,
+  )
+  tab.visit("/")
+  expect tab.is_visible("No. 2, keen gardener") and tab.count(css(".earned")) == 2
+}
+
+test "the game can be played when nothing can be saved" {
+  tab = open_tab("/")
+  tab.set_storage_full(true)
+  harvest_first_summer(tab)
+  tab.click("Results")
+  expect tab.count(css("dialog .won")) == 3
+}
+
+test "undo and redo step through the changes, but never into another summer" {
+  tab = open_tab("/")
+  place(tab, "Pickler", 1)
+  tab.click("Clear")
+  expect tab.is_visible("No. 1, lawn")
+  tab.press("ctrl+z")
+  expect tab.is_visible("No. 1, pickler")
+  tab.click("Redo")
+  expect tab.is_visible("No. 1, lawn")
+  tab.click("Undo")
+  tab.click("Good Hedges")
+  expect tab.is_disabled("Undo") and tab.is_disabled("Redo")
+  tab.click("Over the Fence")
+  expect tab.is_visible("No. 1, pickler")
+}
+
+test "undo lets go of a piece that it takes off the street" {
+  tab = open_tab("/")
+  place(tab, "Pickler", 1)
+  tab.click("No. 1, pickler")
+  tab.click("Undo")
+  tab.click("No. 4, lawn")
+  expect tab.texts(css(".left")) == ["1", "1"]
+}
