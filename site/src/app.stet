@@ -7,6 +7,7 @@ import ./views/bench { Bench }
 import ./views/board { Board }
 import ./views/masthead { Masthead }
 import ./views/notebook { Notebook }
+import ./views/tray { DraggedPiece }
 
 view Page() {
   <main class="light" on.keydown={keys.press(event)}>
@@ -15,6 +16,7 @@ view Page() {
     <Bench/>
     <Board/>
     if playback.shows_gazette { <Gazette/> }
+    <DraggedPiece/>
     <toasts.ToastList/>
     <tooltips.Tooltips/>
   </main>

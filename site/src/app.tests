@@ -43,6 +43,6 @@ test "on a phone, the street runs down the page and fits it" {
   tab = open_tab("/")
   tab.resize(360, 740)
   tab.click("Your Own Street")
-  expect tab.attribute(css("#board"), "viewBox") == "0 0 828.0 1116.0"
+  expect tab.attribute(css("#board > svg"), "viewBox") == "0 0 828.0 1116.0"
   expect not tab.overflows_horizontally(css("html"))
 }

@@ -16,6 +16,8 @@ pub fn Point.toward(self, other: Point, share: F64) -> Point {
   @moved((other.x - @x) * share, (other.y - @y) * share)
 }
 
+pub fn Point.distance(self, other: Point) -> F64 { (other.x - @x).hypot(other.y - @y) }
+
 // The point as SVG writes it.
 pub fn Point.pair(self) -> Text { "{@x.to_fixed(1)} {@y.to_fixed(1)}" }
 
@@ -54,4 +56,16 @@ pub fn Layout.lane(self) -> Text {
   across = margin + F64(@grid.lane_row) * lot_side + lane_width / 2.0
   length = F64(@grid.columns) * lot_side + 2.0 * margin
   line_through([@oriented(-length, across), @oriented(2.0 * length, across)])
+}
+
+pub fn Layout.contains(self, point: Point) -> Bool {
+  0.0 <= point.x <= @size().x and 0.0 <= point.y <= @size().y
+}
+
+pub fn Layout.nearest_lot(self, point: Point) -> Int? {
+  List.filled_by(@grid.size(), lot => Int(lot)).min_by(lot => @center(lot).distance(point))
+}
+
+pub fn Layout.nearest_edge(self, point: Point) -> Edge? {
+  @grid.edges().min_by(edge => @middle(edge).distance(point))
 }

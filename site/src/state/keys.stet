@@ -1,6 +1,5 @@
 // The keyboard's shortcuts.
 import widgets/shortcuts { Command }
-import ./hand
 import ./moves
 
 pub type Shortcut = undo | redo | put_back | let_go
@@ -19,7 +18,7 @@ pub fn press(key: KeyEvent) {
   match shortcut {
     :undo => moves.undo()
     :redo => moves.redo()
-    :put_back => hand.put_back()
-    :let_go => hand.let_go()
+    :put_back => moves.put_back()
+    :let_go => moves.let_go()
   }
 }

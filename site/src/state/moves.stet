@@ -1,14 +1,25 @@
 // The things that a player does which touch more than one part of the state.
 import widgets/toasts
 import ../rules/summer { Summer }
+import ./drag
 import ./game
 import ./hand
 import ./playback
 
 // Nothing that refers to the street may outlast a change to it.
 fn tidy_up() {
-  hand.let_go()
+  let_go()
   playback.stop()
+}
+
+pub fn let_go() {
+  drag.cancel()
+  hand.let_go()
+}
+
+pub fn put_back() {
+  hand.put_back()
+  drag.cancel()
 }
 
 pub fn open(summer: Summer) {

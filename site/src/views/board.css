@@ -10,10 +10,11 @@
     #8fbf68;
 }
 
-svg { width: 100%; overflow: visible; user-select: none }
+#board { position: relative; width: min(100%, max(100svh - 230px, 400px) * var(--shape)) }
+svg { display: block; width: 100%; overflow: visible; user-select: none }
 
 /* In a wide window, the street is as large as will fit without scrolling. */
 @media (min-width: 900px) {
   .stage { container-type: size }
-  svg { width: min(100cqw, 100cqh * var(--shape)) }
+  #board { width: min(100cqw, 100cqh * var(--shape)) }
 }

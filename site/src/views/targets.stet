@@ -1,6 +1,8 @@
-// The unseen buttons that lie over the street while it's being built.
+// The unseen buttons that lie over the street while it's being built. They're HTML, since a
+// shape inside an SVG can't stop a finger from scrolling the page.
 import ../rules/pieces { Spot }
 import ../scene/layout { Point }
+import ../state/drag
 import ../state/game
 import ../state/hand
 import ../state/screen
@@ -27,21 +29,23 @@ fn is_inviting(spot: Spot) -> Bool {
 }
 
 view Target(spot: Spot, center: Point, width: F64, height: F64) {
-  <rect
-    class="target"
+  size = screen.layout.size()
+
+  <button
+    class="plain target"
     class.inviting={is_inviting(spot)}
+    class.aimed={drag.target == spot}
     class.movable={hand.movable_at(spot) is not none}
     class.held={hand.held?.from == spot}
-    x={center.x - width / 2.0}
-    y={center.y - height / 2.0}
-    width={width}
-    height={height}
-    rx="18"
-    role="button"
-    tabindex="0"
+    style.left="{center.x / size.x * 100.0}%"
+    style.top="{center.y / size.y * 100.0}%"
+    style.width="{width / size.x * 100.0}%"
+    style.height="{height / size.y * 100.0}%"
     aria-label={spot_name(game.street, spot)}
-    on.click={hand.press(spot)}
-    on.keydown.enter={hand.press(spot)}
-    on.keydown.space.prevent={hand.press(spot)}
-  />
+    on.click={if drag.is_real_click(event) { hand.press(spot) }}
+    on.pointerdown={drag.begin(hand.movable_at(spot), event)}
+    on.pointermove={drag.follow(event)}
+    on.pointerup={drag.drop(event)}
+    on.pointercancel={drag.cancel()}
+  ></button>
 }

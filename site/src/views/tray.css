@@ -18,6 +18,7 @@
   text-align: center;
   white-space: normal;
   cursor: grab;
+  touch-action: pan-x;
   user-select: none;
 }
 
@@ -41,3 +42,13 @@
 .advice p { margin: 0; color: var(--faded-ink); line-height: 1.25; text-align: center }
 .advice b { color: var(--ink) }
 .advice button { flex: none }
+
+.dragged {
+  position: fixed;
+  z-index: 10;
+  width: 90px;
+  translate: -50% -60%;
+  rotate: -6deg;
+  filter: drop-shadow(0 8px 4px #3d302355);
+  pointer-events: none;
+}

@@ -2,6 +2,7 @@
 import ../rules/building { Held }
 import ../rules/pieces { Piece, all_pieces, piece_at }
 import ../scene/piece_icon { PieceIcon }
+import ../state/drag
 import ../state/game
 import ../state/hand
 import ../state/playback
@@ -24,7 +25,11 @@ view TrayPiece(piece: Piece) {
     aria-pressed={hand.held == some(Held { piece })}
     data-tip={describe(piece)}
     disabled={@left == 0}
-    on.click={hand.press_tray(piece)}
+    on.click={if drag.is_real_click(event) { hand.press_tray(piece) }}
+    on.pointerdown={if @left > 0 { drag.begin(Held { piece }, event) }}
+    on.pointermove={drag.follow(event)}
+    on.pointerup={drag.drop(event)}
+    on.pointercancel={drag.cancel()}
   >
     <PieceIcon piece={piece}/>
     <span>{piece.title()}</span>
@@ -49,11 +54,19 @@ pub view Advice() {
         <b>"{piece.title()}, here to stay. "</b>
         {describe(piece)}
       } else {
-        "Choose a piece from the tray, and then a place for it. The signs show what each kitchen wants."
+        "Drag a piece onto the street, or choose it and then its place. The signs show what each kitchen wants."
       }
     </p>
     if hand.held?.from is not none {
       <button class="small" on.click={hand.put_back()}>"Put it back"</button>
     }
   </div>
+}
+
+pub view DraggedPiece() {
+  if drag.pointer is some(at) and hand.held is some(held) {
+    <div class="dragged" style.left="{at.x}px" style.top="{at.y}px">
+      <PieceIcon piece={held.piece}/>
+    </div>
+  }
 }
