@@ -46,3 +46,31 @@ test "on a phone, the street runs down the page and fits it" {
   expect tab.attribute(css("#board > svg"), "viewBox") == "0 0 828.0 1116.0"
   expect not tab.overflows_horizontally(css("html"))
 }
+
+test "the help gives the rules and describes each piece" {
+  tab = open_tab("/")
+  tab.click("How to play")
+  expect tab.texts(css(".cast li"))[1]
+    == "Large family. Grows 3 cucumbers. Eats 3 zucchini, 3 tomatoes, 1 cucumber and 1 pumpkin."
+  tab.click("Got it")
+  expect tab.count(css("dialog")) == 0
+}
+
+test "the answers that are offered win the whole game" {
+  set_time_limit(120s)
+  tab = open_tab("/")
+  for _ in 0..8 {
+    tab.click("Ask a neighbor for a hint")
+    tab.click("Show me an answer")
+    tab.click("Harvest!")
+    tab.click("Results")
+    tab.click("Next summer")
+  }
+
+  expect tab.count(css(".earned")) == 24 and tab.texts(css("h2")) == ["Your Own Street"]
+}
+
+test "nothing that's pressed at random breaks the page" {
+  set_time_limit(120s)
+  open_tab("/").run_random_steps(80)
+}

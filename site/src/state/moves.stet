@@ -48,3 +48,8 @@ pub fn clear() {
   tidy_up()
   game.rebuild(game.summer.kit.bare)
 }
+
+pub fn show_answer() {
+  tidy_up()
+  game.rebuild(game.summer.answer)
+}

@@ -5,6 +5,7 @@ import ../scene/vegetables { CropIcon }
 import ../state/game
 import ../state/moves
 import ../state/progress
+import ./help { Help }
 
 pub view Masthead() {
   <header>
@@ -42,6 +43,8 @@ pub view Masthead() {
 }
 
 view Tools() {
+  var shows_help = false
+
   <div class="tools">
     <Tool label="Undo" disabled={not game.history.can_undo()} on.click={moves.undo()}>
       <Icon name={icons.undo_2}/>
@@ -52,7 +55,9 @@ view Tools() {
     <Tool label="Clear" disabled={game.street == game.summer.kit.bare} on.click={moves.clear()}>
       <Icon name={icons.shovel}/>
     </Tool>
+    <Tool label="How to play" on.click={@shows_help = true}><Icon name={icons.book_open}/></Tool>
   </div>
+  if @shows_help { <Help on.close={@shows_help = false}/> }
 }
 
 view Tool(label: Str, children: view(), ...button) {

@@ -4,6 +4,7 @@ import ../rules/households { Crop, appetite }
 import ../scene/vegetables { CropIcon }
 import ../state/game
 import ../state/playback
+import ./help { Hint }
 import ./scores { GoalList, TallyRow }
 
 pub view Notebook() {
@@ -15,6 +16,7 @@ pub view Notebook() {
         goals={game.summer.goals}
         trips={if playback.is_finished { playback.trips } else { none }}
       />
+      <Hint/>
     </section>
     <section class="figures">
       if playback.is_harvest {
