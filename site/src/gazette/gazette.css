@@ -52,4 +52,5 @@ footer {
 
 @media (max-width: 899px) {
   .gazette { padding-inline: 12px }
+  footer button { flex: auto; padding-inline: 8px; font-size: 0.9rem }
 }

@@ -7,6 +7,7 @@ import ../state/game
 import ../state/moves
 import ../state/playback
 import ../state/screen
+import ../state/sharing
 import ../views/scores { GoalList, TallyRow }
 import ./map { TripMap, stop_letter }
 import ./story { diary, headline, subheading }
@@ -55,6 +56,7 @@ view Choices() {
   live has_ribbon = game.summer.ribbons(playback.trips) > 0
 
   <footer>
+    <button class="ghost" on.click={sharing.copy_link()}>"Copy link"</button>
     <button class.primary={not @has_ribbon} on.click={playback.stop()}>"Try another way"</button>
     if game.next_summer is some(next) {
       <button class.primary={@has_ribbon} on.click={moves.open(next)}>"Next summer"</button>

@@ -20,10 +20,16 @@ pub fn open(chosen: Summer) {
   progress.save_summer(chosen)
 }
 
+// Shows a street without saving it over the player's own.
+pub fn preview(other: Street) {
+  if other == @street { return }
+  @history.record(@street)
+  @street = other
+}
+
 pub fn rebuild(changed: Street) {
   if changed == @street { return }
-  @history.record(@street)
-  @street = changed
+  preview(changed)
   progress.save_street(@summer, @street)
 }
 

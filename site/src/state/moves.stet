@@ -1,5 +1,6 @@
 // The things that a player does which touch more than one part of the state.
 import widgets/toasts
+import ../rules/street { Street }
 import ../rules/summer { Summer }
 import ./drag
 import ./game
@@ -25,6 +26,11 @@ pub fn put_back() {
 pub fn open(summer: Summer) {
   tidy_up()
   game.open(summer)
+}
+
+pub fn visit(summer: Summer, street: Street) {
+  open(summer)
+  game.preview(street)
 }
 
 pub fn toggle_harvest() {

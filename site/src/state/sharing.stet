@@ -1,0 +1,34 @@
+// Links to a street, for showing a friend.
+import browser
+import router
+import widgets/toasts
+import ../rules/share_code
+import ./game
+import ./moves
+
+pub action copy_link() {
+  skip if running
+
+  link = "{window.location.origin}/#{share_code.write(game.summer, game.street)}"
+  if await Clipboard.write(link) {
+    toasts.show("Link copied. Pass it over the fence.", kind: :success)
+  } else {
+    toasts.show("Copy this link: {link}", duration: 30s)
+  }
+}
+
+task open_link {
+  restart on router.url
+
+  code = router.fragment()
+  if code.is_empty() { return }
+  if share_code.parse(code) is some((summer, street)) {
+    moves.visit(summer, street)
+    toasts.show("Somebody has passed you a street. Press Harvest to see how it does.")
+  } else {
+    toasts.show("That link doesn't lead to a street.", kind: :warning)
+  }
+
+  // Otherwise a reload would bring the shared street back, over any changes to it.
+  router.replace("/")
+}
