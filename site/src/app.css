@@ -18,7 +18,9 @@ main {
 
 @media (max-width: 899px) {
   main {
-    grid-template: "masthead" "story" "board" "caption" minmax(58px, auto) "bench" "figures" / minmax(0, 1fr);
+    grid-template:
+      "masthead" "story" "board" "caption" minmax(58px, auto) "bench" "figures" "aims"
+      / minmax(0, 1fr);
     height: auto;
     padding: 10px;
   }

@@ -45,6 +45,10 @@ test "on a phone, the street runs down the page and fits it" {
   tab.click("Your Own Street")
   expect tab.attribute(css("#board > svg"), "viewBox") == "0 0 828.0 1116.0"
   expect not tab.overflows_horizontally(css("html"))
+
+  // The tray floats over the street, and has to stay on top of it.
+  tab.tap("Pickler")
+  expect tab.attribute("Pickler", "aria-pressed") == "true"
 }
 
 test "the help gives the rules and describes each piece" {

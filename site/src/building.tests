@@ -20,6 +20,7 @@ test "a piece is placed, moved, swapped and put back" {
 
 test "whoever was here first is described, and can't be moved or built over" {
   tab = open_tab("/")
+  expect tab.count(css(".pin")) == 4
   tab.click("No. 7, sauce maker")
   expect tab.texts(css(".advice"))
     == ["Sauce maker, here to stay. Grows 2 pumpkins. Preserves 1 zucchini and 5 tomatoes."]

@@ -64,7 +64,7 @@ test "a perfect summer wins three ribbons, and wears each path by its gifts" {
   expect tab.count(css(".friendly")) == 0 and tab.count(css(".won")) == 0
   tab.click("Results")
   expect tab.texts(css("aside .tally li")) == ["10 eaten", "8 preserved", "0 composted"]
-  expect tab.texts(css("aside .won b")) == ["Won: 0", "Won: 0", "Won: 3"]
+  expect tab.texts(css("aside .won b")) == ["Won, with 0", "Won, with 0", "Won, with 3"]
   expect tab.count(css("#board .friendly")) == 4
 
   // Nine gifts pass between the family and the pickler, and four across the lane from them.
@@ -86,6 +86,6 @@ test "a poor summer leaves compost heaps at the dead ends" {
   expect tab.texts(css("#board .pile.fate-eaten")) == ["1", "1", "2"]
   expect tab.texts(css("[data-lot='7'] .fate-preserved")) == ["5"]
   expect tab.texts(css("aside .tally li")) == ["4 eaten", "5 preserved", "9 composted"]
-  expect tab.texts(css("aside .goals b")) == ["Missed: 9", "Missed: 9", "Missed: 0"]
+  expect tab.texts(css("aside .goals b")) == ["Missed, with 9", "Missed, with 9", "Missed, with 0"]
   expect tab.count(css("#board .friendly")) == 2
 }

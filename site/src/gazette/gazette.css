@@ -52,5 +52,8 @@ footer {
 
 @media (max-width: 899px) {
   .gazette { padding-inline: 12px }
+  .gazette { display: grid; gap: 0 }
+  .scores { padding: 0 0 14px }
+  .lead, footer { order: 1 }
   footer button { flex: auto; padding-inline: 8px; font-size: 0.9rem }
 }

@@ -38,6 +38,7 @@ pub fn toggle_harvest() {
   if game.chore is some(chore) { return toasts.show(chore, kind: :warning) }
   tidy_up()
   playback.start()
+  Window.scroll_into_view("board")
 }
 
 pub fn undo() {

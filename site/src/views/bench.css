@@ -17,8 +17,16 @@
 .calendar div { display: flex; justify-content: space-between; color: var(--faded-ink); font-size: 0.8rem }
 
 @media (max-width: 899px) {
-  .bench { position: sticky; bottom: 4px; padding: 5px 8px; box-shadow: 0 2px 12px #3d302333 }
-  .bench { flex-wrap: wrap; column-gap: 6px }
+  .bench {
+    position: sticky;
+    bottom: 4px;
+    z-index: 1;
+    flex-wrap: wrap;
+    column-gap: 6px;
+    padding: 5px 8px;
+    box-shadow: 0 2px 12px #3d302333;
+  }
+
   .bench > :global(.tray), .player { flex-basis: 100% }
   .main-action { flex: 1; min-width: 0; height: 44px; font-size: 1rem }
 }

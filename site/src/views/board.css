@@ -10,7 +10,12 @@
     #8fbf68;
 }
 
-#board { position: relative; width: min(100%, max(100svh - 230px, 400px) * var(--shape)) }
+#board {
+  position: relative;
+  width: min(100%, max(100svh - 230px, 400px) * var(--shape));
+  scroll-margin-bottom: 130px;
+}
+
 svg { display: block; width: 100%; overflow: visible; user-select: none }
 
 /* In a wide window, the street is as large as will fit without scrolling. */

@@ -11,7 +11,10 @@ import ./descriptions { describe }
 pub view Help(on.close) {
   <dialog.Dialog class="help" aria-label="How to play" on.close={on.close()}>
     <h2 tabindex="-1" autofocus>"How to play"</h2>
-    <p>"Arrange the street so that every vegetable finds a kitchen, and then press Harvest."</p>
+    <p>
+      "Arrange the street so that every vegetable finds a kitchen, and then press Harvest. "
+      "Whatever has a pin beside it was here first, and stays."
+    </p>
     <h3>"The etiquette of the fence"</h3>
     <ol>
       <li>"People keep what they have an appetite for, and give the rest away."</li>

@@ -1,5 +1,5 @@
 header { grid-area: masthead; display: flex; flex-wrap: wrap; align-items: center; gap: 8px 14px }
-h1 { margin: 0 auto 0 0; color: var(--leaf); font-size: clamp(1.2rem, 2.6vw, 1.9rem); white-space: nowrap }
+h1 { margin: 0 auto 0 0; color: var(--leaf); font-size: clamp(1.1rem, 2.6vw, 1.9rem); white-space: nowrap }
 h1 :global(.crop-icon) { width: 1.7em; margin-right: 0.2em; vertical-align: middle }
 nav { display: flex; gap: 5px }
 
@@ -29,6 +29,8 @@ nav button[aria-current] { border-color: var(--leaf); background: var(--leaf); c
 }
 
 @media (max-width: 899px) {
+  header { column-gap: 0 }
+  .tools button { padding-inline: 7px }
   nav { order: 1; width: 100%; gap: 3px }
   nav button { flex: auto; min-width: 0; padding: 0 2px }
 }

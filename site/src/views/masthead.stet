@@ -61,5 +61,5 @@ view Tools() {
 }
 
 view Tool(label: Str, children: view(), ...button) {
-  <button class="ghost" aria-label={label} ...>children()<span>{label}</span></button>
+  <button class="ghost" aria-label={label} title={label} ...>children()<span>{label}</span></button>
 }

@@ -1,10 +1,11 @@
-aside { grid-area: notebook; display: grid; grid-template-rows: 1fr auto; gap: 10px; overflow-y: auto }
+aside { grid-area: notebook; display: grid; grid-template-rows: auto minmax(90px, 1fr) auto; gap: 8px; overflow-y: auto }
+.aims { overflow-y: auto }
 
 section {
   display: grid;
   align-content: start;
-  gap: 10px;
-  padding: 14px 16px;
+  gap: 7px;
+  padding: 11px 16px;
   border: 1px solid var(--crease);
   border-radius: 14px;
   background: var(--pale-paper);
@@ -21,5 +22,6 @@ p { margin: 0; line-height: 1.4 }
 @media (max-width: 899px) {
   aside { display: contents }
   .story { grid-area: story }
+  .aims { grid-area: aims }
   .figures { grid-area: figures }
 }

@@ -12,6 +12,8 @@ pub view Notebook() {
     <section class="story">
       <h2>{game.summer.title}</h2>
       <p>{game.summer.story}</p>
+    </section>
+    <section class="aims">
       <GoalList
         goals={game.summer.goals}
         trips={if playback.is_finished { playback.trips } else { none }}

@@ -14,7 +14,7 @@ pub view GoalList(goals: List<Goal>, trips: List<Trip>?) {
         <Ribbon/>
         <span>"{goal.wording()} "</span>
         if trips is some(all) {
-          <b>"{if is_met { "Won" } else { "Missed" }}: {goal.measure(all)}"</b>
+          <b>"{if is_met { "Won" } else { "Missed" }}, with {goal.measure(all)}"</b>
         }
       </li>
     }

@@ -14,6 +14,20 @@
 .movable { cursor: grab; touch-action: none }
 .movable:hover { background: #fff2 }
 .inviting { border-color: white; background: #fff3; cursor: pointer }
+.inviting:where(.edge) { border-color: transparent; background: none }
 .inviting:hover, .inviting.aimed, .movable.aimed { background: #fff9 }
 .held, .held:hover { border: 4px solid var(--marigold); background: #fff5 }
 .target:focus-visible { outline: 3px solid var(--ink); outline-offset: 0 }
+
+/* An outline round every boundary would hide the signs, so each gets a dot. */
+.inviting.edge::after {
+  content: "";
+  position: absolute;
+  inset: calc(50% - 8px);
+  border: 2px solid white;
+  border-radius: 50%;
+  background: var(--marigold);
+  box-shadow: 0 1px 4px #3d302388;
+}
+
+.pin { position: absolute; top: 44%; right: 0; rotate: 30deg; color: #47682f; font-size: 0.8rem; line-height: 1 }

@@ -1,6 +1,7 @@
 // The unseen buttons that lie over the street while it's being built. They're HTML, since a
 // shape inside an SVG can't stop a finger from scrolling the page.
-import ../rules/pieces { Spot }
+import icons { Icon }
+import ../rules/pieces { Spot, piece_at }
 import ../scene/layout { Point }
 import ../state/drag
 import ../state/game
@@ -33,6 +34,7 @@ view Target(spot: Spot, center: Point, width: F64, height: F64) {
 
   <button
     class="plain target"
+    class.edge={spot is :edge(_)}
     class.inviting={is_inviting(spot)}
     class.aimed={drag.target == spot}
     class.movable={hand.movable_at(spot) is not none}
@@ -47,5 +49,9 @@ view Target(spot: Spot, center: Point, width: F64, height: F64) {
     on.pointermove={drag.follow(event)}
     on.pointerup={drag.drop(event)}
     on.pointercancel={drag.cancel()}
-  ></button>
+  >
+    if game.summer.kit.is_fixed(spot) and piece_at(game.street, spot) is not none {
+      <span class="pin"><Icon name={icons.pin}/></span>
+    }
+  </button>
 }

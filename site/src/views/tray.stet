@@ -53,6 +53,8 @@ pub view Advice() {
       } else if hand.inspected is some(spot) and piece_at(game.street, spot) is some(piece) {
         <b>"{piece.title()}, here to stay. "</b>
         {describe(piece)}
+      } else if game.chore is none and game.street != game.summer.kit.bare {
+        "Press Harvest when you're ready. To take a piece away, drag it off the street."
       } else {
         "Drag a piece onto the street, or choose it and then its place. The signs show what each kitchen wants."
       }
