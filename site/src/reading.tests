@@ -18,6 +18,7 @@ test "the Gazette traces the most regifted vegetable" {
 
   expect tab.attribute(css(".stop", text: "D"), "transform") == "translate(872.0 108.0)"
   expect tab.texts(css("dialog .tally li")) == ["10 eaten", "8 preserved", "0 composted"]
+  expect tab.count(css(".obituaries")) == 0
 
   tab.click("Next summer")
   expect tab.texts(css("h2")) == ["The Plot Thickens"] and tab.is_visible("Harvest!")
@@ -34,6 +35,10 @@ test "it reports a sad end too, and offers another try" {
   expect tab.texts(css("hgroup h2")) == ["Otis the Cucumber Changes Hands Twice"]
   expect tab.texts(css("hgroup p")) == ["Laid to rest on the heap at No. 7"]
   expect tab.has_text(css(".diary"), "composted it after dark")
+  expect tab.texts(css(".obituaries")) == [
+    "Obituaries: 2 zucchini at No. 2, 5 zucchini at No. 3, 3 tomatoes at No. 5, "
+      + "2 cucumbers at No. 7.",
+  ]
   tab.click("Try another way")
   expect tab.count(css("dialog")) == 0 and tab.is_visible("No. 5, pickler")
 }
@@ -59,4 +64,21 @@ test "an empty street has no harvest, and a hermit's has no map" {
   tab.click("Results")
   expect tab.texts(css("dialog h2")) == ["Nothing Crosses a Single Fence"]
   expect tab.texts(css("dialog .tally li")) == ["0 eaten", "0 preserved", "2 composted"]
+}
+
+test "the most crowded street there can be is still all accounted for" {
+  set_time_limit(120s)
+  tab = open_tab("/")
+  tab.click("Your Own Street")
+  tab.click("Clear")
+  tab.click("Keen gardener")
+  for number in 1..=24 {
+    if number != 6 and number != 19 { tab.click("No. {number}, lawn") }
+  }
+
+  tab.click("Gate")
+  for number in 7..=12 { tab.click("No. {number} to No. {number + 6}, lane") }
+  tab.click("Harvest!")
+  tab.click("Results")
+  expect tab.texts(css("dialog .tally li")) == ["22 eaten", "0 preserved", "110 composted"]
 }

@@ -33,6 +33,7 @@ figure { min-height: 0; margin: 0; overflow: clip; border: 2px solid var(--ink);
 
 .scores { display: flex; flex-wrap: wrap; align-items: center; gap: 12px 30px; padding-top: 12px }
 .scores > :global(ul) { flex: 1 1 300px }
+.obituaries { flex-basis: 100%; margin: 0; color: var(--faded-ink); font: 0.9rem var(--font-heading) }
 
 footer {
   position: sticky;
@@ -46,7 +47,7 @@ footer {
 }
 
 @media (min-width: 900px) {
-  .lead { grid-template: clamp(250px, 100dvh - 360px, 500px) / minmax(0, 1fr) 330px }
+  .lead { grid-template: clamp(250px, 100dvh - 375px, 500px) / minmax(0, 1fr) 330px }
   .diary { overflow-y: auto }
 }
 

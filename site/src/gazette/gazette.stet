@@ -10,7 +10,7 @@ import ../state/screen
 import ../state/sharing
 import ../views/scores { GoalList, TallyRow }
 import ./map { TripMap, stop_letter }
-import ./story { diary, headline, subheading }
+import ./story { compost_notice, diary, headline, subheading }
 
 pub view Gazette() {
   <dialog.Dialog
@@ -35,6 +35,9 @@ pub view Gazette() {
     <div class="scores">
       <TallyRow trips={playback.trips}/>
       <GoalList goals={game.summer.goals} trips={playback.trips}/>
+      if compost_notice(playback.trips) is some(notice) {
+        <p class="obituaries"><b>"Obituaries: "</b>{notice}</p>
+      }
     </div>
     <Choices/>
   </dialog.Dialog>

@@ -1,4 +1,4 @@
-// The words of the Gazette's lead story, about the summer's most regifted vegetable.
+// The Gazette's words, most of which are about the summer's most regifted vegetable.
 import ../rules/harvest { Trip }
 import ../rules/households { Crop, Household }
 import ../rules/street { Street, address }
@@ -38,6 +38,17 @@ table likeness(passes: Int) -> Str {
   7..=9   => "a canoe"
   10..=14 => "a station wagon"
   else    => "a small blimp"
+}
+
+// Says where the dead ends were, which is what a player needs to know for the next try.
+pub fn compost_notice(trips: [Trip]) -> Text? {
+  var heaps = Map<(Int, Crop), Int>()
+  for trip in trips.filter(it => not it.found_kitchen()).sorted_by(it => it.last_stop()) {
+    heaps.get_or_insert((trip.last_stop(), trip.bed.crop), 0) += 1
+  }
+
+  if heaps.size == 0 { return none }
+  heaps.map((heap, count) => "{heap.1.counted(count)} at {address(heap.0)}").join(", ") + "."
 }
 
 pub data Entry { who: Text, what: Text }
