@@ -19,7 +19,7 @@ main {
 @media (max-width: 899px) {
   main {
     grid-template:
-      "masthead" "story" "board" "caption" minmax(58px, auto) "bench" "figures" "aims"
+      "masthead" "story" "caption" 62px "board" "bench" "figures" "aims"
       / minmax(0, 1fr);
     height: auto;
     padding: 10px;

@@ -51,3 +51,13 @@ test "a finger drags on a phone, and an interrupted touch moves nothing" {
   tab.finger_up()
   expect tab.is_visible("No. 9, pickler")
 }
+
+test "a piece that's dropped on the tray doesn't land on the street beneath it" {
+  tab = open_tab("/")
+  tab.resize(390, 700)
+  tab.finger_down("Pickler", 20.0, 10.0)
+  tab.finger_move("Pickler", 20.0, 70.0)
+  expect tab.count(css(".dragged")) == 1 and tab.count(css(".aimed")) == 0
+  tab.finger_up()
+  expect tab.texts(css(".left")) == ["1", "1"]
+}

@@ -7,7 +7,7 @@ test "the Gazette traces the most regifted vegetable" {
   tab = open_tab("/")
   harvest_first_summer(tab)
   tab.click("Results")
-  expect tab.texts(css("dialog h2")) == ["Otis the Zucchini Changes Hands 3 Times"]
+  expect tab.texts(css("dialog h2")) == ["Mildred the Zucchini Changes Hands 3 Times"]
   expect tab.has_text(css("hgroup"), "Finds a kitchen at No. 5, weighing 10 pounds.")
   expect tab.texts(css(".diary b"))
     == ["Keen gardener, No. 2", "Grump, No. 3", "Large family, No. 4", "Pickler, No. 5"]
@@ -32,7 +32,7 @@ test "it reports a sad end too, and offers another try" {
   tab.click("Results")
 
   // Neither the baker nor the sauce maker wants the family's cucumbers.
-  expect tab.texts(css("hgroup h2")) == ["Otis the Cucumber Changes Hands Twice"]
+  expect tab.texts(css("hgroup h2")) == ["Bertha the Cucumber Changes Hands Twice"]
   expect tab.texts(css("hgroup p")) == ["Laid to rest on the heap at No. 7"]
   expect tab.has_text(css(".diary"), "composted it after dark")
   expect tab.texts(css(".obituaries")) == [

@@ -9,7 +9,7 @@ const names: List<Text> = [
 ]
 
 // The same trip always gets the same name, so a friend who opens a link meets the same zucchini.
-fn name_of(trip: Trip) -> Text { names[trip.stops.sum() % names.size] }
+fn name_of(trip: Trip) -> Text { names[(trip.stops.sum() + trip.last_stop()) % names.size] }
 
 fn pounds_after(passes: Int) -> Int { 1 + passes * passes }
 

@@ -64,6 +64,9 @@ pub fn cancel() {
 pub fn is_real_click(event: PointerEvent) -> Bool { event.click_count == 0 or not @was_dragged }
 
 fn spot_under(at: Point) -> Spot? {
+  // On a phone, the tray floats over part of the street.
+  if at.y >= (try page.rect(".tray")).y { return none }
+
   board = try page.rect("#board")
   scale = screen.layout.size().x / board.width
   point = Point { x: (at.x - board.x) * scale, y: (at.y - board.y) * scale }

@@ -52,3 +52,7 @@
   filter: drop-shadow(0 8px 4px #3d302355);
   pointer-events: none;
 }
+
+@media (max-width: 899px) {
+  .advice p { font-size: 0.82rem }
+}
