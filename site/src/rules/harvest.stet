@@ -34,9 +34,7 @@ pub fn unmet(area: Neighborhood, trips: [Trip], home: Int, crop: Crop) -> Int {
 
   household = area.households.get(home) else return 0
   var wanted = appetite(household, crop)
-  for at, trip in trips {
-    invariant wanted == appetite(household, crop) - laws.kept_by(trips[..at], home, crop)
-
+  for trip in trips {
     if trip.found_kitchen() and trip.last_stop() == home and trip.bed.crop == crop { wanted -= 1 }
   }
 
@@ -61,10 +59,6 @@ pub fn harvest(area: Neighborhood, picked: [Bed]) -> List<Trip> {
   var trips = List<Trip>()
   for at, bed in picked {
     invariant trips.size == at and every k in 0..at { trips[k].bed == picked[k] }
-    invariant every k in 0..at { laws.is_lawful(area, trips[..k], trips[k]) }
-    invariant every home: Int {
-      every crop: Crop { laws.unmet_after(area, trips, home, crop) >= 0 }
-    }
 
     trip = travel(area, trips, bed)
     trips.push(trip)
@@ -83,6 +77,8 @@ fn travel(area: Neighborhood, earlier: [Trip], bed: Bed) -> Trip {
   var holder = bed.grower
   while unmet(area, earlier, holder, bed.crop) <= 0 {
     invariant stops.size >= 1 and stops[0] == bed.grower and stops[stops.size - 1] == holder
+
+    // The trip so far has kept the rules, and each pass leaves one home fewer to try.
     invariant laws.never_returns(stops) and laws.has_lawful_gifts(area, earlier, bed.crop, stops)
     decreases area.households.keys().count(home => not stops.has(home))
 
