@@ -37,6 +37,10 @@ test "stepping stones join neighbors, and a hose joins a plot to its home" {
   expect tab.count(css(".stones[d='M314.0 134.0 L494.0 134.0']")) == 1
   tab.click("The Great Glut")
   expect tab.attribute(css(".hose"), "d") == "M134.0 314.0 L134.0 134.0"
+
+  // Nobody can reach the other plot yet, so nothing grows there.
+  expect tab.count(css("[data-lot='7'] .ripening")) == 4
+  expect tab.count(css("[data-lot='18'] .ripening")) == 0
 }
 
 test "on a phone, the street runs down the page and fits it" {

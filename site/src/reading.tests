@@ -17,6 +17,9 @@ test "the Gazette traces the most regifted vegetable" {
   }
 
   expect tab.attribute(css(".stop", text: "D"), "transform") == "translate(872.0 108.0)"
+  expect tab.attribute(css("[data-stop='D']"), "transform") == "translate(828 160) scale(3.15)"
+  expect tab.texts(css(".diary li")).map(entry => entry.contains("“")) == [true, true, true, false]
+  expect tab.has_text(css(".diary li:last-child"), "Pickled it")
   expect tab.texts(css("dialog .tally li")) == ["10 eaten", "8 preserved", "0 composted"]
   expect tab.count(css(".obituaries")) == 0
 

@@ -89,3 +89,18 @@ test "a poor summer leaves compost heaps at the dead ends" {
   expect tab.texts(css("aside .goals b")) == ["Missed, with 9", "Missed, with 9", "Missed, with 0"]
   expect tab.count(css("#board .friendly")) == 2
 }
+
+test "a vegetable leaves its bed when it's picked, and is counted when it lands" {
+  tab = open_tab("/")
+  harvest_first_summer(tab)
+
+  // Everyone picks at once but the baker, whose tomato waits behind the pickler's.
+  expect tab.count(css("#board .ripening")) == 13 and tab.count(css(".traveler")) == 5
+  expect tab.count(css(".traveler .crop-zucchini")) == 2
+  expect tab.texts(css("[data-lot='2'] .appetite")) == ["1", "1"]
+
+  // The gardener and the family each keep the first of their own.
+  tab.type("Time of summer", "1")
+  expect tab.texts(css("[data-lot='2'] .appetite")) == ["✓", "1"]
+  expect tab.texts(css("aside .tally li")) == ["2 eaten", "0 preserved", "0 composted"]
+}

@@ -46,7 +46,13 @@ view Sighting(layout: Layout, trip: Trip, passes: Int) {
   x = center.x.clamp(22.0 * scale, layout.size().x - 22.0 * scale)
   y = min(center.y + 52.0, layout.size().y - 14.0 * scale)
 
-  <g transform="translate({x} {y}) scale({scale})"><Gift crop={trip.bed.crop} passes={passes}/></g>
+  <g
+    class="sighting"
+    data-stop={stop_letter(passes)}
+    transform="translate({x} {y}) scale({scale.to_fixed(2)})"
+  >
+    <Gift crop={trip.bed.crop} passes={passes}/>
+  </g>
 }
 
 // Stops have letters, since the houses already have numbers.
