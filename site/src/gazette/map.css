@@ -17,9 +17,9 @@
   .map { height: 100% }
 }
 
-/* The dashes march the way that the vegetable went. */
+/* The dashes march the way that the vegetable went, and then rest, to spare the battery. */
 @media (prefers-reduced-motion: no-preference) {
-  .leg { animation: march 0.9s linear infinite }
+  .leg { animation: march 0.9s linear 12 }
 }
 
 @keyframes march { to { stroke-dashoffset: -28 } }
