@@ -27,7 +27,11 @@ It's written in Stet, whose pages are experimental. It has only been tried in Ch
 - People give only what they can't use, and nobody keeps more than their appetite.
 - A vegetable is composted only if its holder doesn't want it and has nobody left to give it to.
 - Everything picked is counted exactly once, as eaten, preserved or composted.
-- No vegetable changed hands more often than the one that's chosen as the most regifted.
+- No vegetable changed hands more often than the one that's chosen as the most regifted. A tie goes
+  to a zucchini, and then to the first picked.
+- Two homes have a friendly path just when a gift passed between them on its way to a kitchen, and
+  its wear is the number of such gifts.
+- Each goal is met just when its wording says. The prize is for a zucchini that found a kitchen.
 - Every kind of household grows more of something than it can use.
 
 **Only tested:**
@@ -37,7 +41,7 @@ It's written in Stet, whose pages are experimental. It has only been tried in Ch
   crosses the lane. This is compared with a slower model on random streets.
 - What gets picked. The beds take turns, one vegetable at a time. A plot belongs to the nearest home
   that can reach it, or to the lowest number in a tie.
-- Friendly paths, goals, what may be placed where, and that all 24 ribbons can be won.
+- What may be placed where, and that all 24 ribbons can be won.
 - That the signs on screen agree with each giver's choice, although trips are shown overlapping.
 - All that the page draws and does, including the map, dragging, saving and links.
 

@@ -20,6 +20,13 @@ pub fn Goal.wording(self) -> Text {
 
 // The figure that the goal is about.
 pub fn Goal.measure(self, trips: [Trip]) -> Int {
+  claim match self {
+    :compost(_) => result == trips.count(trip => trip.fate == :composted)
+    :jars(_) => result == trips.count(trip => trip.fate == :preserved)
+    :paths(_) => result == friendly_paths(trips).size
+    :prize(_) => is_best_entry(trips, result)
+  }
+
   match self {
     :compost(_) => tally(trips).composted
     :jars(_) => tally(trips).preserved
@@ -31,7 +38,25 @@ pub fn Goal.measure(self, trips: [Trip]) -> Int {
   }
 }
 
+// The most passes of any zucchini that found a kitchen, or 0 if none did.
+pub spec fn is_best_entry(trips: [Trip], passes: Int) -> Bool {
+  (every trip in trips {
+    if is_entry(trip) { trip.stops.size - 1 <= passes }
+  }) and (passes == 0 or any trip in trips { is_entry(trip) and trip.stops.size - 1 == passes })
+}
+
+pub spec fn is_entry(trip: Trip) -> Bool { trip.bed.crop == :zucchini and trip.fate != :composted }
+
 pub fn Goal.is_met(self, trips: [Trip]) -> Bool {
+  // Each of these says what the goal's wording does.
+  claim result == match self {
+    :compost(at_most) => trips.count(trip => trip.fate == :composted) <= at_most
+    :jars(at_least) => trips.count(trip => trip.fate == :preserved) >= at_least
+    :paths(at_least) => friendly_paths(trips).size >= at_least
+    :prize(passes) => passes <= 0
+      or any trip in trips { is_entry(trip) and trip.stops.size > passes }
+  }
+
   match self {
     :compost(limit) => @measure(trips) <= limit
     :jars(target) | :paths(target) | :prize(target) => @measure(trips) >= target

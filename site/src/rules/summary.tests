@@ -22,6 +22,12 @@ test "a zucchini wins a tie against a tomato that was picked first" {
   expect most_regifted(harvest_of(street_of("P|G\n===\n.|.")))?.stops == [1, 0]
 }
 
+test "the first picked wins a tie between zucchini, or between other crops" {
+  expect most_regifted(harvest_of(street_of("U|U\n===\nU|U")))?.stops == [0, 1]
+  expect most_regifted(harvest_of(street_of("S|P\n===\n.|.")))?.bed.crop == :pumpkin
+  expect most_regifted(harvest_of(street_of("P|S\n===\n.|.")))?.bed.crop == :tomato
+}
+
 test "nothing is the most regifted if nothing was given" {
   expect most_regifted(harvest_of(street_of("G#P\n===\n.|."))) is none
 }
