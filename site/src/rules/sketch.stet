@@ -62,12 +62,9 @@ fn grid_of(lines: [Str]) -> Grid? {
   width = (try lines.first()).size
   if width % 2 == 0 or lines.size % 2 == 0 or lines.any(line => line.size != width) { return none }
   lane = try lines.find_where(line => line.has('='))
-  grid = Grid { columns: width / 2 + 1, rows: lines.size / 2 + 1, lane_row: lane / 2 + 1 }
-  if lane % 2 == 1 and 2 <= grid.columns <= max_columns and grid.rows <= max_rows {
-    grid
-  } else {
-    none
-  }
+  (columns, rows) = (width / 2 + 1, lines.size / 2 + 1)
+  if lane % 2 == 0 or columns < 2 or columns > max_columns or rows > max_rows { return none }
+  Grid { columns, rows, lane_row: lane / 2 + 1 }
 }
 
 // The line and column halfway between two lots.
