@@ -1,5 +1,6 @@
 // Who adjoins whom. People walk through gates, over lawns and plots, and can reach across one fence
 // on the way. Hedges, trees, ponds, the lane and other people's houses all stop them.
+import ./rights_of_way { adjoin, between, fences_on, is_clear, is_step, leads }
 import ./street { Edge, Street }
 
 // The lots on the way from one lot to another, including both.
@@ -9,6 +10,9 @@ type Walk { route: Route, fences: Int }
 
 // The shortest route to each lot that can be reached from this one.
 pub fn routes_from(street: Street, start: Int) -> Map<Int, Route> {
+  require street.lots.get(start) is some(:lawn | :plot(_) | :house(_))
+  claim every lot, route in result { lot != start and leads(street, route, start, lot) }
+
   var routes = Map<Int, Route>()
 
   // A lot may be worth visiting twice, since a longer way there may have saved its fence.
@@ -16,6 +20,10 @@ pub fn routes_from(street: Street, start: Int) -> Map<Int, Route> {
   var waiting = Deque<Walk>()
   waiting.push_back(Walk { route: [start], fences: 0 })
   while waiting.pop_front() is some(walk) {
+    invariant every it in waiting { may_go_on(street, start, it) }
+    invariant visited.has((start, 0)) and visited.has((start, 1))
+    invariant every lot, route in routes { lot != start and leads(street, route, start, lot) }
+
     for longer in extend(street, walk) {
       lot = longer.end()
       if visited.has((lot, longer.fences)) { continue }
@@ -30,8 +38,31 @@ pub fn routes_from(street: Street, start: Int) -> Map<Int, Route> {
 
 fn Walk.end(self) -> Int { @route[@route.size - 1] }
 
+spec fn is_sound(street: Street, start: Int, walk: Walk) -> Bool {
+  walk.route.size >= 1
+    and leads(street, walk.route, start, walk.end())
+    and is_clear(street, walk.end())
+    and walk.fences == fences_on(street, walk.route)
+}
+
+spec fn may_go_on(street: Street, start: Int, walk: Walk) -> Bool {
+  is_sound(street, start, walk) and (walk.route.size == 1 or not street.is_home(walk.end()))
+}
+
 // Each way that a walk can go on by one more lot.
 fn extend(street: Street, walk: Walk) -> List<Walk> {
+  proved require walk.route.size >= 1 and may_go_on(street, walk.route[0], walk)
+  claim every longer in result {
+    is_sound(street, walk.route[0], longer) and longer.route.size == walk.route.size + 1
+  }
+
+  claim every next: Int {
+    fences = walk.fences + Int(between(street, walk.end(), next) == :fence)
+    if is_step(street, walk.end(), next) and fences <= 1 {
+      any longer in result { longer.end() == next and longer.fences == fences }
+    }
+  }
+
   var walks = List<Walk>()
   for next in street.grid.around(walk.end()) {
     boundary = street.boundary(Edge(walk.end(), next))
@@ -45,6 +76,8 @@ fn extend(street: Street, walk: Walk) -> List<Walk> {
 
 // The homes that adjoin this one, lowest first. A lot that isn't a home has no neighbors.
 pub fn neighbors_of(street: Street, home: Int) -> List<Int> {
+  claim every other in result { adjoin(street, home, other) }
+
   if street.household(home) is none { return [] }
   routes = routes_from(street, home)
   street.homes().filter(other => routes.has(other))
