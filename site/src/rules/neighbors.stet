@@ -3,6 +3,8 @@
 import ./rights_of_way { adjoin, between, fences_on, is_clear, is_step, leads }
 import ./street { Edge, Street }
 
+part proofs/neighbors
+
 // The lots on the way from one lot to another, including both.
 pub type Route = List<Int>
 
@@ -13,41 +15,59 @@ pub fn routes_from(street: Street, start: Int) -> Map<Int, Route> {
   require street.lots.get(start) is some(:lawn | :plot(_) | :house(_))
   claim every lot, route in result { lot != start and leads(street, route, start, lot) }
 
+  // No lot is missed, and nor is a shorter way to one.
+  claim every lot: Int {
+    every route: Route {
+      if lot != start and leads(street, route, start, lot) {
+        result.has(lot) and result[lot].size <= route.size
+      }
+    }
+  }
+
   var routes = Map<Int, Route>()
 
   // A lot may be worth visiting twice, since a longer way there may have saved its fence.
   var visited = Set.of([(start, 0), (start, 1)])
   var waiting = Deque<Walk>()
   waiting.push_back(Walk { route: [start], fences: 0 })
+  spec var lengths = Lengths().with_entry((start, 0), 1)
   while waiting.pop_front() is some(walk) {
-    invariant every it in waiting { may_go_on(street, start, it) }
-    invariant visited.has((start, 0)) and visited.has((start, 1))
-    invariant every lot, route in routes { lot != start and leads(street, route, start, lot) }
+    invariant is_all_sound(street, start, routes, waiting.items())
+    invariant records_agree(start, lengths, visited, routes)
+    invariant is_shortest_first(waiting.items(), lengths)
+    invariant is_explored_but_for(street, start, lengths, waiting.items())
 
-    for longer in extend(street, walk) {
+    onward = extend(street, walk)
+    for at, longer in onward {
+      invariant is_all_sound(street, start, routes, waiting.items())
+      invariant records_agree(start, lengths, visited, routes)
+
+      // Until every step from it has been tried, this walk is as good as still at the front.
+      invariant is_shortest_first([walk] + waiting.items(), lengths)
+      invariant is_explored_but_for(street, start, lengths, [walk] + waiting.items())
+      invariant every tried in onward[..at] {
+        is_matched(lengths, tried.end(), tried.fences, walk.route.size + 1)
+      }
+
       lot = longer.end()
       if visited.has((lot, longer.fences)) { continue }
+      proof one_more_visit(street, start, lengths, walk, waiting.items(), longer)
+      prove if routes.get(lot) is some(route) { route.size <= longer.route.size }
+      spec lengths = lengths.with_entry((lot, longer.fences), longer.route.size)
+
       visited.add((lot, longer.fences))
       if not routes.has(lot) { routes[lot] = longer.route }
       if street.household(lot) is none { waiting.push_back(longer) }
     }
+
+    proof one_walk_fewer(street, start, lengths, walk, waiting.items())
   }
 
+  proof no_route_is_missed(street, start, lengths)
   routes
 }
 
 fn Walk.end(self) -> Int { @route[@route.size - 1] }
-
-spec fn is_sound(street: Street, start: Int, walk: Walk) -> Bool {
-  walk.route.size >= 1
-    and leads(street, walk.route, start, walk.end())
-    and is_clear(street, walk.end())
-    and walk.fences == fences_on(street, walk.route)
-}
-
-spec fn may_go_on(street: Street, start: Int, walk: Walk) -> Bool {
-  is_sound(street, start, walk) and (walk.route.size == 1 or not street.is_home(walk.end()))
-}
 
 // Each way that a walk can go on by one more lot.
 fn extend(street: Street, walk: Walk) -> List<Walk> {
@@ -76,7 +96,7 @@ fn extend(street: Street, walk: Walk) -> List<Walk> {
 
 // The homes that adjoin this one, lowest first. A lot that isn't a home has no neighbors.
 pub fn neighbors_of(street: Street, home: Int) -> List<Int> {
-  claim every other in result { adjoin(street, home, other) }
+  claim every other: Int { result.has(other) == adjoin(street, home, other) }
 
   if street.household(home) is none { return [] }
   routes = routes_from(street, home)
