@@ -32,13 +32,13 @@ It's written in Stet, whose pages are experimental. It has only been tried in Ch
 - Two homes have a friendly path just when a gift passed between them on its way to a kitchen, and
   its wear is the number of such gifts.
 - Each goal is met just when its wording says. The prize is for a zucchini that found a kitchen.
+- Two homes adjoin just when there's a way between them with at most one fence, going through gates
+  and over lawns and plots. Hedges, trees, ponds, houses and the lane are in the way, though a gate
+  crosses the lane. Adjoining is mutual, and each pair has a shortest route for its gifts.
 - Every kind of household grows more of something than it can use.
 
 **Only tested:**
 
-- Who adjoins whom. Two homes do if there's at most one fence between them, going through gates and
-  over lawns and plots. Hedges, trees, ponds, houses and the lane are in the way, though a gate
-  crosses the lane. This is compared with a slower model on random streets.
 - What gets picked. The beds take turns, one vegetable at a time. A plot belongs to the nearest home
   that can reach it, or to the lowest number in a tie.
 - What may be placed where, and that all 24 ribbons can be won.

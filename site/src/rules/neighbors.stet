@@ -1,6 +1,9 @@
 // Who adjoins whom. People walk through gates, over lawns and plots, and can reach across one fence
 // on the way. Hedges, trees, ponds, the lane and other people's houses all stop them.
-import ./rights_of_way { adjoin, between, fences_on, is_clear, is_step, leads }
+import ./rights_of_way {
+  adjoin, adjoining_is_mutual, between, fences_on, is_clear, is_shortest, is_step, leads,
+  routes_go_both_ways,
+}
 import ./street { Edge, Street }
 
 part proofs/neighbors
@@ -107,9 +110,27 @@ pub fn neighbors_of(street: Street, home: Int) -> List<Int> {
 pub type Links = Map<(Int, Int), Route>
 
 pub fn links(street: Street) -> Links {
+  claim every pair, route in result { is_link(street, pair, route) }
+  claim every low: Int {
+    every high: Int {
+      if low < high and adjoin(street, low, high) { result.has((low, high)) }
+    }
+  }
+
   var found: Links = Map()
-  for home in street.homes() {
-    for other, route in routes_from(street, home) {
+  homes = street.homes()
+  for at, home in homes {
+    invariant every pair, route in found { is_link(street, pair, route) }
+    invariant has_links_of(street, homes[..at], found)
+
+    routes = routes_from(street, home)
+    for other, route in routes {
+      invariant every pair, kept in found { is_link(street, pair, kept) }
+      invariant has_links_of(street, homes[..at], found)
+      invariant every high: Int {
+        if home < high and adjoin(street, home, high) { found.has((home, high)) or _rest.has(high) }
+      }
+
       if home < other and street.household(other) is not none { found[(home, other)] = route }
     }
   }
@@ -117,8 +138,29 @@ pub fn links(street: Street) -> Links {
   found
 }
 
+pub spec fn is_link(street: Street, pair: (Int, Int), route: Route) -> Bool {
+  opaque
+
+  (low, high) = pair
+  low < high and adjoin(street, low, high) and is_shortest(street, route, low, high)
+}
+
 // Two neighbors use the same route in both directions, so that they wear a single path.
 pub fn route_between(all: Links, from: Int, to: Int) -> Route {
   route = all.get((min(from, to), max(from, to))) else panic("those homes don't adjoin")
   if from < to { route } else { route.reversed() }
+}
+
+// A gift between any two neighbors has a route to be drawn along, in whichever direction it goes.
+pub proof fn every_gift_has_a_route(street: Street, giver: Int, taker: Int) {
+  require adjoin(street, giver, taker)
+  claim if links(street) returns all {
+    route_between(all, giver, taker) returns _
+      and leads(street, route_between(all, giver, taker), giver, taker)
+  }
+
+  adjoining_is_mutual(street, giver, taker)
+  if links(street) returns all and taker < giver {
+    routes_go_both_ways(street, all[(taker, giver)], taker, giver)
+  }
 }

@@ -52,3 +52,32 @@ pub spec fn between(street: Street, one: Int, other: Int) -> Boundary {
     if one < other { Edge { low: one, high: other } } else { Edge { low: other, high: one } }
   )
 }
+
+// Whoever can give to a neighbor can be given to by them, and the way back is the same route.
+pub proof fn routes_go_both_ways(street: Street, route: List<Int>, from: Int, to: Int) {
+  require leads(street, route, from, to)
+  claim leads(street, route.reversed(), to, from)
+
+  same_fences_backward(street, route, route.reversed())
+}
+
+pub proof fn adjoining_is_mutual(street: Street, home: Int, other: Int) {
+  require adjoin(street, home, other)
+  claim adjoin(street, other, home)
+
+  prove every route: List<Int> {
+    if leads(street, route, home, other) { can_reach(street, other, home) }
+  } by {
+    routes_go_both_ways(street, route, home, other)
+  }
+}
+
+proof fn same_fences_backward(street: Street, route: [Int], back: [Int]) {
+  require back.size == route.size and every i, lot in back { lot == route[route.size - 1 - i] }
+  claim fences_on(street, back) == fences_on(street, route)
+
+  prove every n in 1..=route.size {
+    fences_on(street, back[..n]) + fences_on(street, route[..route.size + 1 - n])
+      == fences_on(street, route)
+  }
+}

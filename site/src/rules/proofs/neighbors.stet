@@ -150,3 +150,12 @@ proof fn keeps_up_with(street: Street, start: Int, lengths: Lengths, route: [Int
     keeps_up_with(street, start, lengths, route[..last], route[last - 1])
   }
 }
+
+// How far `links` has got.
+spec fn has_links_of(street: Street, homes: [Int], found: Links) -> Bool {
+  every low in homes {
+    every high: Int {
+      if low < high and adjoin(street, low, high) { found.has((low, high)) }
+    }
+  }
+}
