@@ -1,6 +1,7 @@
 // What a street grows. Each home has a bed of its own, and each plot is one more.
 import ./households { Crop }
-import ./neighbors { routes_from }
+import ./neighbors { Route, routes_from }
+import ./rights_of_way { can_reach, leads }
 import ./street { Street }
 
 pub const plot_yield = 4
@@ -10,14 +11,57 @@ pub data Bed { lot: Int, grower: Int, crop: Crop, yield: Int }
 
 // A plot is tended by the nearest home that can reach it, and a tie goes to the lower number.
 pub fn tender_of(street: Street, plot: Int) -> Int? {
+  claim match result {
+    some(home) => is_nearest(street, plot, home)
+    none => every home: Int { not (street.is_home(home) and can_reach(street, plot, home)) }
+  }
+
   routes = routes_from(street, plot)
-  street.homes().filter(home => routes.has(home)).min_by(home => (routes[home].size, home))
+  within_reach = street.homes().filter(home => routes.has(home))
+  nearest = try within_reach.min_by(home => (routes[home].size, home))
+  prove every home: Int {
+    within_reach.has(home) == (street.is_home(home) and routes.has(home))
+  }
+
+  prove is_best_route(street, plot, nearest, routes[nearest])
+  nearest
+}
+
+pub spec fn is_nearest(street: Street, plot: Int, home: Int) -> Bool {
+  street.is_home(home) and any route: Route { is_best_route(street, plot, home, route) }
+}
+
+// This route to a home beats every route from the plot to another.
+pub spec fn is_best_route(street: Street, plot: Int, home: Int, route: Route) -> Bool {
+  leads(street, route, plot, home) and every rival: Int {
+    every other: Route {
+      if rival != plot and street.is_home(rival) and leads(street, other, plot, rival) {
+        route.size < other.size or (route.size == other.size and home <= rival)
+      }
+    }
+  }
+}
+
+pub spec fn grows_on(street: Street, bed: Bed) -> Bool {
+  match street.lots.get(bed.lot) {
+    some(:house(household)) =>
+      bed.grower == bed.lot and bed.crop == household.grows and bed.yield == household.yield
+    some(:plot(crop)) =>
+      is_nearest(street, bed.lot, bed.grower) and bed.crop == crop and bed.yield == plot_yield
+    else => false
+  }
 }
 
 // A plot that nobody can reach yields nothing, and is left out.
 pub fn beds_of(street: Street) -> List<Bed> {
+  claim every bed: Bed { result.has(bed) == grows_on(street, bed) }
+  claim is_in_street_order(result)
+
   var beds = List<Bed>()
   for lot, content in street.lots {
+    invariant every bed: Bed { beds.has(bed) == (bed.lot < lot and grows_on(street, bed)) }
+    invariant is_in_street_order(beds)
+
     if content is :house(household) {
       beds.push(Bed { lot, grower: lot, crop: household.grows, yield: household.yield })
     }
@@ -30,13 +74,38 @@ pub fn beds_of(street: Street) -> List<Bed> {
   beds
 }
 
+pub spec fn is_in_street_order(beds: [Bed]) -> Bool {
+  every later in 0..beds.size {
+    every sooner in 0..later { beds[sooner].lot < beds[later].lot }
+  }
+}
+
 // The bed of each vegetable, in the order that they ripen. The beds take turns, one vegetable at a
 // time, so that the end of the street doesn't find every kitchen full.
 pub fn ripening_order(beds: [Bed]) -> List<Bed> {
+  proved require is_in_street_order(beds)
+  claim every bed: Bed {
+    pickings(result, bed) == if beds.has(bed) { max(bed.yield, 0) } else { 0 }
+  }
+
   var order = List<Bed>()
   for round in 0..(beds.map(bed => bed.yield).max() else 0) {
+    invariant every bed: Bed {
+      pickings(order, bed) == if beds.has(bed) { bed.yield.clamp(0, round) } else { 0 }
+    }
+
+    proof one_of_each(beds, round)
     order.append(beds.filter(bed => bed.yield > round))
   }
 
   order
+}
+
+pub spec fn pickings(picked: [Bed], bed: Bed) -> Int { picked.count(it => it == bed) }
+
+proof fn one_of_each(beds: [Bed], round: Int) {
+  require is_in_street_order(beds)
+  claim every bed: Bed {
+    pickings(beds.filter(it => it.yield > round), bed) == Int(beds.has(bed) and bed.yield > round)
+  }
 }
