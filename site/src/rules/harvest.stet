@@ -1,9 +1,10 @@
 // The harvest. Each vegetable goes from hand to hand until someone wants it, or until there's
 // nobody left to give it to. Its trip is over before the next one is picked.
-import ./beds { Bed, beds_of, ripening_order }
+import ./beds { Bed, beds_of, grows_on, ripening_order }
 import ./households { Crop, Household, appetite }
 import ./laws
 import ./neighbors { neighbors_of }
+import ./rights_of_way { adjoin }
 import ./street { Street }
 
 pub type Fate = eaten | preserved | composted
@@ -19,10 +20,32 @@ pub fn Trip.found_kitchen(self) -> Bool { @fate != :composted }
 pub data Neighborhood { households: Map<Int, Household>, adjoining: Set<(Int, Int)> }
 
 pub fn Neighborhood.new(street: Street) -> Neighborhood {
+  claim laws.describes(result, street)
+
   var area = Neighborhood { households: Map(), adjoining: Set() }
   for home in 0..street.lots.size {
+    invariant every lot: Int {
+      area.households.get(lot) == if lot < home { laws.resident(street, lot) } else { none }
+    }
+
+    invariant every pair: (Int, Int) {
+      area.adjoining.has(pair) == (pair.0 < home and adjoin(street, pair.0, pair.1))
+    }
+
     area.households[home] = street.household(home) else continue
-    for other in neighbors_of(street, home) { area.adjoining.add((home, other)) }
+    neighbors = neighbors_of(street, home)
+    for at, other in neighbors {
+      invariant every pair: (Int, Int) {
+        area.adjoining.has(pair)
+          == if pair.0 == home {
+            neighbors[..at].has(pair.1)
+          } else {
+            pair.0 < home and adjoin(street, pair.0, pair.1)
+          }
+      }
+
+      area.adjoining.add((home, other))
+    }
   }
 
   area
@@ -41,7 +64,23 @@ pub fn unmet(area: Neighborhood, trips: [Trip], home: Int, crop: Crop) -> Int {
   wanted
 }
 
+// This is the harvest that the page shows.
 pub fn harvest_of(street: Street) -> List<Trip> {
+  // Each bed's whole yield makes a trip, and nothing else does.
+  claim every bed: Bed {
+    result.count(trip => trip.bed == bed) == if grows_on(street, bed) { bed.yield } else { 0 }
+  }
+
+  // The rules of giving are kept among the street's own households and neighbors.
+  claim any area: Neighborhood { laws.describes(area, street) and laws.are_kept(area, result) }
+
+  // Whatever those rules say, a vegetable never jumps a hedge or comes back.
+  claim every trip in result {
+    street.is_home(trip.stops[0])
+      and laws.never_returns(trip.stops)
+      and every i in 1..trip.stops.size { adjoin(street, trip.stops[i - 1], trip.stops[i]) }
+  }
+
   harvest(Neighborhood(street), ripening_order(beds_of(street)))
 }
 

@@ -1,7 +1,26 @@
-// The rules of giving, which `harvest` is proved to keep. None of this runs. It's worded from the
-// trips alone, so that it shares no bookkeeping with the code that it judges.
+// The rules of giving, which `harvest_of` is proved to keep. None of this runs. It's worded from
+// the trips alone, so that it shares no bookkeeping with the code that it judges.
 import ./harvest { Neighborhood, Trip }
-import ./households { Crop, appetite }
+import ./households { Crop, Household, appetite }
+import ./rights_of_way { adjoin }
+import ./street { Street }
+
+// A neighborhood has just the street's households, and just the pairs of them that adjoin.
+pub spec fn describes(area: Neighborhood, street: Street) -> Bool {
+  (every lot: Int { area.households.get(lot) == resident(street, lot) })
+    and every pair: (Int, Int) { area.adjoining.has(pair) == adjoin(street, pair.0, pair.1) }
+}
+
+pub spec fn resident(street: Street, lot: Int) -> Household? {
+  if street.lots.get(lot) is some(:house(household)) { household } else { none }
+}
+
+// Every trip is lawful, and nobody is left holding more than they can use.
+pub spec fn are_kept(area: Neighborhood, trips: [Trip]) -> Bool {
+  (every k in 0..trips.size { is_lawful(area, trips[..k], trips[k]) }) and every home: Int {
+    every crop: Crop { unmet_after(area, trips, home, crop) >= 0 }
+  }
+}
 
 // How many more of a crop a home could use, once these trips are over.
 pub spec fn unmet_after(area: Neighborhood, trips: [Trip], home: Int, crop: Crop) -> Int {
