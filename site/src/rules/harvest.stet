@@ -81,6 +81,10 @@ pub fn harvest_of(street: Street) -> List<Trip> {
       and every i in 1..trip.stops.size { adjoin(street, trip.stops[i - 1], trip.stops[i]) }
   }
 
+  // So these hold of every street, and not only of those where the harvest finishes.
+  claim terminates
+  claim never panics
+
   harvest(Neighborhood(street), ripening_order(beds_of(street)))
 }
 

@@ -27,6 +27,9 @@ pub fn routes_from(street: Street, start: Int) -> Map<Int, Route> {
     }
   }
 
+  claim terminates
+  claim never panics
+
   var routes = Map<Int, Route>()
 
   // A lot may be worth visiting twice, since a longer way there may have saved its fence.
@@ -39,11 +42,14 @@ pub fn routes_from(street: Street, start: Int) -> Map<Int, Route> {
     invariant records_agree(start, lengths, visited, routes)
     invariant is_shortest_first(waiting.items(), lengths)
     invariant is_explored_but_for(street, start, lengths, waiting.items())
+    decreases waiting.size + visits_left(street, visited)
 
+    spec work_left = waiting.size + visits_left(street, visited)
     onward = extend(street, walk)
     for at, longer in onward {
       invariant is_all_sound(street, start, routes, waiting.items())
       invariant records_agree(start, lengths, visited, routes)
+      invariant waiting.size + visits_left(street, visited) <= work_left
 
       // Until every step from it has been tried, this walk is as good as still at the front.
       invariant is_shortest_first([walk] + waiting.items(), lengths)
@@ -58,7 +64,9 @@ pub fn routes_from(street: Street, start: Int) -> Map<Int, Route> {
       prove if routes.get(lot) is some(route) { route.size <= longer.route.size }
       spec lengths = lengths.with_entry((lot, longer.fences), longer.route.size)
 
+      spec visited_before = visited
       visited.add((lot, longer.fences))
+      proof one_visit_fewer(street, visited_before, visited, (lot, longer.fences))
       if not routes.has(lot) { routes[lot] = longer.route }
       if street.household(lot) is none { waiting.push_back(longer) }
     }

@@ -151,6 +151,36 @@ proof fn keeps_up_with(street: Street, start: Int, lengths: Lengths, route: [Int
   }
 }
 
+// The search ends, since a lot has only two visits to be made.
+spec fn visits_left(street: Street, visited: Set<(Int, Int)>) -> Int {
+  opaque
+
+  claim result >= 0
+
+  lots = range_list(0, street.lots.size)
+  lots.count(lot => not visited.has((lot, 0))) + lots.count(lot => not visited.has((lot, 1)))
+}
+
+proof fn one_visit_fewer(
+  street: Street,
+  sooner: Set<(Int, Int)>,
+  later: Set<(Int, Int)>,
+  made: (Int, Int),
+) {
+  require 0 <= made.0 < street.lots.size and 0 <= made.1 <= 1 and not sooner.has(made)
+  require every visit: (Int, Int) { later.has(visit) == (sooner.has(visit) or visit == made) }
+  claim visits_left(street, later) < visits_left(street, sooner)
+
+  lots = range_list(0, street.lots.size)
+  if made.1 == 0 {
+    count_differs_at(lots, made.0, lot => not sooner.has((lot, 0)), lot => not later.has((lot, 0)))
+    count_same(lots, lot => not sooner.has((lot, 1)), lot => not later.has((lot, 1)))
+  } else {
+    count_same(lots, lot => not sooner.has((lot, 0)), lot => not later.has((lot, 0)))
+    count_differs_at(lots, made.0, lot => not sooner.has((lot, 1)), lot => not later.has((lot, 1)))
+  }
+}
+
 // How far `links` has got.
 spec fn has_links_of(street: Street, homes: [Int], found: Links) -> Bool {
   every low in homes {
