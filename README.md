@@ -27,7 +27,7 @@ It's written in Stet, whose pages are experimental. It has only been tried in Ch
 - People give only what they can't use, and nobody keeps more than their appetite.
 - A vegetable is composted only if its holder doesn't want it and has nobody left to give it to.
 - Each bed's whole yield is picked just once, and nothing else is. A plot belongs to the nearest
-  home that can reach it, or to the lowest number in a tie.
+  home that can reach it, or to the lowest number in a tie. The beds take turns.
 - Everything picked is counted exactly once, as eaten, preserved or composted.
 - No vegetable changed hands more often than the one that's chosen as the most regifted. A tie goes
   to a zucchini, and then to the first picked.
@@ -41,7 +41,6 @@ It's written in Stet, whose pages are experimental. It has only been tried in Ch
 
 **Only tested:**
 
-- That the beds take turns, one vegetable at a time.
 - What may be placed where, and that all 24 ribbons can be won.
 - That the signs on screen agree with each giver's choice, although trips are shown overlapping.
 - All that the page draws and does, including the map, dragging, saving and links.

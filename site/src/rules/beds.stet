@@ -88,13 +88,18 @@ pub fn ripening_order(beds: [Bed]) -> List<Bed> {
     pickings(result, bed) == if beds.has(bed) { max(bed.yield, 0) } else { 0 }
   }
 
+  claim takes_turns(result)
+
   var order = List<Bed>()
   for round in 0..(beds.map(bed => bed.yield).max() else 0) {
     invariant every bed: Bed {
       pickings(order, bed) == if beds.has(bed) { bed.yield.clamp(0, round) } else { 0 }
     }
 
+    invariant takes_turns(order) and every k in 0..order.size { round_of(order, k) < round }
+
     proof one_of_each(beds, round)
+    proof one_more_round(order, beds.filter(bed => bed.yield > round), round)
     order.append(beds.filter(bed => bed.yield > round))
   }
 
@@ -102,6 +107,35 @@ pub fn ripening_order(beds: [Bed]) -> List<Bed> {
 }
 
 pub spec fn pickings(picked: [Bed], bed: Bed) -> Int { picked.count(it => it == bed) }
+
+// No bed gives its second vegetable until all have given their first, and so on. Each round goes
+// from the lowest lot to the highest.
+pub spec fn takes_turns(picked: [Bed]) -> Bool {
+  every k in 1..picked.size {
+    (last_round, round) = (round_of(picked, k - 1), round_of(picked, k))
+    last_round < round or (last_round == round and picked[k - 1].lot < picked[k].lot)
+  }
+}
+
+// How many its bed had given before this vegetable.
+pub spec fn round_of(picked: [Bed], k: Int) -> Int {
+  opaque
+
+  bed = picked.get(k) else return 0
+  pickings(picked[..k], bed)
+}
+
+proof fn one_more_round(order: [Bed], ripe: [Bed], round: Int) {
+  require takes_turns(order) and every k in 0..order.size { round_of(order, k) < round }
+  require is_in_street_order(ripe) and every bed in ripe { pickings(order, bed) == round }
+  claim takes_turns(order + ripe)
+  claim every k in 0..order.size + ripe.size { round_of(order + ripe, k) <= round }
+
+  prove every k in 0..order.size { round_of(order + ripe, k) == round_of(order, k) }
+  prove every k in order.size..order.size + ripe.size { round_of(order + ripe, k) == round } by {
+    prove pickings(ripe[..k - order.size], ripe[k - order.size]) == 0
+  }
+}
 
 proof fn one_of_each(beds: [Bed], round: Int) {
   require is_in_street_order(beds)

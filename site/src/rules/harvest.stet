@@ -1,6 +1,6 @@
 // The harvest. Each vegetable goes from hand to hand until someone wants it, or until there's
 // nobody left to give it to. Its trip is over before the next one is picked.
-import ./beds { Bed, beds_of, grows_on, ripening_order }
+import ./beds { Bed, beds_of, grows_on, ripening_order, takes_turns }
 import ./households { Crop, Household, appetite }
 import ./laws
 import ./neighbors { neighbors_of }
@@ -70,6 +70,8 @@ pub fn harvest_of(street: Street) -> List<Trip> {
   claim every bed: Bed {
     result.count(trip => trip.bed == bed) == if grows_on(street, bed) { bed.yield } else { 0 }
   }
+
+  claim takes_turns(result.map(trip => trip.bed))
 
   // The rules of giving are kept among the street's own households and neighbors.
   claim any area: Neighborhood { laws.describes(area, street) and laws.are_kept(area, result) }
