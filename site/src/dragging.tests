@@ -61,3 +61,16 @@ test "a piece that's dropped on the tray doesn't land on the street beneath it" 
   tab.finger_up()
   expect tab.texts(css(".left")) == ["1", "1"]
 }
+
+test "a press doesn't drag a piece that the keyboard has since moved" {
+  tab = open_tab("/")
+  tab.click("Your Own Street")
+  tab.click("No. 8, sauce maker")
+  tab.hover("No. 9, baker")
+  tab.pointer_down()
+  tab.press("enter")
+  expect tab.is_visible("No. 8, baker") and tab.is_visible("No. 9, sauce maker")
+  tab.point_at(css("#board > svg"), 100.0, 100.0)
+  tab.pointer_up()
+  expect tab.is_visible("No. 9, sauce maker") and tab.is_visible("No. 1, lawn")
+}

@@ -13,6 +13,7 @@ pub table Refusal | message: Str {
   needs_edge      | "Gates and hedges go between two lots."
   hedge_on_lane   | "A hedge would block the traffic. Nobody can reach across the lane anyway."
   was_here        | "That was here first, and it's staying."
+  has_moved       | "That piece isn't there any more."
   none_left       | "You have no more of those."
 }
 
@@ -44,6 +45,7 @@ pub fn Kit.put(self, street: Street, held: Held, spot: Spot) -> Street {
   @check_fit(held.piece, spot)
   var changed = street
   if held.from is some(from) {
+    if piece_at(street, from) != held.piece { fail Refusal.has_moved }
     if @is_fixed(from) { fail Refusal.was_here }
     if displaced is some(other) { @check_fit(other, from) }
     set_piece(edit changed, from, displaced)

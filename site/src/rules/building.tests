@@ -36,6 +36,12 @@ test "each mistake has its own refusal" {
   expect kit.put(street, gate_on_lane, :edge(Edge(1, 2))) fails Refusal.hedge_on_lane
 }
 
+test "a piece can't be moved from where it no longer is" {
+  street = street_of("G#P|.\n=====\n*|.|.")
+  held = Held { piece: baker, from: Spot.lot(each(1, 2)) }
+  expect small_kit().put(street, held, :lot(4)) fails Refusal.has_moved
+}
+
 test "a kit doesn't allow a street that has been tampered with" {
   expect not small_kit().allows(
     street_of(

@@ -34,6 +34,12 @@ pub fn follow(event: PointerEvent) {
   if gripped.pointer_id != event.id { return }
   if @pointer is none {
     if gripped.origin.distance(position(event)) < slack { return }
+
+    // The keyboard may have moved the piece since it was pressed.
+    if gripped.piece.from is some(from) and hand.movable_at(from) != gripped.piece {
+      return cancel()
+    }
+
     hand.pick_up(gripped.piece)
     @was_dragged = true
   }
