@@ -9,6 +9,8 @@ pub const all_pieces: List<Piece> = Household.all.map(it => Piece.house(it))
   + Crop.all.map(it => Piece.plot(it))
   + [Piece.gate, Piece.hedge]
 
+claim every piece: Piece { all_pieces.has(piece) }
+
 pub fn Piece.title(self) -> Text {
   match self {
     :house(household) => household.title
@@ -20,7 +22,16 @@ pub fn Piece.title(self) -> Text {
 
 pub fn Piece.goes_on_edge(self) -> Bool { self is :gate | :hedge }
 
+pub spec fn is_on(grid: Grid, spot: Spot) -> Bool {
+  match spot {
+    :lot(lot) => grid.has_lot(lot)
+    :edge(edge) => grid.has_edge(edge)
+  }
+}
+
 pub fn spots_of(grid: Grid) -> List<Spot> {
+  claim every spot: Spot { result.has(spot) == is_on(grid, spot) }
+
   List.filled_by(grid.size(), lot => Spot.lot(lot)) + grid.edges().map(edge => Spot.edge(edge))
 }
 
@@ -40,11 +51,25 @@ pub fn piece_at(street: Street, spot: Spot) -> Piece? {
 }
 
 pub fn count_of(street: Street, piece: Piece) -> Int {
-  spots_of(street.grid).count(spot => piece_at(street, spot) == piece)
+  match piece {
+    :house(household) => street.lots.count(lot => lot == :house(household))
+    :plot(crop) => street.lots.count(lot => lot == :plot(crop))
+    :gate => street.count_built(:gate)
+    :hedge => street.count_built(:hedge)
+  }
 }
 
 // Replaces what's on a spot. The piece has to be of a kind that goes there.
 pub fn set_piece(edit street: Street, spot: Spot, piece: Piece?) {
+  proved require is_on(street.grid, spot)
+  claim street.grid == old street.grid and piece_at(street, spot) == piece
+  claim every other: Spot { other == spot or is_unchanged(old street, street, other) }
+  claim if spot is :lot(lot) and piece is none { street.lots[lot] == :lawn }
+  claim every kind: Piece {
+    count_of(street, kind) - count_of(old street, kind)
+      == Int(piece == kind) - Int(piece_at(old street, spot) == kind)
+  }
+
   match (spot, piece) {
     (:lot(lot), none) => street.set_lot(lot, :lawn)
     (:lot(lot), some(:house(household))) => street.set_lot(lot, :house(household))
@@ -53,5 +78,12 @@ pub fn set_piece(edit street: Street, spot: Spot, piece: Piece?) {
     (:edge(edge), some(:gate)) => street.add_gate(edge)
     (:edge(edge), some(:hedge)) => street.add_hedge(edge)
     else => panic("that piece doesn't go on that kind of spot")
+  }
+}
+
+pub spec fn is_unchanged(was: Street, now: Street, spot: Spot) -> Bool {
+  match spot {
+    :lot(lot) => now.lots.get(lot) == was.lots.get(lot)
+    :edge(edge) => now.boundary(edge) == was.boundary(edge)
   }
 }

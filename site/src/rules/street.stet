@@ -87,6 +87,7 @@ pub type Street {
   built: Map<Edge, Boundary> = Map(),
 }
   claim @lots.size == @grid.columns * @grid.rows
+  claim every edge, _ in @built { @grid.has_edge(edge) }
   // A gate is all that can be built on the lane.
   claim every edge, boundary in @built {
     boundary == :gate or (boundary == :hedge and not @grid.crosses_lane(edge))
@@ -116,10 +117,18 @@ pub fn Street.boundary(self, edge: Edge) -> Boundary {
   @built.get(edge) else if @grid.crosses_lane(edge) { :lane } else { :fence }
 }
 
+pub fn Street.count_built(self, kind: Boundary) -> Int { @built.values().count(it => it == kind) }
+
 pub fn Street.set_lot(edit self, lot: Int, content: Lot) { @lots[lot] = content }
-pub fn Street.add_gate(edit self, edge: Edge) { @built[edge] = :gate }
+
+pub fn Street.add_gate(edit self, edge: Edge) {
+  proved require @grid.has_edge(edge)
+
+  @built[edge] = :gate
+}
 
 pub fn Street.add_hedge(edit self, edge: Edge) {
+  proved require @grid.has_edge(edge)
   require not @grid.crosses_lane(edge)
 
   @built[edge] = :hedge
