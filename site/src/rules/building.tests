@@ -1,3 +1,4 @@
+import ./almanac { summers }
 import ./sketch { street_of, write }
 import ./street { Edge }
 
@@ -59,25 +60,69 @@ test "a kit doesn't allow a street that has been tampered with" {
 
 type Step = add(piece: u8, to: u8) | move(from: u8, to: u8) | remove(from: u8)
 
-test "no run of steps leads to a street that the kit doesn't allow" (steps: List<Step>) {
-  kit = small_kit()
-  spots = spots_of(kit.bare.grid)
-  var street = kit.bare
-  for step in steps {
-    (held, to) = match step {
-      :add(piece, to) => (Held { piece: all_pieces[Int(piece) % all_pieces.size] }, to)
-      :move(from, to) => {
-        spot = spots[Int(from) % spots.size]
-        (Held { piece: piece_at(street, spot) else continue, from: spot }, to)
-      }
-      :remove(from) => {
-        street = kit.remove(street, spots[Int(from) % spots.size])
-        continue
-      }
-    }
+// A plain model, in which each piece is either in the tray or on one spot.
+data Model { tray: List<Piece>, placed: Map<Spot, Piece> = Map() }
 
-    street = kit.put(street, held, spots[Int(to) % spots.size]) catch _ { continue }
+fn Model.put(edit self, held: Held, to: Spot) {
+  if held.from == to { return }
+  if held.from is some(from) {
+    _ = @placed.swap_remove(from)
+    if @placed.get(to) is some(other) { @placed[from] = other }
+  } else {
+    @remove(to)
+    _ = @tray.remove(@tray.find(held.piece) else panic("that piece wasn't in the tray"))
   }
 
-  expect kit.allows(street)
+  @placed[to] = held.piece
+}
+
+fn Model.remove(edit self, spot: Spot) {
+  if @placed.swap_remove(spot) is some(piece) { @tray.push(piece) }
+}
+
+// An even choice is among the likely ones, or on a large street most steps would do nothing.
+fn choose<T: Copy>(choice: u8, likely: [T], all: [T]) -> T {
+  among = if choice % 2 == 0 and not likely.is_empty() { likely } else { all }
+  among[Int(choice / 2) % among.size]
+}
+
+test "after each step with any kit, every piece is where a plain model has it" (steps: List<Step>) {
+  kits = [small_kit()] + summers.map(summer => summer.kit)
+  for kit in kits {
+    spots = spots_of(kit.bare.grid)
+    var street = copy kit.bare, model = Model { tray: kit.tray }
+    for spot in spots { model.placed[spot] = piece_at(street, spot) else continue }
+    fixed = model.placed.keys()
+    for step in steps {
+      taken = model.placed.keys().filter(spot => not fixed.has(spot))
+      match step {
+        :add(piece, to) => {
+          held = Held {
+            piece: choose(piece, all_pieces.filter(it => kit.tray.has(it)), all_pieces),
+          }
+
+          try_put(kit, edit street, edit model, held, spots[Int(to) % spots.size])
+        }
+        :move(from, to) => {
+          spot = choose(from, taken, spots)
+          held = Held { piece: piece_at(street, spot) else continue, from: spot }
+          try_put(kit, edit street, edit model, held, choose(to, taken, spots))
+        }
+        :remove(from) => {
+          spot = choose(from, taken, spots)
+          street = kit.remove(street, spot)
+          if not fixed.has(spot) { model.remove(spot) }
+        }
+      }
+
+      expect kit.allows(street)
+      expect spots.all(spot => piece_at(street, spot) == model.placed.get(spot))
+      expect all_pieces.all(piece => kit.left(street, piece) == model.tray.count(it => it == piece))
+    }
+  }
+}
+
+fn try_put(kit: Kit, edit street: Street, edit model: Model, held: Held, to: Spot) {
+  street = kit.put(street, held, to) catch _ { return }
+  model.put(held, to)
 }
