@@ -1,5 +1,7 @@
 import test_tabs { css, open_tab }
 import ./helpers { harvest_first_summer, place }
+import ./rules/almanac { summers }
+import ./rules/share_code
 
 with test_tabs
 
@@ -32,4 +34,36 @@ test "a broken link says so, and the game goes on" {
   tab = open_tab("/#fence.abc")
   expect tab.has_text(css(".toast"), "That link doesn't lead to a street.")
   expect tab.is_visible("No. 4, lawn")
+}
+
+test "stepping back to a shared street doesn't save it over your own" {
+  tab = open_tab("/")
+  place(tab, "Pickler", 1)
+  tab.visit("/#{share_code.write(summers[0], summers[0].answer)}")
+  tab.visit("/#{share_code.write(summers[0], summers[0].kit.bare)}")
+  tab.click("Undo")
+  expect tab.is_visible("No. 5, pickler")
+  tab.reload()
+  expect tab.is_visible("No. 1, pickler")
+}
+
+test "stepping forward to a shared street doesn't save it over your own" {
+  tab = open_tab("/")
+  place(tab, "Pickler", 1)
+  tab.visit("/#{share_code.write(summers[0], summers[0].answer)}")
+  tab.click("Undo")
+  tab.click("Redo")
+  expect tab.is_visible("No. 5, pickler")
+  tab.reload()
+  expect tab.is_visible("No. 1, pickler")
+}
+
+test "a shared street is saved once it's changed, until that change is undone" {
+  tab = open_tab("/")
+  place(tab, "Pickler", 1)
+  tab.visit("/#{share_code.write(summers[0], summers[0].answer)}")
+  place(tab, "No. 5, pickler", 9)
+  expect open_tab("/").is_visible("No. 9, pickler")
+  tab.click("Undo")
+  expect tab.is_visible("No. 5, pickler") and open_tab("/").is_visible("No. 1, pickler")
 }

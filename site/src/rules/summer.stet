@@ -17,7 +17,7 @@ pub data Summer {
   goals: List<Goal>,
   // A street that wins every ribbon. With no goals, it's an example to start from.
   answer: Street,
-}
+} where kit.allows(answer)
 
 pub fn Summer.is_free(self) -> Bool { @goals.is_empty() }
 
@@ -27,6 +27,8 @@ pub fn Summer.opening(self) -> Street {
 
 // Reads a sketch from outside the page. It's none unless the player could have built that street.
 pub fn Summer.read_street(self, text: Str) -> Street? {
+  claim if result is some(street) { @kit.could_build(street) }
+
   street = try sketch.parse(text)
   if @kit.allows(street) { street } else { none }
 }

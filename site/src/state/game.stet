@@ -1,21 +1,22 @@
 // The summer that's being played, and its street.
 import extra/undo { History }
 import ../rules/almanac { summer_after }
+import ../rules/draft { Draft }
 import ../rules/street { Street }
 import ../rules/summer { Summer }
 import ./progress
 
-pub var summer = progress.last_summer()
-pub var street = progress.last_street(progress.last_summer())
-pub var history = History<Street>.new()
+pub var current = progress.last_draft(progress.last_summer())
+pub var history = History<Draft>.new()
 
+pub live summer = @current.summer
+pub live street = @current.street
 pub live next_summer = summer_after(@summer)
 pub live chore = @summer.chore(@street)
 
 pub fn open(chosen: Summer) {
   if chosen.id == @summer.id { return }
-  @summer = chosen
-  @street = progress.last_street(chosen)
+  @current = progress.last_draft(chosen)
   @history.clear()
   progress.save_summer(chosen)
 }
@@ -23,20 +24,21 @@ pub fn open(chosen: Summer) {
 // Shows a street without saving it over the player's own.
 pub fn preview(other: Street) {
   if other == @street { return }
-  @history.record(@street)
-  @street = other
+  @history.record(@current)
+  @current = @current.showing(other)
 }
 
-pub fn rebuild(changed: Street) {
-  if changed == @street { return }
-  preview(changed)
-  progress.save_street(@summer, @street)
+pub fn rebuild(changed: Draft) {
+  if changed.street == @street { return }
+  @history.record(@current)
+  @current = changed
+  progress.save_draft(@current)
 }
 
 pub fn step_back() {
-  if @history.undo(edit @street) { progress.save_street(@summer, @street) }
+  if @history.undo(edit @current) { progress.save_draft(@current) }
 }
 
 pub fn step_forward() {
-  if @history.redo(edit @street) { progress.save_street(@summer, @street) }
+  if @history.redo(edit @current) { progress.save_draft(@current) }
 }

@@ -56,7 +56,7 @@ fn put_down(spot: Spot) {
 
 // Returns false, and says why, if the piece can't go there.
 pub fn place(piece: Held, spot: Spot) -> Bool {
-  changed = game.summer.kit.put(game.street, piece, spot) catch refusal {
+  changed = game.current.put(piece, spot) catch refusal {
     toasts.show(refusal.message, kind: :warning)
     return false
   }
@@ -66,6 +66,6 @@ pub fn place(piece: Held, spot: Spot) -> Bool {
 }
 
 pub fn put_back() {
-  if @held?.from is some(spot) { game.rebuild(game.summer.kit.remove(game.street, spot)) }
+  if @held?.from is some(spot) { game.rebuild(game.current.remove(spot)) }
   let_go()
 }

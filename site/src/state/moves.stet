@@ -53,10 +53,10 @@ pub fn redo() {
 
 pub fn clear() {
   tidy_up()
-  game.rebuild(game.summer.kit.bare)
+  game.rebuild(game.current.cleared())
 }
 
 pub fn show_answer() {
   tidy_up()
-  game.rebuild(game.summer.answer)
+  game.rebuild(game.current.answered())
 }

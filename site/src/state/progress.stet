@@ -2,8 +2,8 @@
 import json { Json }
 import storage
 import ../rules/almanac { summer_with_id, summers }
+import ../rules/draft { Draft }
 import ../rules/sketch
-import ../rules/street { Street }
 import ../rules/summer { Summer }
 
 // Each summer goes by its id.
@@ -21,14 +21,12 @@ pub fn last_summer() -> Summer { summer_with_id(@saved.value.current) else summe
 
 pub fn save_summer(summer: Summer) { @saved.change(it => it.current = summer.id) }
 
-// A saved street is ignored if it doesn't fit its summer, as when a puzzle has been redesigned.
-pub fn last_street(summer: Summer) -> Street {
-  text = @saved.value.sketches.get(summer.id) else return summer.opening()
-  summer.read_street(text) else summer.opening()
+pub fn last_draft(summer: Summer) -> Draft {
+  Draft(summer, @saved.value.sketches.get(summer.id) else "")
 }
 
-pub fn save_street(summer: Summer, street: Street) {
-  @saved.change(it => it.sketches[summer.id] = sketch.write(street))
+pub fn save_draft(changed: Draft) {
+  @saved.change(it => it.sketches[changed.summer.id] = sketch.write(changed.own))
 }
 
 // The most that one harvest has won.

@@ -1,0 +1,43 @@
+// A summer's street as the player has it so far. The page keeps its street in one of these, so no
+// handler can show or save a street that couldn't have been built.
+import ./building { Held }
+import ./pieces { Spot }
+import ./street { Street }
+import ./summer { Summer }
+
+// `street` is shown, and `own` is saved. They differ only while a friend's street is on show.
+pub type Draft {
+  pub readonly summer: Summer,
+  pub readonly street: Street,
+  pub readonly own: Street,
+}
+  claim @summer.kit.could_build(@street) and @summer.kit.could_build(@own)
+
+// A saved street is ignored if it doesn't fit its summer, as when a puzzle has been redesigned.
+pub fn Draft.new(summer: Summer, saved_sketch: Str) -> Draft {
+  street = summer.read_street(saved_sketch) else summer.opening()
+  Draft { summer, street, own: street }
+}
+
+pub fn Draft.put(self, held: Held, spot: Spot) -> Draft {
+  @rebuilt(@summer.kit.put(@street, held, spot))
+}
+
+pub fn Draft.remove(self, spot: Spot) -> Draft { @rebuilt(@summer.kit.remove(@street, spot)) }
+pub fn Draft.cleared(self) -> Draft { @rebuilt(@summer.kit.bare) }
+pub fn Draft.answered(self) -> Draft { @rebuilt(@summer.answer) }
+
+pub fn Draft.showing(self, shared: Street) -> Draft {
+  require @summer.kit.allows(shared)
+
+  // Looking at a friend's street never costs you your own.
+  claim identical(result.street, shared) and identical(result.own, @own)
+
+  Draft { ..self, street: shared }
+}
+
+fn Draft.rebuilt(self, street: Street) -> Draft {
+  proved require @summer.kit.could_build(street)
+
+  Draft { summer: @summer, street, own: street }
+}
