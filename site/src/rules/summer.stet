@@ -3,7 +3,8 @@ import ./beds { tender_of }
 import ./building { Kit }
 import ./goals { Goal }
 import ./harvest { Trip }
-import ./pieces { all_pieces }
+import ./pieces { Piece, all_pieces }
+import ./rights_of_way { can_reach }
 import ./sketch
 import ./street { Street, address }
 
@@ -38,6 +39,8 @@ pub fn Summer.ribbons(self, trips: [Trip]) -> Int { @goals.count(goal => goal.is
 // What has to be done before the harvest, if anything. A puzzle can't be made easier by leaving a
 // surplus in the tray or out of reach.
 pub fn Summer.chore(self, street: Street) -> Text? {
+  claim (result is none) == @is_ready(street)
+
   if street.homes().is_empty() { return "Somebody has to live here first." }
   if @is_free() { return none }
 
@@ -54,4 +57,16 @@ pub fn Summer.chore(self, street: Street) -> Text? {
   }
 
   none
+}
+
+pub spec fn Summer.is_ready(self, street: Street) -> Bool {
+  is_all_placed = every piece: Piece { piece is :gate | :hedge or @kit.left(street, piece) <= 0 }
+  is_all_tended = every lot, content in street.lots {
+    if content is :plot(_) {
+      any home: Int { street.is_home(home) and can_reach(street, lot, home) }
+    }
+  }
+
+  (any home: Int { street.is_home(home) })
+    and (@goals.is_empty() or (is_all_placed and is_all_tended))
 }

@@ -7,6 +7,9 @@ import ./game
 
 pub var held: Held? = none
 
+// A piece in hand is still where it was picked up, or putting it back would remove another.
+tested claim if @held?.from is some(from) { movable_at(from) == @held }
+
 // The spot that was last pressed with an empty hand, if there was nothing there to pick up.
 pub var inspected: Spot? = none
 

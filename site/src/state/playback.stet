@@ -24,6 +24,12 @@ pub live begun = begun_by(@showings, @beat)
 pub live over = over_by(@showings, @beat)
 pub live is_finished = @is_harvest and @beat == @length
 
+// Otherwise a ribbon could be won with a surplus still in the tray.
+tested claim if @is_harvest { game.chore is none }
+
+// The trips that are shown in the end are all of this street's.
+tested claim if @is_finished { @over == harvest_of(game.street) }
+
 pub fn start() {
   @is_harvest = true
   @is_playing = true
