@@ -19,6 +19,23 @@ test "a reload keeps the summer, each street and the best ribbons" {
   expect tab.is_visible("No. 9, pickler")
 }
 
+test "a ribbon is kept for each goal that's met, and only once the harvest is over" {
+  tab = open_tab("/")
+
+  // The gardener's five spare zucchini all go to the family, who compost two. The grump's go
+  // straight to the pickler.
+  place(tab, "Large family", 1)
+  place(tab, "Pickler", 4)
+  tab.click("Harvest!")
+  length = tab.attribute("Time of summer", "max")?.to_int() else panic("the slider has no end")
+  tab.type("Time of summer", "{length - 1}")
+  expect tab.count(css(".earned")) == 0
+  tab.type("Time of summer", "{length}")
+  expect tab.texts(css("aside .goals b")) == ["Won, with 2", "Missed, with 2", "Missed, with 1"]
+  tab.reload()
+  expect tab.count(css(".earned")) == 1
+}
+
 test "two tabs that play different summers keep each other's streets" {
   (first, second) = (open_tab("/"), open_tab("/"))
   second.click("Across the Lane")

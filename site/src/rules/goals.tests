@@ -12,3 +12,11 @@ test "each goal is met at its figure, and missed just past it" {
 test "neither a composted zucchini nor a tomato wins the prize" {
   expect Goal.prize(1).measure(harvest_of(street_of("U|U|U\n=====\nB|S|."))) == 0
 }
+
+test "each goal is worded with its own figure" {
+  expect Goal.compost(0).wording() == "Compost nothing at all"
+  expect Goal.compost(2).wording() == "Compost 2 or fewer"
+  expect Goal.jars(9).wording() == "Preserve 9 or more"
+  expect Goal.paths(10).wording() == "Wear 10 friendly paths"
+  expect Goal.prize(3).wording() == "Find a kitchen for a zucchini that has changed hands 3 times"
+}

@@ -34,7 +34,11 @@ pub fn Summer.read_street(self, text: Str) -> Street? {
   if @kit.allows(street) { street } else { none }
 }
 
-pub fn Summer.ribbons(self, trips: [Trip]) -> Int { @goals.count(goal => goal.is_met(trips)) }
+pub fn Summer.ribbons(self, trips: [Trip]) -> Int {
+  claim result + @goals.count(goal => not goal.is_met(trips)) == @goals.size
+
+  @goals.count(goal => goal.is_met(trips))
+}
 
 // What has to be done before the harvest, if anything. A puzzle can't be made easier by leaving a
 // surplus in the tray or out of reach.

@@ -1,0 +1,53 @@
+// Nothing that refers to a street may outlast a change to it.
+import test_tabs { BrowserTab, css, open_tab, wait }
+import ./helpers { place }
+import ./rules/almanac { summers }
+import ./rules/share_code
+
+with test_tabs
+
+type Interruption = undo | redo | clear | answer | link | other_summer
+
+// The first summer, ready to harvest, with a step to undo and one to redo.
+fn open_built_street() -> BrowserTab {
+  tab = open_tab("/")
+  place(tab, "Large family", 1)
+  place(tab, "Pickler", 4)
+  place(tab, "No. 4, pickler", 9)
+  tab.click("Undo")
+  tab
+}
+
+fn interrupt(tab: BrowserTab, interruption: Interruption) {
+  match interruption {
+    :undo => tab.click("Undo")
+    :redo => tab.click("Redo")
+    :clear => tab.click("Clear")
+    :answer => {
+      tab.click("Ask a neighbor for a hint")
+      tab.click("Show me an answer")
+    }
+    :link => tab.visit("/#{share_code.write(summers[0], summers[0].answer)}")
+    :other_summer => tab.click("Good Hedges")
+  }
+}
+
+test "each way of replacing the street ends its harvest, and wins no ribbon" {
+  set_time_limit(120s)
+  tab = open_built_street()
+  tab.click("Harvest!")
+  expect tab.is_visible("Pause")
+  interrupt(tab, Interruption.all[each(0..Interruption.all.size)])
+  expect tab.is_visible("Harvest!") and tab.count(css(".traveler")) == 0
+  wait(1m)
+  expect tab.count(css(".earned")) == 0
+}
+
+test "each way of replacing the street lets go of the piece in hand" {
+  set_time_limit(120s)
+  tab = open_built_street()
+  tab.click("No. 4, pickler")
+  expect tab.is_visible("Put it back")
+  interrupt(tab, Interruption.all[each(0..Interruption.all.size)])
+  expect not tab.is_visible("Put it back")
+}
