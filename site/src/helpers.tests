@@ -1,5 +1,8 @@
 // Steps that several page tests share.
 import test_tabs { BrowserTab }
+import ./rules/almanac { summer_with_id }
+import ./rules/share_code
+import ./rules/sketch { street_of }
 
 pub fn place(tab: BrowserTab, piece: Str, number: Int) {
   tab.click(piece)
@@ -11,4 +14,18 @@ pub fn harvest_first_summer(tab: BrowserTab) {
   place(tab, "Large family", 4)
   place(tab, "Pickler", 5)
   tab.click("Harvest!")
+}
+
+// A link to a street whose grump, at No. 1, reaches the pickler at No. 8 round a corner of lawn.
+pub fn corner_address() -> Text {
+  street = street_of("""
+    U+.|.|.|.|*
+    - - - - - -
+    .|P|.|.|.|.
+    ===========
+    .|.|.|.|.|.
+    - - - - - -
+    ~|.|.|.|.|.
+    """)
+  "/#{share_code.write(summer_with_id("free") else panic("there's no free street"), street)}"
 }

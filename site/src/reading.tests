@@ -1,5 +1,5 @@
 import test_tabs { css, open_tab }
-import ./helpers { harvest_first_summer, place }
+import ./helpers { corner_address, harvest_first_summer, place }
 
 with test_tabs
 
@@ -25,6 +25,13 @@ test "the Gazette traces the most regifted vegetable" {
 
   tab.click("Next summer")
   expect tab.texts(css("h2")) == ["The Plot Thickens"] and tab.is_visible("Harvest!")
+}
+
+test "the map follows the way that the gift went, and cuts no corner" {
+  tab = open_tab(corner_address())
+  tab.click("Harvest!")
+  tab.click("Results")
+  expect tab.attribute(css(".leg"), "d") == "M152.0 108.0 L332.0 108.0 L332.0 288.0"
 }
 
 test "it reports a sad end too, and offers another try" {

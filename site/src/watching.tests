@@ -1,5 +1,9 @@
 import test_tabs { becomes_true, css, open_tab, wait }
-import ./helpers { harvest_first_summer, place }
+import ./helpers { corner_address, harvest_first_summer, place }
+import ./rules/almanac { summer_with_id }
+import ./rules/harvest { Neighborhood, harvest_of, unmet }
+import ./rules/households { Crop, appetite }
+import ./rules/schedule { last_beat, over_by, schedule }
 
 with test_tabs
 
@@ -103,4 +107,32 @@ test "a vegetable leaves its bed when it's picked, and is counted when it lands"
   tab.type("Time of summer", "1")
   expect tab.texts(css("[data-lot='2'] .appetite")) == ["✓", "1"]
   expect tab.texts(css("aside .tally li")) == ["2 eaten", "0 preserved", "0 composted"]
+}
+
+test "a friendly path is worn the way that the gifts went, and cuts no corner" {
+  tab = open_tab(corner_address())
+  tab.click("Harvest!")
+  tab.click("Results")
+  expect tab.attribute(css("#board .friendly"), "d") == "M134.0 134.0 L314.0 134.0 L314.0 314.0"
+}
+
+test "on every beat, the signs are those of the schedule that's proved to agree with the gifts" {
+  set_time_limit(120s)
+  street = summer_with_id("hedges")?.opening() else panic("there's no such summer")
+  area = Neighborhood(street)
+  showings = schedule(area, harvest_of(street))
+  tab = open_tab("/")
+  tab.click("Good Hedges")
+  tab.click("Harvest!")
+  for beat in 0..=last_beat(showings) {
+    tab.type("Time of summer", "{beat}")
+    over = over_by(showings, beat)
+    for home, household in area.households {
+      wanted = Crop.all
+        .filter(crop => appetite(household, crop) > 0)
+        .map(crop => unmet(area, over, home, crop))
+      expect tab.texts(css("[data-lot='{home + 1}'] .appetite"))
+        == wanted.map(count => if count == 0 { "✓" } else { "{count}" })
+    }
+  }
 }

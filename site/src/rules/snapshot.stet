@@ -1,6 +1,6 @@
 // How each lot looks at one moment of the summer.
-import ./beds { beds_of }
-import ./harvest { Neighborhood, Trip, unmet }
+import ./beds { Bed, beds_of, grows_on }
+import ./harvest { Fate, Neighborhood, Trip, unmet }
 import ./households { Crop }
 import ./street { Street }
 import ./summary { Tally, tally }
@@ -10,6 +10,21 @@ pub data Garden { ripening: Int, wanted: Map<Crop, Int>, ended: Tally }
 
 // One for each lot, when the trips in `begun` have set out and those in `over` have ended.
 pub fn gardens_of(street: Street, begun: [Trip], over: [Trip]) -> List<Garden> {
+  claim result.size == street.lots.size
+
+  // A vegetable leaves its own bed, and is counted where its trip ends.
+  claim every bed: Bed {
+    if grows_on(street, bed) {
+      result[bed.lot].ripening + begun.count(trip => trip.bed.lot == bed.lot) == bed.yield
+    }
+  }
+
+  claim every lot, garden in result {
+    every fate: Fate {
+      garden.ended.of(fate) == over.count(trip => trip.stops.last() == lot and trip.fate == fate)
+    }
+  }
+
   area = Neighborhood(street)
   beds = beds_of(street)
   List.filled_by(street.lots.size, lot => Garden {
