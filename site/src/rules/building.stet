@@ -21,6 +21,9 @@ pub table Refusal | message: Str {
 
 // How many of a piece are still in the tray.
 pub fn Kit.left(self, street: Street, piece: Piece) -> Int {
+  // The tray starts full. `put` and `remove` say how it changes from there.
+  claim if identical(street, @bare) { result == @tray.count(it => it == piece) }
+
   @tray.count(it => it == piece) + count_of(@bare, piece) - count_of(street, piece)
 }
 
