@@ -60,7 +60,6 @@ pub fn beds_of(street: Street) -> List<Bed> {
   var beds = List<Bed>()
   for lot, content in street.lots {
     invariant every bed: Bed { beds.has(bed) == (bed.lot < lot and grows_on(street, bed)) }
-    invariant is_in_street_order(beds)
 
     if content is :house(household) {
       beds.push(Bed { lot, grower: lot, crop: household.grows, yield: household.yield })
@@ -131,10 +130,7 @@ proof fn one_more_round(order: [Bed], ripe: [Bed], round: Int) {
   claim takes_turns(order + ripe)
   claim every k in 0..order.size + ripe.size { round_of(order + ripe, k) <= round }
 
-  prove every k in 0..order.size { round_of(order + ripe, k) == round_of(order, k) }
-  prove every k in order.size..order.size + ripe.size { round_of(order + ripe, k) == round } by {
-    prove pickings(ripe[..k - order.size], ripe[k - order.size]) == 0
-  }
+  prove every k in order.size..order.size + ripe.size { round_of(order + ripe, k) == round }
 }
 
 proof fn one_of_each(beds: [Bed], round: Int) {

@@ -102,9 +102,7 @@ pub fn harvest(area: Neighborhood, picked: [Bed]) -> List<Trip> {
   }
 
   var trips = List<Trip>()
-  for at, bed in picked {
-    invariant trips.size == at and every k in 0..at { trips[k].bed == picked[k] }
-
+  for bed in picked {
     trip = travel(area, trips, bed)
     trips.push(trip)
   }

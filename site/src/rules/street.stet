@@ -56,8 +56,6 @@ pub fn Grid.edges(self) -> List<Edge> {
 
   var found = List<Edge>()
   for low in 0..@size() {
-    invariant every edge: Edge { found.has(edge) == (@has_edge(edge) and edge.low < low) }
-
     beside = @around(low)
     for at, high in beside {
       invariant every edge: Edge {

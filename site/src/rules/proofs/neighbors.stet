@@ -113,8 +113,6 @@ proof fn one_more_visit(
       is_explored(street, start, grown, visit, length)
     }
   }
-
-  prove every k in 0..=waiting.size { identical(([walk] + behind)[k], ([walk] + waiting)[k]) }
 }
 
 proof fn one_walk_fewer(street: Street, start: Int, lengths: Lengths, walk: Walk, waiting: [Walk]) {
@@ -123,8 +121,6 @@ proof fn one_walk_fewer(street: Street, start: Int, lengths: Lengths, walk: Walk
   require is_shortest_first([walk] + waiting, lengths)
   require is_explored_but_for(street, start, lengths, [walk] + waiting)
   claim is_shortest_first(waiting, lengths) and is_explored_but_for(street, start, lengths, waiting)
-
-  prove every k in 0..waiting.size { identical(([walk] + waiting)[k + 1], waiting[k]) }
 }
 
 proof fn no_route_is_missed(street: Street, start: Int, lengths: Lengths) {
@@ -174,9 +170,7 @@ proof fn one_visit_fewer(
   lots = range_list(0, street.lots.size)
   if made.1 == 0 {
     count_differs_at(lots, made.0, lot => not sooner.has((lot, 0)), lot => not later.has((lot, 0)))
-    count_same(lots, lot => not sooner.has((lot, 1)), lot => not later.has((lot, 1)))
   } else {
-    count_same(lots, lot => not sooner.has((lot, 0)), lot => not later.has((lot, 0)))
     count_differs_at(lots, made.0, lot => not sooner.has((lot, 1)), lot => not later.has((lot, 1)))
   }
 }
