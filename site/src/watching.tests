@@ -118,12 +118,13 @@ test "a friendly path is worn the way that the gifts went, and cuts no corner" {
 
 test "on every beat, the signs are those of the schedule that's proved to agree with the gifts" {
   set_time_limit(120s)
-  street = summer_with_id("hedges")?.opening() else panic("there's no such summer")
+
+  // On this street, a trip has to wait because of a neighbor that the player placed.
+  street = summer_with_id("fence")?.answer else panic("there's no such summer")
   area = Neighborhood(street)
   showings = schedule(area, harvest_of(street))
   tab = open_tab("/")
-  tab.click("Good Hedges")
-  tab.click("Harvest!")
+  harvest_first_summer(tab)
   for beat in 0..=last_beat(showings) {
     tab.type("Time of summer", "{beat}")
     over = over_by(showings, beat)
