@@ -12,7 +12,12 @@ pub type Fate = eaten | preserved | composted
 // `stops` has each home that held the vegetable, beginning with its grower.
 pub data Trip { bed: Bed, stops: List<Int>, fate: Fate } where stops.size >= 1
 
-pub fn Trip.last_stop(self) -> Int { @stops[@stops.size - 1] }
+pub fn Trip.last_stop(self) -> Int {
+  claim @stops.last() == result
+
+  @stops[@stops.size - 1]
+}
+
 pub fn Trip.passes(self) -> Int { @stops.size - 1 }
 pub fn Trip.found_kitchen(self) -> Bool { @fate != :composted }
 
