@@ -19,31 +19,66 @@ It's written in Stet, whose pages are experimental. It has only been tried in Ch
 
 ## The rules
 
-**Proved,** for any street (`site/src/rules/laws.stet`):
+The claims are in `site/src/rules`, where `laws.stet` words the rules of giving, and
+`rights_of_way.stet` who adjoins whom.
 
-- Nobody passes a vegetable to a household that has already had it, and every trip ends.
+**Proved of the harvest,** for any street:
+
+- It always finishes, without a panic.
+- Two homes adjoin just when there's a way between them with at most one fence, going through gates
+  and over lawns and plots. Hedges, trees, ponds, houses and the lane are in the way, though a gate
+  crosses the lane. Adjoining is mutual, and the route that's kept for a pair is a shortest one.
+- Each bed's whole yield is picked just once, and nothing else is. The beds take turns, lowest
+  number first. A plot belongs to the nearest home that can reach it, or to the lowest number in a
+  tie, and yields nothing if none can.
+- Nobody passes a vegetable to a household that has already had it.
 - Of the adjoining neighbors who haven't had it, each giver chooses the one with the greatest unmet
   appetite for that crop. A tie goes to the lowest house number.
 - People give only what they can't use, and nobody keeps more than their appetite.
 - A vegetable is composted only if its holder doesn't want it and has nobody left to give it to.
-- Each bed's whole yield is picked just once, and nothing else is. A plot belongs to the nearest
-  home that can reach it, or to the lowest number in a tie. The beds take turns.
-- Everything picked is counted exactly once, as eaten, preserved or composted.
+- Every kind of household grows more of something than it can use.
+
+**Proved of the results,** for any trips:
+
+- Everything picked is counted exactly once, as eaten, preserved or composted. Each lot counts the
+  vegetables whose trips ended there.
 - No vegetable changed hands more often than the one that's chosen as the most regifted. A tie goes
   to a zucchini, and then to the first picked.
 - Two homes have a friendly path just when a gift passed between them on its way to a kitchen, and
   its wear is the number of such gifts.
-- Each goal is met just when its wording says. The prize is for a zucchini that found a kitchen.
-- Two homes adjoin just when there's a way between them with at most one fence, going through gates
-  and over lawns and plots. Hedges, trees, ponds, houses and the lane are in the way, though a gate
-  crosses the lane. Adjoining is mutual, and each pair has a shortest route for its gifts.
-- Every kind of household grows more of something than it can use.
+- A goal is met just when the compost is within its limit, or the jars, paths or passes reach its
+  target. The prize counts only a zucchini that found a kitchen. Each goal that's met is one ribbon.
+- Trips are scheduled to overlap. But on the beat of each gift, the trips that are over leave the
+  giver and each neighbor with the appetites that the giver went by. All are over by the last beat.
+
+**Proved of building,** for any summer:
+
+- Placing, moving and removing never lose or invent a piece, shift a fixed one, or touch another
+  spot. A piece that's in the way goes to where the new one came from.
+- A move is accepted just when the piece is there to be taken, and it and any piece that it swaps
+  with suit their new spots. No street has a hedge on the lane.
+- The street that's being played, and the one that's handed over to be saved, could always have been
+  built from the summer's tray. Showing a friend's street leaves the one to be saved alone.
+- A puzzle is ready to harvest just when somebody lives there, every household and plot is placed,
+  and every plot is in reach.
+
+**Where the proofs stop.** They're about the values that `rules/` works out, and not about what the
+page passes in or draws. Outside the harvest, they cover only calls that don't panic. They take the
+tables of yields and appetites as given.
+
+**Checked on every call:** that a move names a spot on the street, that a route starts from a lawn,
+a plot or a home, and that a summer's answer or a shared street could have been built.
 
 **Only tested:**
 
-- What may be placed where, and that all 24 ribbons can be won.
-- That the signs on screen agree with each giver's choice, although trips are shown overlapping.
-- All that the page draws and does, including the map, dragging, saving and links.
+- After every event in the page tests: a piece in hand is still where it was picked up, no harvest
+  runs on a street that isn't ready, and a finished harvest shows all of its street's trips.
+- That the page shows the harvest and the schedule of its own street, and keeps ribbons only once
+  the harvest is over.
+- That a street reads back from its saved text or its link.
+- That all 24 ribbons can be won, and how each goal and refusal is worded.
+- All else that the page draws and does, including the signs, the paths, the growing zucchini, the
+  map, dragging, undo and saving.
 
 ## Where the brief was silent
 
@@ -55,14 +90,15 @@ It's written in Stet, whose pages are experimental. It has only been tried in Ch
   Gates and hedges may be left over.
 - Every summer is open from the start. It keeps the most ribbons that one harvest has won, even if
   the street came from a hint or a link.
-- A shared street replaces your saved one only when you change it, and Undo brings yours back. If
-  two tabs change the same summer, the later change is the one that's saved.
+- A shared street replaces your saved one only when you change it, and Undo brings yours back.
+  Stepping onto it by Undo or Redo leaves yours as the saved one. If two tabs change the same
+  summer, the later change is the one that's saved.
 
 ## The code
 
 In `site/src`, `rules/` has the rules and the puzzles, with no vars or views. `state/` has the vars,
 `scene/` the drawings, `views/` the page, and `gazette/` the newspaper. The page tests are beside
-`app.stet`.
+`app.stet`. The one long proof, that the search for routes misses nothing, is in `rules/proofs/`.
 
 The page uses Stet's look, icons, dialog, toasts, tooltips, shortcuts and undo. It leaves out two
 parts that might have fitted. extra/sortable reorders lists, while these pieces go on a map's lots
