@@ -1,5 +1,5 @@
 // Two tabs share one saved game, and a friend's link usually opens a second tab.
-import test_tabs { open_tab }
+import test_tabs { BrowserTab, open_tab }
 import ./helpers { place }
 import ./rules/almanac { summers }
 import ./rules/share_code
@@ -24,4 +24,56 @@ test "leaving a friend's street by Undo keeps what was built in another tab" {
   visitor.click("Undo")
   home.reload()
   expect home.is_visible("No. 1, pickler") and visitor.is_visible("No. 1, pickler")
+}
+
+type Side = left | right
+type Turn = move(Side) | undo(Side) | redo(Side)
+type Turns = List<Turn> where it.size <= 10
+
+// The pickler's house number, and those that Undo and Redo lead to in the tab that moved it last.
+data Model { number: Int, mover: Side, before: List<Int> = [], after: List<Int> = [] }
+
+fn move_pickler(tab: BrowserTab, from: Int) -> Int {
+  to = match from {
+    1 => 4
+    4 => 5
+    5 => 9
+    else => 1
+  }
+
+  place(tab, "No. {from}, pickler", to)
+  to
+}
+
+test "two tabs show one street, and neither undoes the other's moves" (turns: Turns) {
+  set_time_limit(120s)
+  first = open_tab("/")
+  place(first, "Pickler", 1)
+  first.reload()
+  tabs = [first, open_tab("/")]
+  var model = Model { number: 1, mover: :left }
+  for turn in turns {
+    match turn {
+      :move(side) => {
+        if side != model.mover { model = Model { number: model.number, mover: side } }
+        model.before.push(model.number)
+        model.after.clear()
+        model.number = move_pickler(tabs[Int(side)], model.number)
+      }
+      :undo(side) => {
+        tabs[Int(side)].press("ctrl+z")
+        if side == model.mover and model.before.pop() is some(number) {
+          model.after.push(replace(edit model.number, number))
+        }
+      }
+      :redo(side) => {
+        tabs[Int(side)].press("ctrl+shift+z")
+        if side == model.mover and model.after.pop() is some(number) {
+          model.before.push(replace(edit model.number, number))
+        }
+      }
+    }
+
+    for tab in tabs { expect tab.is_visible("No. {model.number}, pickler") }
+  }
 }

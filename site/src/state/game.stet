@@ -14,6 +14,9 @@ pub live street = @current.street
 pub live next_summer = summer_after(@summer)
 pub live chore = @summer.chore(@street)
 
+// A tab builds on the street that's saved, or its next move would erase another tab's work.
+tested claim @current.own == progress.last_draft(@summer).own
+
 pub fn open(chosen: Summer) {
   if chosen.id == @summer.id { return }
   @current = progress.last_draft(chosen)
