@@ -72,7 +72,8 @@ a plot or a home, and that a summer's answer or a shared street could have been 
 **Only tested:**
 
 - After every event in the page tests: a piece in hand is still where it was picked up, no harvest
-  runs on a street that isn't ready, and a finished harvest shows all of its street's trips.
+  runs on a street that isn't ready, a finished harvest shows all of its street's trips, and each
+  tab builds on the street that's saved.
 - That the page shows the harvest and the schedule of its own street, and keeps ribbons only once
   the harvest is over.
 - That a street reads back from its saved text or its link.
@@ -91,8 +92,9 @@ a plot or a home, and that a summer's answer or a shared street could have been 
 - Every summer is open from the start. It keeps the most ribbons that one harvest has won, even if
   the street came from a hint or a link.
 - A shared street replaces your saved one only when you change it, and Undo brings yours back.
-  Stepping onto it by Undo or Redo leaves yours as the saved one. If two tabs change the same
-  summer, the later change is the one that's saved.
+  Stepping onto it by Undo or Redo leaves yours as the saved one.
+- Tabs that are on the same summer show each other's changes. A change in one tab ends what the
+  others can undo.
 
 ## The code
 

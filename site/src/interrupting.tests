@@ -6,7 +6,7 @@ import ./rules/share_code
 
 with test_tabs
 
-type Interruption = undo | redo | clear | answer | link | other_summer
+type Interruption = undo | redo | clear | answer | link | other_summer | other_tab
 
 // The first summer, ready to harvest, with a step to undo and one to redo.
 fn open_built_street() -> BrowserTab {
@@ -29,6 +29,7 @@ fn interrupt(tab: BrowserTab, interruption: Interruption) {
     }
     :link => tab.visit("/#{share_code.write(summers[0], summers[0].answer)}")
     :other_summer => tab.click("Good Hedges")
+    :other_tab => place(open_tab("/"), "No. 4, pickler", 5)
   }
 }
 

@@ -1,6 +1,7 @@
 // Two tabs share one saved game, and a friend's link usually opens a second tab.
+import random
 import test_tabs { BrowserTab, open_tab }
-import ./helpers { place }
+import ./helpers { harvest_first_summer, place }
 import ./rules/almanac { summers }
 import ./rules/share_code
 
@@ -26,9 +27,25 @@ test "leaving a friend's street by Undo keeps what was built in another tab" {
   expect home.is_visible("No. 1, pickler") and visitor.is_visible("No. 1, pickler")
 }
 
+test "play in another summer leaves this tab's harvest and its Undo alone" {
+  (watcher, other) = (open_tab("/"), open_tab("/"))
+  harvest_first_summer(watcher)
+  other.click("Across the Lane")
+  place(other, "Baker", 4)
+  expect watcher.is_visible("Pause") and watcher.is_enabled("Undo")
+}
+
+test "a move that couldn't be saved outlasts another tab's save" {
+  (tab, other) = (open_tab("/"), open_tab("/"))
+  tab.set_storage_full(true)
+  place(tab, "Pickler", 1)
+  tab.set_storage_full(false)
+  other.click("Across the Lane")
+  expect tab.is_visible("No. 1, pickler")
+}
+
 type Side = left | right
-type Turn = move(Side) | undo(Side) | redo(Side)
-type Turns = List<Turn> where it.size <= 10
+type Turn = move | undo | redo
 
 // The pickler's house number, and those that Undo and Redo lead to in the tab that moved it last.
 data Model { number: Int, mover: Side, before: List<Int> = [], after: List<Int> = [] }
@@ -45,28 +62,32 @@ fn move_pickler(tab: BrowserTab, from: Int) -> Int {
   to
 }
 
-test "two tabs show one street, and neither undoes the other's moves" (turns: Turns) {
+test "two tabs show one street, and neither undoes the other's moves" {
   set_time_limit(120s)
   first = open_tab("/")
   place(first, "Pickler", 1)
   first.reload()
   tabs = [first, open_tab("/")]
   var model = Model { number: 1, mover: :left }
-  for turn in turns {
-    match turn {
-      :move(side) => {
+
+  // Opening a tab is slow, so this is one long session and not many short ones.
+  var rng = random.new(1), side = Side.left
+  for _ in 0..80 {
+    if rng.below(2) == 0 { side = Side.all[rng.below(2)] }
+    match Turn.all[rng.below(3)] {
+      :move => {
         if side != model.mover { model = Model { number: model.number, mover: side } }
         model.before.push(model.number)
         model.after.clear()
         model.number = move_pickler(tabs[Int(side)], model.number)
       }
-      :undo(side) => {
+      :undo => {
         tabs[Int(side)].press("ctrl+z")
         if side == model.mover and model.before.pop() is some(number) {
           model.after.push(replace(edit model.number, number))
         }
       }
-      :redo(side) => {
+      :redo => {
         tabs[Int(side)].press("ctrl+shift+z")
         if side == model.mover and model.after.pop() is some(number) {
           model.before.push(replace(edit model.number, number))

@@ -24,6 +24,17 @@ pub fn open(chosen: Summer) {
   progress.save_summer(chosen)
 }
 
+// Takes up what another tab has built this summer. A friend's street stays on show.
+pub fn catch_up() {
+  latest = progress.last_draft(@summer)
+  if latest.own == @current.own { return }
+  stale = replace(edit @current, latest)
+
+  // Undo would otherwise erase the other tab's work.
+  @history.clear()
+  if stale.street != stale.own { preview(stale.street) }
+}
+
 // Shows a street without saving it over the player's own.
 pub fn preview(other: Street) {
   if other == @street { return }

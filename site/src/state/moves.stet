@@ -33,6 +33,13 @@ pub fn visit(summer: Summer, street: Street) {
   game.preview(street)
 }
 
+// Another tab has saved something.
+pub fn catch_up() {
+  shown = game.street
+  game.catch_up()
+  if game.street != shown { tidy_up() }
+}
+
 pub fn toggle_harvest() {
   if playback.is_harvest { return playback.stop() }
   if game.chore is some(chore) { return toasts.show(chore, kind: :warning) }

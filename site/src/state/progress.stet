@@ -5,6 +5,7 @@ import ../rules/almanac { summer_with_id, summers }
 import ../rules/draft { Draft }
 import ../rules/sketch
 import ../rules/summer { Summer }
+import ./moves
 
 // Each summer goes by its id.
 data Progress {
@@ -15,7 +16,7 @@ data Progress {
 
 Progress is Json
 
-live saved = storage.slot("too-many-zucchini", Progress {})
+live saved = storage.slot("too-many-zucchini", Progress {}, on.outside_change: moves.catch_up())
 
 pub fn last_summer() -> Summer { summer_with_id(@saved.value.current) else summers[0] }
 
