@@ -47,6 +47,18 @@ test "two tabs that play different summers keep each other's streets" {
   expect first.is_visible("No. 1, pickler")
 }
 
+test "looking at the example doesn't cost you your own street" {
+  tab = open_tab("/")
+  tab.click("Your Own Street")
+  place(tab, "Baker", 1)
+  tab.click("Ask a neighbor for a hint")
+  tab.click("Show me an example")
+  expect tab.is_visible("No. 1, lawn")
+  tab.click("Over the Fence")
+  tab.click("Your Own Street")
+  expect tab.is_visible("No. 1, baker")
+}
+
 test "a saved street that doesn't fit its summer is ignored" {
   tab = open_blank_tab()
   tab.store(
