@@ -20,18 +20,35 @@ pub fn Draft.new(summer: Summer, saved_sketch: Str) -> Draft {
 }
 
 pub fn Draft.put(self, held: Held, spot: Spot) -> Draft {
+  claim succeeds == @summer.kit.is_fair(@street, held, spot)
+  claim if succeeds and @summer.kit.put(@street, held, spot) returns built {
+    result.is_edit_of(self, built)
+  }
+
   @rebuilt(@summer.kit.put(@street, held, spot))
 }
 
-pub fn Draft.remove(self, spot: Spot) -> Draft { @rebuilt(@summer.kit.remove(@street, spot)) }
-pub fn Draft.cleared(self) -> Draft { @rebuilt(@summer.kit.bare) }
-pub fn Draft.answered(self) -> Draft { @rebuilt(@summer.answer) }
+pub fn Draft.remove(self, spot: Spot) -> Draft {
+  claim result.is_edit_of(self, @summer.kit.remove(@street, spot))
+
+  @rebuilt(@summer.kit.remove(@street, spot))
+}
+
+pub fn Draft.cleared(self) -> Draft {
+  claim result.is_edit_of(self, @summer.kit.bare)
+
+  @rebuilt(@summer.kit.bare)
+}
+
+pub fn Draft.answered(self) -> Draft {
+  claim result.is_look_from(self, @summer.answer)
+
+  @rebuilt(@summer.answer)
+}
 
 pub fn Draft.showing(self, shared: Street) -> Draft {
   require @summer.kit.allows(shared)
-
-  // Looking at a friend's street never costs you your own.
-  claim identical(result.street, shared) and identical(result.own, @own)
+  claim result.is_look_from(self, shared)
 
   Draft { ..self, street: shared }
 }
@@ -40,4 +57,14 @@ fn Draft.rebuilt(self, street: Street) -> Draft {
   proved require @summer.kit.could_build(street)
 
   Draft { summer: @summer, street, own: street }
+}
+
+// What the player builds is both shown and saved.
+pub spec fn Draft.is_edit_of(self, was: Draft, built: Street) -> Bool {
+  identical(@summer, was.summer) and identical(@street, built) and identical(@own, built)
+}
+
+// Looking at somebody else's street never costs you your own.
+pub spec fn Draft.is_look_from(self, was: Draft, shown: Street) -> Bool {
+  identical(@summer, was.summer) and identical(@street, shown) and identical(@own, was.own)
 }
