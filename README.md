@@ -58,7 +58,8 @@ The claims are in `site/src/rules`, where `laws.stet` words the rules of giving,
 - A move is accepted just when the piece is there to be taken, and it and any piece that it swaps
   with suit their new spots. No street has a hedge on the lane.
 - The street that's being played, and the one that's handed over to be saved, could always have been
-  built from the summer's tray. Showing a friend's street leaves the one to be saved alone.
+  built from the summer's tray. A change is made to the street on show, and the result is the one to
+  be saved. Showing a friend's street or an answer leaves the one to be saved alone.
 - A puzzle is ready to harvest just when somebody lives there, every household and plot is placed,
   and every plot is in reach.
 
@@ -91,8 +92,8 @@ a plot or a home, and that a summer's answer or a shared street could have been 
   Gates and hedges may be left over.
 - Every summer is open from the start. It keeps the most ribbons that one harvest has won, even if
   the street came from a hint or a link.
-- A shared street replaces your saved one only when you change it, and Undo brings yours back.
-  Stepping onto it by Undo or Redo leaves yours as the saved one.
+- A shared street or an answer replaces your saved one only when you change it, and Undo brings
+  yours back. Stepping onto it by Undo or Redo leaves yours as the saved one.
 - Tabs that are on the same summer show each other's changes. A change in one tab ends what the
   others can undo.
 

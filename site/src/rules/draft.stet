@@ -5,7 +5,8 @@ import ./pieces { Spot }
 import ./street { Street }
 import ./summer { Summer }
 
-// `street` is shown, and `own` is saved. They differ only while a friend's street is on show.
+// `street` is shown, and `own` is saved. They differ only while a friend's street or an answer is
+// on show.
 pub type Draft {
   pub readonly summer: Summer,
   pub readonly street: Street,
@@ -38,12 +39,6 @@ pub fn Draft.cleared(self) -> Draft {
   claim result.is_edit_of(self, @summer.kit.bare)
 
   @rebuilt(@summer.kit.bare)
-}
-
-pub fn Draft.answered(self) -> Draft {
-  claim result.is_look_from(self, @summer.answer)
-
-  @rebuilt(@summer.answer)
 }
 
 pub fn Draft.showing(self, shared: Street) -> Draft {

@@ -65,5 +65,5 @@ pub fn clear() {
 
 pub fn show_answer() {
   tidy_up()
-  game.rebuild(game.current.answered())
+  game.preview(game.summer.answer)
 }
