@@ -67,3 +67,14 @@ test "a shared street is saved once it's changed, until that change is undone" {
   tab.click("Undo")
   expect tab.is_visible("No. 5, pickler") and open_tab("/").is_visible("No. 1, pickler")
 }
+
+test "one change to a friend's street doesn't erase your own" {
+  tab = open_tab("/")
+  place(tab, "Pickler", 1)
+  tab.visit("/#{share_code.write(summers[0], summers[0].answer)}")
+  place(tab, "No. 5, pickler", 9)
+  tab.click("Good Hedges")
+  tab.click("Over the Fence")
+  expect tab.is_visible("No. 9, pickler")
+  expect tab.stored(:local, "too-many-zucchini")?.contains("P|G|U|.|.") == true
+}
