@@ -54,9 +54,20 @@ fn Draft.rebuilt(self, street: Street) -> Draft {
   Draft { summer: @summer, street, own: street }
 }
 
-// What the player builds is both shown and saved.
+// What the player builds is both shown and saved, and replaces no street but the one on show.
 pub spec fn Draft.is_edit_of(self, was: Draft, built: Street) -> Bool {
-  identical(@summer, was.summer) and identical(@street, built) and identical(@own, built)
+  identical(@summer, was.summer)
+    and identical(@street, built)
+    and identical(@own, built)
+    and every other: Street {
+      if was.keeps(other) and other != was.street { @keeps(other) }
+    }
+}
+
+// The player could still get this street after a reload. A summer's opening and its bare street
+// need no saving.
+pub spec fn Draft.keeps(self, street: Street) -> Bool {
+  street == @own or street == @summer.kit.bare or street == @summer.opening()
 }
 
 // Looking at somebody else's street never costs you your own.
