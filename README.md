@@ -60,6 +60,9 @@ The claims are in `site/src/rules`, where `laws.stet` words the rules of giving,
 - The street that's being played, and the one that's handed over to be saved, could always have been
   built from the summer's tray. A change is made to the street on show, and the result is the one to
   be saved. Showing a friend's street or an answer leaves the one to be saved alone.
+- A change replaces no street but the one on show: your others are still handed over to be saved.
+  Switching among your streets loses none of them. A street that's bare, or as the summer opens,
+  needn't be kept.
 - A puzzle is ready to harvest just when somebody lives there, every household and plot is placed,
   and every plot is in reach.
 
@@ -92,8 +95,11 @@ a plot or a home, and that a summer's answer or a shared street could have been 
   Gates and hedges may be left over.
 - Every summer is open from the start. It keeps the most ribbons that one harvest has won, even if
   the street came from a hint or a link.
-- A shared street or an answer replaces your saved one only when you change it, and Undo brings
-  yours back. Stepping onto it by Undo or Redo leaves yours as the saved one.
+- A shared street or an answer replaces your saved one only when you change it. Yours is then set
+  aside, and **Switch to my other street** goes through that summer's streets in turn. To be rid of
+  one, clear it and switch.
+- Undo lasts until you reload or leave the summer. Stepping onto a shared street by Undo or Redo
+  leaves yours as the saved one.
 - Tabs that are on the same summer show each other's changes. A change in one tab ends what the
   others can undo.
 

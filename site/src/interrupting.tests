@@ -6,11 +6,14 @@ import ./rules/share_code
 
 with test_tabs
 
-type Interruption = undo | redo | clear | answer | link | other_summer | other_tab
+type Interruption = undo | redo | clear | answer | link | other_summer | other_tab | other_street
 
-// The first summer, ready to harvest, with a step to undo and one to redo.
+// The first summer, ready to harvest, with a street set aside, a step to undo and one to redo.
 fn open_built_street() -> BrowserTab {
   tab = open_tab("/")
+  place(tab, "Pickler", 1)
+  interrupt(tab, :link)
+  tab.click("Clear")
   place(tab, "Large family", 1)
   place(tab, "Pickler", 4)
   place(tab, "No. 4, pickler", 9)
@@ -30,6 +33,7 @@ fn interrupt(tab: BrowserTab, interruption: Interruption) {
     :link => tab.visit("/#{share_code.write(summers[0], summers[0].answer)}")
     :other_summer => tab.click("Good Hedges")
     :other_tab => place(open_tab("/"), "No. 4, pickler", 5)
+    :other_street => tab.click("Switch to my other street")
   }
 }
 

@@ -76,5 +76,20 @@ test "one change to a friend's street doesn't erase your own" {
   tab.click("Good Hedges")
   tab.click("Over the Fence")
   expect tab.is_visible("No. 9, pickler")
-  expect tab.stored(:local, "too-many-zucchini")?.contains("P|G|U|.|.") == true
+  tab.click("Switch to my other street")
+  expect tab.is_visible("No. 1, pickler")
+  tab.reload()
+  tab.click("Switch to my other street")
+  expect tab.is_visible("No. 9, pickler")
+}
+
+test "clearing a friend's street keeps your own, and an empty street isn't set aside" {
+  tab = open_tab("/")
+  place(tab, "Pickler", 1)
+  tab.visit("/#{share_code.write(summers[0], summers[0].answer)}")
+  expect not tab.is_visible("Switch to my other street")
+  tab.click("Clear")
+  tab.reload()
+  tab.click("Switch to my other street")
+  expect tab.is_visible("No. 1, pickler") and not tab.is_visible("Switch to my other street")
 }

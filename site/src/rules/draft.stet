@@ -6,18 +6,25 @@ import ./street { Street }
 import ./summer { Summer }
 
 // `street` is shown, and `own` is saved. They differ only while a friend's street or an answer is
-// on show.
+// on show. Changing that makes it the player's own, and the one that they had is set aside.
 pub type Draft {
   pub readonly summer: Summer,
   pub readonly street: Street,
   pub readonly own: Street,
+  pub readonly set_aside: List<Street>,
 }
   claim @summer.kit.could_build(@street) and @summer.kit.could_build(@own)
+  claim every other in @set_aside { @summer.kit.could_build(other) }
 
 // A saved street is ignored if it doesn't fit its summer, as when a puzzle has been redesigned.
-pub fn Draft.new(summer: Summer, saved_sketch: Str) -> Draft {
+pub fn Draft.new(summer: Summer, saved_sketch: Str, sketches_aside: [Text]) -> Draft {
   street = summer.read_street(saved_sketch) else summer.opening()
-  Draft { summer, street, own: street }
+  set_aside = sketches_aside.filter_map(text => summer.read_street(text))
+  Draft { summer, street, own: street, set_aside }
+}
+
+pub fn Draft.saves_same_as(self, other: Draft) -> Bool {
+  @own == other.own and @set_aside == other.set_aside
 }
 
 pub fn Draft.put(self, held: Held, spot: Spot) -> Draft {
@@ -48,10 +55,27 @@ pub fn Draft.showing(self, shared: Street) -> Draft {
   Draft { ..self, street: shared }
 }
 
+// Goes on to the next of the player's streets. They come round in turn.
+pub fn Draft.switched(self) -> Draft {
+  require not @set_aside.is_empty()
+  claim result.is_edit_of(self, @set_aside[0])
+  claim every other: Street { result.keeps(other) == @keeps(other) }
+
+  next = @set_aside[0]
+  Draft { ..self, street: next, own: next, set_aside: copy @set_aside[1..] + @own_if_built() }
+}
+
 fn Draft.rebuilt(self, street: Street) -> Draft {
   proved require @summer.kit.could_build(street)
+  claim result.is_edit_of(self, street)
 
-  Draft { summer: @summer, street, own: street }
+  set_aside = if @own == @street { @set_aside } else { @own_if_built() + @set_aside }
+  Draft { summer: @summer, street, own: street, set_aside }
+}
+
+// The player's own street, unless they've made nothing of it.
+fn Draft.own_if_built(self) -> List<Street> {
+  if @own == @summer.kit.bare or @own == @summer.opening() { [] } else { [@own] }
 }
 
 // What the player builds is both shown and saved, and replaces no street but the one on show.
@@ -67,7 +91,10 @@ pub spec fn Draft.is_edit_of(self, was: Draft, built: Street) -> Bool {
 // The player could still get this street after a reload. A summer's opening and its bare street
 // need no saving.
 pub spec fn Draft.keeps(self, street: Street) -> Bool {
-  street == @own or street == @summer.kit.bare or street == @summer.opening()
+  street == @own
+    or @set_aside.has(street)
+    or street == @summer.kit.bare
+    or street == @summer.opening()
 }
 
 // Looking at somebody else's street never costs you your own.

@@ -15,7 +15,7 @@ pub live next_summer = summer_after(@summer)
 pub live chore = @summer.chore(@street)
 
 // A tab builds on the street that's saved, or its next move would erase another tab's work.
-tested claim @current.own == progress.last_draft(@summer).own
+tested claim @current.saves_same_as(progress.last_draft(@summer))
 
 pub fn open(chosen: Summer) {
   if chosen.id == @summer.id { return }
@@ -27,7 +27,7 @@ pub fn open(chosen: Summer) {
 // Takes up what another tab has built this summer. A friend's street stays on show.
 pub fn catch_up() {
   latest = progress.last_draft(@summer)
-  if latest.own == @current.own { return }
+  if @current.saves_same_as(latest) { return }
   stale = replace(edit @current, latest)
 
   // Undo would otherwise erase the other tab's work.
@@ -43,7 +43,12 @@ pub fn preview(other: Street) {
 }
 
 pub fn rebuild(changed: Draft) {
-  if changed.street == @street { return }
+  if changed.street != @street { step_to(changed) }
+}
+
+pub fn switch_street() { step_to(@current.switched()) }
+
+fn step_to(changed: Draft) {
   @history.record(@current)
   @current = changed
   progress.save_draft(@current)

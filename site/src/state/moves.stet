@@ -67,3 +67,8 @@ pub fn show_answer() {
   tidy_up()
   game.preview(game.summer.answer)
 }
+
+pub fn switch_street() {
+  tidy_up()
+  game.switch_street()
+}

@@ -11,6 +11,7 @@ import ./moves
 data Progress {
   current: Text = "",
   sketches: Map<Text, Text> = Map(),
+  set_aside: Map<Text, List<Text>> = Map(),
   ribbons: Map<Text, Int> = Map(),
 }
 
@@ -23,11 +24,18 @@ pub fn last_summer() -> Summer { summer_with_id(@saved.value.current) else summe
 pub fn save_summer(summer: Summer) { @saved.change(it => it.current = summer.id) }
 
 pub fn last_draft(summer: Summer) -> Draft {
-  Draft(summer, @saved.value.sketches.get(summer.id) else "")
+  Draft(
+    summer,
+    @saved.value.sketches.get(summer.id) else "",
+    @saved.value.set_aside.get(summer.id) else [],
+  )
 }
 
 pub fn save_draft(changed: Draft) {
-  @saved.change(it => it.sketches[changed.summer.id] = sketch.write(changed.own))
+  @saved.change(it => {
+    it.sketches[changed.summer.id] = sketch.write(changed.own)
+    it.set_aside[changed.summer.id] = changed.set_aside.map(sketch.write)
+  })
 }
 
 // The most that one harvest has won.

@@ -14,6 +14,7 @@ section {
 h2 { margin: 0; font-size: 1.35rem }
 h3 { margin: 0; color: var(--faded-ink); font-size: 0.9rem }
 p { margin: 0; line-height: 1.4 }
+.story button { justify-self: start }
 .forecast { margin: 0; padding: 0; list-style: none }
 .forecast li { display: flex; align-items: center; gap: 6px; padding: 1px 0 }
 .forecast span { margin-left: auto; color: var(--faded-ink) }

@@ -3,6 +3,7 @@ import ../rules/beds { beds_of }
 import ../rules/households { Crop, appetite }
 import ../scene/vegetables { CropIcon }
 import ../state/game
+import ../state/moves
 import ../state/playback
 import ./help { Hint }
 import ./scores { GoalList, TallyRow }
@@ -12,6 +13,9 @@ pub view Notebook() {
     <section class="story">
       <h2>{game.summer.title}</h2>
       <p>{game.summer.story}</p>
+      if not game.current.set_aside.is_empty() {
+        <button class="small" on.click={moves.switch_street()}>"Switch to my other street"</button>
+      }
     </section>
     <section class="aims">
       <GoalList
