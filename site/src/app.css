@@ -24,4 +24,7 @@ main {
     height: auto;
     padding: 10px;
   }
+
+  /* The bench floats over the foot of the window, so the focus has to scroll clear of it. */
+  main :global(button:not(.bench *)) { scroll-margin-bottom: 180px }
 }

@@ -10,7 +10,7 @@ test "the shovel says what it does when it has the focus" {
   tab.click("Your Own Street")
   tab.press_in("How to play", "shift+tab")
   wait(1s)
-  expect tab.is_focused("Clear") and tab.texts(role(:tooltip)) == ["Clear"]
+  expect tab.is_focused(role(:button, "Clear")) and tab.texts(role(:tooltip)) == ["Clear"]
 }
 
 test "a lot at the foot of a narrow window isn't focused behind the tray" {

@@ -61,5 +61,7 @@ view Tools() {
 }
 
 view Tool(label: Str, children: view(), ...button) {
-  <button class="ghost" aria-label={label} title={label} ...>children()<span>{label}</span></button>
+  <button class="ghost" aria-label={label} data-tip={label} ...>
+    children()<span>{label}</span>
+  </button>
 }
