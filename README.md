@@ -41,7 +41,7 @@ The claims are in `site/src/rules`, where `laws.stet` words the rules of giving,
 **Proved of the results,** for any trips:
 
 - Everything picked is counted exactly once, as eaten, preserved or composted. Each lot counts the
-  vegetables whose trips ended there.
+  vegetables whose trips ended there, and each sign's figure is the appetite that's left.
 - No vegetable changed hands more often than the one that's chosen as the most regifted. A tie goes
   to a zucchini, and then to the first picked.
 - Two homes have a friendly path just when a gift passed between them on its way to a kitchen, and
@@ -63,6 +63,7 @@ The claims are in `site/src/rules`, where `laws.stet` words the rules of giving,
 - A change replaces no street but the one on show: your others are still handed over to be saved.
   Switching among your streets loses none of them. A street that's bare, or as the summer opens,
   needn't be kept.
+- A street that's been read from a save or a link is accepted just when it could have been built.
 - A puzzle is ready to harvest just when somebody lives there, every household and plot is placed,
   and every plot is in reach.
 

@@ -1,7 +1,8 @@
 // How each lot looks at one moment of the summer.
 import ./beds { Bed, beds_of, grows_on }
 import ./harvest { Fate, Neighborhood, Trip, unmet }
-import ./households { Crop }
+import ./households { Crop, appetite }
+import ./laws { kept_by, resident }
 import ./street { Street }
 import ./summary { Tally, tally }
 
@@ -22,6 +23,15 @@ pub fn gardens_of(street: Street, begun: [Trip], over: [Trip]) -> List<Garden> {
   claim every lot, garden in result {
     every fate: Fate {
       garden.ended.of(fate) == over.count(trip => trip.stops.last() == lot and trip.fate == fate)
+    }
+  }
+
+  // A sign shows the household's appetite, less what it has kept so far.
+  claim every lot, garden in result {
+    every crop: Crop {
+      if resident(street, lot) is some(household) {
+        garden.wanted.get(crop) == appetite(household, crop) - kept_by(over, lot, crop)
+      }
     }
   }
 

@@ -112,6 +112,9 @@ pub fn Street.homes(self) -> List<Int> {
 pub fn Street.boundary(self, edge: Edge) -> Boundary {
   claim result == :gate or (result == :lane) == @grid.crosses_lane(edge)
 
+  // There's a gate or a hedge just where one was built.
+  claim @built.get(edge) == if result is :gate | :hedge { some(result) } else { none }
+
   @built.get(edge) else if @grid.crosses_lane(edge) { :lane } else { :fence }
 }
 

@@ -30,6 +30,9 @@ pub fn Summer.opening(self) -> Street {
 pub fn Summer.read_street(self, text: Str) -> Street? {
   claim if result is some(street) { @kit.could_build(street) }
 
+  // Nor is any such street refused, which would lose a saved one.
+  claim if sketch.parse(text) is some(street) and @kit.could_build(street) { result == street }
+
   street = try sketch.parse(text)
   if @kit.allows(street) { street } else { none }
 }
