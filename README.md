@@ -81,10 +81,10 @@ a plot or a home, and that a summer's answer or a shared street could have been 
   tab builds on the street that's saved.
 - That the page shows the harvest and the schedule of its own street, and keeps ribbons only once
   the harvest is over.
-- That a street reads back from its saved text or its link.
+- That a street reads back from its saved text or its link, and that old saves and links still open.
 - That all 24 ribbons can be won, and how each goal and refusal is worded.
 - All else that the page draws and does, including the signs, the paths, the growing zucchini, the
-  map, dragging, undo and saving.
+  map, dragging, the keyboard, undo and saving.
 
 ## Where the brief was silent
 

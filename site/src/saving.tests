@@ -59,6 +59,18 @@ test "looking at the example doesn't cost you your own street" {
   expect tab.is_visible("No. 1, baker")
 }
 
+test "a save from before streets were set aside still opens" {
+  tab = open_blank_tab()
+  tab.store(
+    :local,
+    "too-many-zucchini",
+    `{"current":"lane","sketches":{"lane":"G|U|*|B|S\n==+======\n~|.|.|P|."},"ribbons":{"fair":1}}`,
+  )
+  tab.visit("/")
+  expect tab.is_visible("No. 4, baker") and tab.is_visible("No. 2 to No. 7, gate")
+  expect tab.count(css(".earned")) == 1
+}
+
 test "a saved street that doesn't fit its summer is ignored" {
   tab = open_blank_tab()
   tab.store(

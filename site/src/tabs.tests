@@ -27,6 +27,14 @@ test "leaving a friend's street by Undo keeps what was built in another tab" {
   expect home.is_visible("No. 1, pickler") and visitor.is_visible("No. 1, pickler")
 }
 
+test "a tab that was hidden has caught up when it comes back" {
+  (away, other) = (open_tab("/"), open_tab("/"))
+  away.hide()
+  place(other, "Pickler", 1)
+  away.show()
+  expect away.is_visible("No. 1, pickler")
+}
+
 test "play in another summer leaves this tab's harvest and its Undo alone" {
   (watcher, other) = (open_tab("/"), open_tab("/"))
   harvest_first_summer(watcher)

@@ -10,6 +10,15 @@ test "a sketch says what's on each lot and between them" {
   expect street.boundary(Edge(3, 6)) == :lane and street.boundary(Edge(6, 7)) == :fence
 }
 
+test "each letter still means what it does in people's saves" {
+  street = street_of("G|F|P|B|S|K\n===========\nU|z|t|c|p|*")
+  expect street.lots == [
+    :house(:gardener), :house(:family), :house(:pickler), :house(:baker), :house(:sauce_maker),
+    :house(:goat_keeper), :house(:grump), :plot(:zucchini), :plot(:tomato), :plot(:cucumber),
+    :plot(:pumpkin), :tree,
+  ]
+}
+
 test "any street reads back from its sketch" (seed: u32) {
   street = random_street(seed)
   expect parse(write(street)) == street
