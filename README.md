@@ -59,7 +59,7 @@ The claims are in `site/src/rules`, where `laws.stet` words the rules of giving,
   with suit their new spots. No street has a hedge on the lane.
 - The street that's being played, and the one that's handed over to be saved, could always have been
   built from the summer's tray. A change is made to the street on show, and the result is the one to
-  be saved. Showing a friend's street or an answer leaves the one to be saved alone.
+  be saved. Showing somebody else's street leaves those to be saved alone.
 - A change replaces no street but the one on show: your others are still handed over to be saved.
   Switching among your streets loses none of them. A street that's bare, or as the summer opens,
   needn't be kept.
@@ -81,6 +81,7 @@ a plot or a home, and that a summer's answer or a shared street could have been 
   tab builds on the street that's saved.
 - That the page shows the harvest and the schedule of its own street, and keeps ribbons only once
   the harvest is over.
+- That a link or an answer is only shown, and that the streets set aside come back after a reload.
 - That a street reads back from its saved text or its link, and that old saves and links still open.
 - That all 24 ribbons can be won, and how each goal and refusal is worded.
 - All else that the page draws and does, including the signs, the paths, the growing zucchini, the

@@ -99,5 +99,8 @@ pub spec fn Draft.keeps(self, street: Street) -> Bool {
 
 // Looking at somebody else's street never costs you your own.
 pub spec fn Draft.is_look_from(self, was: Draft, shown: Street) -> Bool {
-  identical(@summer, was.summer) and identical(@street, shown) and identical(@own, was.own)
+  identical(@summer, was.summer)
+    and identical(@street, shown)
+    and identical(@own, was.own)
+    and identical(@set_aside, was.set_aside)
 }
