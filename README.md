@@ -95,8 +95,13 @@ a plot or a home, and that a summer's answer or a shared street could have been 
   crop travels in this way, but only zucchini grow.
 - A puzzle can't be harvested until every household and plot is placed, and every plot is in reach.
   Gates and hedges may be left over.
-- Every summer is open from the start. It keeps the most ribbons that one harvest has won, even if
-  the street came from a hint or a link.
+- Every summer is open from the start. It keeps the most ribbons that one harvest has won.
+- Ribbons are for your own street. An answer or a friend's street is harvested and judged as usual,
+  but adds no ribbon, and the goals say why. A street that's the same as one of yours, saved or set
+  aside, is yours. Ribbons that were saved before this rule stay.
+- Changing a shown street makes it yours, and it can then win. The game doesn't try to tell copying
+  from building, so an answer wins if you copy it, or move a piece away and back.
+- **Clear** doesn't ask first. A brief message says that Undo brings the street back.
 - A shared street or an answer replaces your saved one only when you change it. Yours is then set
   aside, and **Switch to my other street** goes through that summer's streets in turn. To be rid of
   one, clear it and switch.
@@ -104,6 +109,8 @@ a plot or a home, and that a summer's answer or a shared street could have been 
   leaves yours as the saved one.
 - Tabs that are on the same summer show each other's changes. A change in one tab ends what the
   others can undo.
+- Two rare losses are accepted. A browser that's killed can lose its last minute of saves, and if
+  two tabs save in the same instant, one's change can be lost.
 
 ## The code
 
