@@ -1,0 +1,30 @@
+// What a player needs has to be on the screen, whatever its size.
+import test_tabs { BoundingBox, css, open_tab }
+
+with test_tabs
+
+fn is_within(inner: BoundingBox, outer: BoundingBox) -> Bool {
+  outer.x <= inner.x
+    and inner.x + inner.width <= outer.x + outer.width
+    and outer.y <= inner.y
+    and inner.y + inner.height <= outer.y + outer.height
+}
+
+fn window_box(width: Int, height: Int) -> BoundingBox {
+  BoundingBox { x: 0.0, y: 0.0, width: F64(width), height: F64(height) }
+}
+
+test "Gate and Hedge are in view in a narrow window, and a gate can be placed" {
+  (summer, width, height) = each(("Your Own Street", 800, 700), ("The Great Glut", 390, 800))
+  tab = open_tab("/")
+  tab.resize(width, height)
+  tab.click(summer)
+  for piece in ["Gate", "Hedge"] {
+    expect is_within(tab.bounding_box(piece), tab.bounding_box(css(".tray")))
+    expect is_within(tab.bounding_box(piece), window_box(width, height))
+  }
+
+  tab.click("Gate")
+  tab.click("No. 9 to No. 10, fence")
+  expect tab.is_visible("No. 9 to No. 10, gate") and not tab.overflows_horizontally(css("html"))
+}
