@@ -1,5 +1,6 @@
 // What a player needs has to be on the screen, whatever its size.
 import test_tabs { BoundingBox, css, open_tab }
+import ./rules/almanac { summers }
 
 with test_tabs
 
@@ -27,4 +28,21 @@ test "Gate and Hedge are in view in a narrow window, and a gate can be placed" {
   tab.click("Gate")
   tab.click("No. 9 to No. 10, fence")
   expect tab.is_visible("No. 9 to No. 10, gate") and not tab.overflows_horizontally(css("html"))
+}
+
+test "every summer's whole tray is in view, from 320 pixels up" {
+  set_time_limit(120s)
+  width = each(320, 360, 390, 520, 640, 800, 899, 900, 1024, 1280)
+  tab = open_tab("/")
+  tab.resize(width, 640)
+  for summer in summers {
+    tab.click(summer.title)
+    (tray, pieces) = (tab.bounding_box(css(".tray")), tab.bounding_boxes(css(".piece")))
+    expect pieces.size == Set.of(summer.kit.tray).size
+    expect is_within(tray, window_box(width, 640)) and pieces.all(piece => is_within(piece, tray))
+
+    // Nor is a piece squeezed until it can't be read or pressed.
+    expect pieces.all(piece => min(piece.width, piece.height) >= 36.0)
+    expect not tab.overflows_horizontally(css("html, .piece"))
+  }
 }
