@@ -25,6 +25,7 @@ main {
     padding: 10px;
   }
 
-  /* The bench floats over the foot of the window, so the focus has to scroll clear of it. */
-  main :global(button:not(.bench *)) { scroll-margin-bottom: 180px }
+  /* The bench floats over the foot of the window, so the focus has to scroll clear of it, even
+     when its tray has two rows. */
+  main :global(button:not(.bench *)) { scroll-margin-bottom: 230px }
 }

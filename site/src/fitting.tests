@@ -46,3 +46,29 @@ test "every summer's whole tray is in view, from 320 pixels up" {
     expect not tab.overflows_horizontally(css("html, .piece"))
   }
 }
+
+test "the tray's last piece can be placed by a finger, a mouse or the keyboard" {
+  tab = open_tab("/")
+  tab.resize(320, 800)
+  tab.click("Your Own Street")
+  tab.press_in("Gate", "tab")
+  tab.press("enter")
+  tab.press_in("No. 1 to No. 2, fence", "enter")
+  tab.press("escape")
+  tab.tap("Hedge")
+  tab.tap("No. 1 to No. 7, fence")
+
+  // A finger that sets off sideways drags the piece too, since there's nothing to scroll.
+  tab.finger_down("Hedge", 20.0, 20.0)
+  tab.finger_move("Cucumber plot", 20.0, 20.0)
+  tab.finger_move("No. 2 to No. 3, fence", 20.0, 10.0)
+  tab.finger_up()
+  tab.hover("Hedge")
+  tab.pointer_down()
+  tab.point_at("No. 1, lawn", 20.0, 20.0)
+  tab.point_at("No. 2 to No. 8, fence", 10.0, 20.0)
+  tab.pointer_up()
+  for edge in ["No. 1 to No. 2", "No. 1 to No. 7", "No. 2 to No. 3", "No. 2 to No. 8"] {
+    expect tab.is_visible("{edge}, hedge")
+  }
+}

@@ -43,7 +43,7 @@ test "each button above the street shows its name when it has the focus" {
 
 test "wherever Tab goes in a narrow window, the tray doesn't hide it" {
   set_time_limit(120s)
-  (width, height) = each((640, 720), (800, 400))
+  (width, height) = each((320, 568), (640, 720), (800, 400))
   tab = open_tab("/")
   tab.resize(width, height)
   tab.click("Your Own Street")

@@ -23,7 +23,7 @@
     z-index: 1;
     flex-wrap: wrap;
     column-gap: 6px;
-    padding: 5px 8px;
+    padding: 5px;
     box-shadow: 0 2px 12px #3d302333;
   }
 

@@ -1,14 +1,16 @@
-.tray { display: flex; flex: 1; gap: 5px; min-width: 0; padding: 3px; overflow-x: auto }
+/* Pieces shrink as far as their names allow, and then go on to another row. None is ever hidden. */
+.tray { display: flex; flex: 1; flex-wrap: wrap; gap: 3px; min-width: 0; padding-block: 3px }
 
 .piece {
   position: relative;
   display: grid;
-  flex: 0 1 104px;
+  flex: 1 1 36px;
   place-items: center;
   align-content: start;
   gap: 2px;
-  min-width: 64px;
-  padding: 5px 2px;
+  min-width: min-content;
+  max-width: 104px;
+  padding: 5px 0;
   border: 2px solid transparent;
   border-radius: 12px;
   background: #e6f0cd;
@@ -18,11 +20,11 @@
   text-align: center;
   white-space: normal;
   cursor: grab;
-  touch-action: pan-x;
+  touch-action: none;
   user-select: none;
 }
 
-.piece :global(.piece-icon) { width: 48px; height: 46px }
+.piece :global(.piece-icon) { width: min(48px, 100%); height: 46px }
 .piece:hover { border-color: #8fbf68 }
 .piece[aria-pressed="true"] { border-color: var(--marigold); background: #fdeebf }
 .piece:disabled { border-color: transparent; opacity: 0.45; cursor: default }
@@ -55,4 +57,8 @@
 
 @media (max-width: 899px) {
   .advice p { font-size: 0.82rem }
+  .tray { justify-content: center; gap: 2px; padding-block: 0 }
+  .piece { gap: 0; padding-block: 2px; font-size: clamp(0.625rem, 2.8vw, 0.76rem) }
+  .piece :global(.piece-icon) { height: 36px }
+  .left { top: -2px; right: 0; width: 16px; line-height: 16px }
 }
