@@ -72,3 +72,13 @@ test "the tray's last piece can be placed by a finger, a mouse or the keyboard" 
     expect tab.is_visible("{edge}, hedge")
   }
 }
+
+test "a phone's first screen shows The Great Glut's goals and its first lot" {
+  tab = open_tab("/")
+  tab.resize(390, 800)
+  tab.click("The Great Glut")
+  above_tray = BoundingBox { ..window_box(390, 800), height: tab.bounding_box(css(".bench")).y }
+  goals = tab.bounding_boxes(css(".goals li"))
+  expect goals.size == 3 and goals.all(goal => is_within(goal, above_tray))
+  expect is_within(tab.bounding_box("No. 1, keen gardener"), above_tray)
+}
