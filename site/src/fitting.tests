@@ -82,3 +82,20 @@ test "a phone's first screen shows The Great Glut's goals and its first lot" {
   expect goals.size == 3 and goals.all(goal => is_within(goal, above_tray))
   expect is_within(tab.bounding_box("No. 1, keen gardener"), above_tray)
 }
+
+test "under 900 pixels, every puzzle opens on its goals, and then the start of its street" {
+  set_time_limit(120s)
+  (width, height) = each((320, 568), (360, 640), (390, 664), (640, 720), (899, 700))
+  tab = open_tab("/")
+  tab.resize(width, height)
+  for summer in summers.filter(it => not it.is_free()) {
+    tab.click(summer.title)
+    (street, bench) = (tab.bounding_box(css("#board")), tab.bounding_box(css(".bench")))
+    above_street = BoundingBox { ..window_box(width, height), height: street.y }
+    goals = tab.bounding_boxes(css(".goals li"))
+    expect goals.size == summer.goals.size and goals.all(goal => is_within(goal, above_street))
+
+    // That's far enough down the street to read the first house numbers.
+    expect street.y + 30.0 <= min(bench.y, F64(height))
+  }
+}
