@@ -19,8 +19,9 @@ main {
 @media (max-width: 899px) {
   main {
     grid-template:
-      "masthead" "story" "caption" 62px "board" "bench" "figures" "aims"
+      "masthead" "story" "goals" "caption" 62px "board" "bench" "figures" "hint"
       / minmax(0, 1fr);
+    gap: 5px;
     height: auto;
     padding: 10px;
   }

@@ -29,8 +29,14 @@ nav button[aria-current] { border-color: var(--leaf); background: var(--leaf); c
 }
 
 @media (max-width: 899px) {
-  header { column-gap: 0 }
+  header { gap: 4px 0 }
   .tools button { padding-inline: 7px }
   nav { order: 1; width: 100%; gap: 3px }
   nav button { flex: auto; min-width: 0; padding: 0 2px }
+}
+
+/* The tools stay beside the title, which leaves room for the street on the first screen. */
+@media (max-width: 359px) {
+  h1 { font-size: 0.95rem }
+  .tools button { padding-inline: 5px }
 }

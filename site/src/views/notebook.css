@@ -21,8 +21,16 @@ p { margin: 0; line-height: 1.4 }
 .forecast .glut span { color: var(--tomato); font-weight: 700 }
 
 @media (max-width: 899px) {
-  aside { display: contents }
-  .story { grid-area: story }
-  .aims { grid-area: aims }
+  aside, .aims { display: contents }
+  .story { grid-area: story; gap: 2px; padding: 5px 10px; font-size: 0.85rem }
+  .story h2 { font-size: 1.1rem }
+  .story p { line-height: 1.25 }
   .figures { grid-area: figures }
+
+  /* The goals go above the street, and the hint stays below it. */
+  .aims > div { border: 1px solid var(--crease); border-radius: 14px; background: var(--pale-paper) }
+  .aim-list { grid-area: goals; padding: 5px 10px; font-size: 0.85rem }
+  .aim-list :global(.goals) { gap: 1px }
+  .aim-list :global(.ribbon) { width: 13px }
+  .hint { grid-area: hint; padding: 11px 16px }
 }

@@ -18,11 +18,15 @@ pub view Notebook() {
       }
     </section>
     <section class="aims">
-      <GoalList
-        goals={game.summer.goals}
-        trips={if playback.is_finished { playback.trips } else { none }}
-      />
-      <Hint/>
+      if not game.summer.is_free() {
+        <div class="aim-list">
+          <GoalList
+            goals={game.summer.goals}
+            trips={if playback.is_finished { playback.trips } else { none }}
+          />
+        </div>
+      }
+      <div class="hint"><Hint/></div>
     </section>
     <section class="figures">
       if playback.is_harvest {

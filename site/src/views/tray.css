@@ -56,7 +56,7 @@
 }
 
 @media (max-width: 899px) {
-  .advice p { font-size: 0.82rem }
+  .advice p { font-size: min(0.82rem, 3.7vw) }
   .tray { justify-content: center; gap: 2px; padding-block: 0 }
   .piece { gap: 0; padding-block: 2px; font-size: clamp(0.625rem, 2.8vw, 0.76rem) }
   .piece :global(.piece-icon) { height: 36px }
