@@ -1,4 +1,8 @@
-import test_tabs { css, open_tab }
+import json
+import test_tabs { css, open_blank_tab, open_tab }
+import ./helpers { show_answer }
+import ./rules/almanac { summers }
+import ./rules/sketch
 
 with test_tabs
 
@@ -64,18 +68,24 @@ test "the help gives the rules and describes each piece" {
   expect tab.count(css("dialog")) == 0
 }
 
-test "the answers that are offered win the whole game" {
+test "the answers that are offered win the whole game, but only as your own streets" {
   set_time_limit(120s)
-  tab = open_tab("/")
+  (are_yours, ribbons) = each((true, 24), (false, 0))
+  tab = open_blank_tab()
+  if are_yours {
+    sketches = Map.of(summers, summer => (summer.id, sketch.write(summer.answer)))
+    tab.store(:local, "too-many-zucchini", "\{\"sketches\":{json.encode(sketches)}}")
+  }
+
+  tab.visit("/")
   for _ in 0..8 {
-    tab.click("Ask a neighbor for a hint")
-    tab.click("Show me an answer")
+    show_answer(tab)
     tab.click("Harvest!")
     tab.click("Results")
     tab.click("Next summer")
   }
 
-  expect tab.count(css(".earned")) == 24 and tab.texts(css("h2")) == ["Your Own Street"]
+  expect tab.count(css(".earned")) == ribbons and tab.texts(css("h2")) == ["Your Own Street"]
 }
 
 test "nothing that's pressed at random breaks the page" {

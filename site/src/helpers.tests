@@ -9,6 +9,11 @@ pub fn place(tab: BrowserTab, piece: Str, number: Int) {
   tab.click("No. {number}, lawn")
 }
 
+pub fn show_answer(tab: BrowserTab) {
+  tab.click("Ask a neighbor for a hint")
+  tab.click("Show me an answer")
+}
+
 // Makes the first summer's row of gardener, grump, family and pickler, and starts its harvest.
 pub fn harvest_first_summer(tab: BrowserTab) {
   place(tab, "Large family", 4)

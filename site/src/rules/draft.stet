@@ -1,6 +1,7 @@
 // A summer's street as the player has it so far. The page keeps its street in one of these, so no
 // handler can show or save a street that couldn't have been built.
 import ./building { Held }
+import ./harvest { Trip }
 import ./pieces { Spot }
 import ./street { Street }
 import ./summer { Summer }
@@ -25,6 +26,30 @@ pub fn Draft.new(summer: Summer, saved_sketch: Str, sketches_aside: [Text]) -> D
 
 pub fn Draft.saves_same_as(self, other: Draft) -> Bool {
   @own == other.own and @set_aside == other.set_aside
+}
+
+// A street that's the same as one of the player's is theirs, however it came to be on show.
+pub fn Draft.is_players(self) -> Bool {
+  claim result == @owns(@street)
+
+  @street == @own or @set_aside.has(@street)
+}
+
+// Keeps what the street on show has won with `trips`. `ribbons` has the most that one harvest has
+// won in each summer, by its id.
+pub fn Draft.award(self, trips: [Trip], edit ribbons: Map<Text, Int>) {
+  spec met = @summer.goals.count(goal => goal.is_met(trips))
+  claim if @owns(@street) {
+    ribbons.get(@summer.id) == max((old ribbons).get(@summer.id) else 0, met)
+  }
+
+  // Somebody else's street wins nothing, no summer gains from another's, and no ribbon is lost.
+  claim if not @owns(@street) { identical(ribbons, old ribbons) }
+  claim every id: Text { id == @summer.id or ribbons.get(id) == (old ribbons).get(id) }
+  claim every id, had in old ribbons { (ribbons.get(id) else 0) >= had }
+
+  if not @is_players() { return }
+  ribbons[@summer.id] = max(ribbons.get(@summer.id) else 0, @summer.ribbons(trips))
 }
 
 pub fn Draft.put(self, held: Held, spot: Spot) -> Draft {
@@ -78,23 +103,26 @@ fn Draft.own_if_built(self) -> List<Street> {
   if @own == @summer.kit.bare or @own == @summer.opening() { [] } else { [@own] }
 }
 
-// What the player builds is both shown and saved, and replaces no street but the one on show.
+// What the player builds is both shown and saved, and replaces no street but the one on show. No
+// other street becomes theirs.
 pub spec fn Draft.is_edit_of(self, was: Draft, built: Street) -> Bool {
   identical(@summer, was.summer)
     and identical(@street, built)
     and identical(@own, built)
-    and every other: Street {
+    and (every other: Street {
       if was.keeps(other) and other != was.street { @keeps(other) }
+    })
+    and every other: Street {
+      if @owns(other) { other == built or was.owns(other) }
     }
 }
+
+pub spec fn Draft.owns(self, street: Street) -> Bool { street == @own or @set_aside.has(street) }
 
 // The player could still get this street after a reload. A summer's opening and its bare street
 // need no saving.
 pub spec fn Draft.keeps(self, street: Street) -> Bool {
-  street == @own
-    or @set_aside.has(street)
-    or street == @summer.kit.bare
-    or street == @summer.opening()
+  @owns(street) or street == @summer.kit.bare or street == @summer.opening()
 }
 
 // Looking at somebody else's street never costs you your own.

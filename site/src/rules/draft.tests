@@ -1,4 +1,5 @@
 import ./almanac { summers }
+import ./street { Edge }
 
 test "the streets that were set aside come round in turn, the latest first" {
   summer = summers[0]
@@ -10,4 +11,16 @@ test "the streets that were set aside come round in turn, the latest first" {
     draft = draft.switched()
     expect draft.street == expected.street
   }
+}
+
+test "a street is yours whatever order its hedges were planted in" {
+  summer = summers[3]
+  edges: List<Spot> = [:edge(Edge(3, 4)), :edge(Edge(3, 8))]
+  var draft = Draft(summer, "", [])
+  for edge in each(edges, edges.reversed()) {
+    expect not draft.showing(summer.answer).is_players()
+    draft = draft.put(Held { piece: :hedge }, edge)
+  }
+
+  expect draft.showing(summer.answer).is_players()
 }

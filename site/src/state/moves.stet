@@ -35,9 +35,12 @@ pub fn visit(summer: Summer, street: Street) {
 
 // Another tab has saved something.
 pub fn catch_up() {
-  shown = game.street
+  (shown, was_players) = (game.street, game.current.is_players())
   game.catch_up()
-  if game.street != shown { tidy_up() }
+  if game.street != shown { return tidy_up() }
+
+  // The other tab may have built the very street that has been harvested here.
+  if game.current.is_players() and not was_players { playback.award_ribbons() }
 }
 
 pub fn toggle_harvest() {

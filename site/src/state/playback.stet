@@ -30,6 +30,11 @@ tested claim if @is_harvest { game.chore is none }
 // The trips that are shown in the end are all of this street's.
 tested claim if @is_finished { @over == harvest_of(game.street) }
 
+// Once a harvest of the player's own street is over, they have its ribbons.
+tested claim if @is_finished and game.current.is_players() {
+  progress.ribbons(game.summer) >= game.summer.ribbons(@trips)
+}
+
 pub fn start() {
   @is_harvest = true
   @is_playing = true
@@ -51,7 +56,11 @@ pub fn toggle_hurry() { @is_hurried = not @is_hurried }
 pub fn wind_to(chosen: Int) {
   @is_playing = false
   @clock = F64(chosen)
-  if @is_finished { progress.award(game.summer, game.summer.ribbons(@trips)) }
+  award_ribbons()
+}
+
+pub fn award_ribbons() {
+  if @is_finished { progress.award(game.current, @trips) }
 }
 
 pub fn finish() {

@@ -3,6 +3,7 @@ import json { Json }
 import storage
 import ../rules/almanac { summer_with_id, summers }
 import ../rules/draft { Draft }
+import ../rules/harvest { Trip }
 import ../rules/sketch
 import ../rules/summer { Summer }
 import ./moves
@@ -41,6 +42,6 @@ pub fn save_draft(changed: Draft) {
 // The most that one harvest has won.
 pub fn ribbons(summer: Summer) -> Int { @saved.value.ribbons.get(summer.id) else 0 }
 
-pub fn award(summer: Summer, won: Int) {
-  @saved.change(it => it.ribbons[summer.id] = max(it.ribbons.get(summer.id) else 0, won))
+pub fn award(harvested: Draft, trips: [Trip]) {
+  @saved.change(it => harvested.award(trips, edit it.ribbons))
 }

@@ -1,0 +1,172 @@
+// Ribbons are for your own street. These tests all play Over the Fence.
+import test_tabs { BrowserTab, becomes_true, css, open_blank_tab, open_tab }
+import ./helpers { place, show_answer }
+import ./rules/almanac { summers }
+import ./rules/share_code
+import ./rules/sketch { street_of }
+
+with test_tabs
+
+const perfect: List<Text> = ["10 eaten", "8 preserved", "0 composted"]
+
+// `top_row` is the sketch of No. 1 to No. 5.
+fn link_to(top_row: Str) -> Text {
+  "/#{share_code.write(summers[0], street_of("{top_row}\n=========\n*|S|B|.|~"))}"
+}
+
+// Returns the tally, and leaves the Gazette open.
+fn harvest(tab: BrowserTab) -> List<Text> {
+  tab.click("Harvest!")
+  tab.click("Results")
+  tab.texts(css("dialog .tally li"))
+}
+
+fn ribbons(tab: BrowserTab) -> Int { tab.count(css(".earned")) }
+
+fn build_answer(tab: BrowserTab) {
+  place(tab, "Large family", 4)
+  place(tab, "Pickler", 5)
+}
+
+fn swap_family_and_pickler(tab: BrowserTab) {
+  tab.click("No. 4, large family")
+  tab.click("No. 5, pickler")
+}
+
+test "a shown answer is harvested, and wins nothing" {
+  tab = open_tab("/")
+  show_answer(tab)
+  expect harvest(tab) == perfect and ribbons(tab) == 0
+  tab.reload()
+  expect tab.attribute("Over the Fence", "data-tip") == "Over the Fence: 0 of 3 ribbons"
+}
+
+test "a friend's better street leaves you the ribbon that you had" {
+  tab = open_tab("/")
+  place(tab, "Pickler", 1)
+  place(tab, "Large family", 4)
+  expect harvest(tab) == ["9 eaten", "8 preserved", "1 composted"] and ribbons(tab) == 1
+  tab.visit(link_to(".|G|U|P|F"))
+  expect harvest(tab) == perfect and ribbons(tab) == 1
+}
+
+test "an answer that you change is yours, and can win" {
+  tab = open_tab("/")
+  show_answer(tab)
+  swap_family_and_pickler(tab)
+  expect harvest(tab) == perfect and ribbons(tab) == 3
+}
+
+test "an answer that's the same as your street wins" {
+  tab = open_tab("/")
+  build_answer(tab)
+  show_answer(tab)
+  expect harvest(tab) == perfect and ribbons(tab) == 3
+}
+
+test "an answer that's the same as a street that you've set aside wins" {
+  tab = open_tab("/")
+  build_answer(tab)
+  tab.visit(link_to("P|G|U|F|."))
+  tab.click("Clear")
+  tab.reload()
+  show_answer(tab)
+  expect harvest(tab) == perfect and ribbons(tab) == 3
+}
+
+test "ribbons that an answer won in an earlier version stay" {
+  tab = open_blank_tab()
+  tab.store(:local, "too-many-zucchini", `{"ribbons":{"fence":2,"glut":3}}`)
+  tab.visit("/")
+  show_answer(tab)
+  expect harvest(tab) == perfect and ribbons(tab) == 5
+}
+
+// Things to do with a shown street that leave it on show, and still somebody else's.
+type Detour =
+  | redone
+  | change_undone
+  | clear_undone
+  | put_down_again
+  | shown_after_change
+  | other_tab
+
+test "no way of getting to somebody else's street wins its ribbons" {
+  set_time_limit(120s)
+  tab = open_tab("/")
+  place(tab, "Pickler", 1)
+  tab.visit(link_to(".|G|U|F|P"))
+  match Detour.all[each(0..Detour.all.size)] {
+    :redone => {
+      tab.click("Undo")
+      tab.click("Redo")
+    }
+    :change_undone => {
+      swap_family_and_pickler(tab)
+      tab.click("Undo")
+    }
+    :clear_undone => {
+      tab.click("Clear")
+      tab.click("Undo")
+    }
+    :put_down_again => for _ in 0..2 { tab.click("No. 4, large family") }
+    :shown_after_change => {
+      swap_family_and_pickler(tab)
+      show_answer(tab)
+    }
+    :other_tab => place(open_tab("/"), "Large family", 9)
+  }
+
+  expect harvest(tab) == perfect and ribbons(tab) == 0
+}
+
+type Viewing = played_out | wound_to_end | skipped | watched_again
+
+test "however a harvest is watched, it wins just when the street is yours" {
+  set_time_limit(120s)
+  is_yours = each(true, false)
+  tab = open_tab("/")
+  tab.set_frame_rate(4)
+  if is_yours { build_answer(tab) } else { show_answer(tab) }
+  tab.click("Harvest!")
+  tab.click("Hurry")
+  length = tab.attribute("Time of summer", "max") else panic("the slider has no end")
+  match Viewing.all[each(0..Viewing.all.size)] {
+    :played_out => expect becomes_true(20s, () => tab.is_visible("Close"))
+    :wound_to_end => tab.type("Time of summer", length)
+    :skipped => tab.click("Results")
+    :watched_again => {
+      tab.type("Time of summer", length)
+      tab.click("Watch again")
+      expect becomes_true(20s, () => tab.is_visible("Close"))
+    }
+  }
+
+  expect tab.texts(css("aside .tally li")) == perfect
+  expect ribbons(tab) == if is_yours { 3 } else { 0 }
+}
+
+test "a harvested answer wins once another tab has built it, and the ribbons outlast that street" {
+  (watcher, builder) = (open_tab("/"), open_tab("/"))
+  show_answer(watcher)
+  expect harvest(watcher) == perfect and ribbons(watcher) == 0
+  build_answer(builder)
+  expect ribbons(watcher) == 3
+  builder.click("Clear")
+  builder.reload()
+  expect ribbons(watcher) == 3 and ribbons(builder) == 3
+}
+
+test "a street that stops being yours during its harvest wins nothing" {
+  tab = open_tab("/")
+  build_answer(tab)
+  tab.visit(link_to("P|G|U|F|."))
+  tab.click("Clear")
+  show_answer(tab)
+  tab.click("Harvest!")
+
+  // Another tab gets rid of the street that was set aside.
+  tab.store(:local, "too-many-zucchini", `{}`)
+  tab.click("Results")
+  expect tab.texts(css("dialog .tally li")) == perfect and ribbons(tab) == 0
+}
