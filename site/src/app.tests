@@ -82,6 +82,7 @@ test "the answers that are offered win the whole game, but only as your own stre
     show_answer(tab)
     tab.click("Harvest!")
     tab.click("Results")
+    expect tab.count(css("dialog .met")) == 3
     tab.click("Next summer")
   }
 

@@ -37,8 +37,23 @@ test "a shown answer is harvested, and wins nothing" {
   tab = open_tab("/")
   show_answer(tab)
   expect harvest(tab) == perfect and ribbons(tab) == 0
+  expect tab.texts(css("dialog .goals b")) == ["Met, with 0", "Met, with 0", "Met, with 3"]
+  expect tab.has_text(css("dialog"), "No ribbon was kept")
   tab.reload()
   expect tab.attribute("Over the Fence", "data-tip") == "Over the Fence: 0 of 3 ribbons"
+}
+
+test "the goals and the Gazette say what somebody else's street met, and why it won nothing" {
+  tab = open_tab(link_to("P|G|U|F|."))
+  expect tab.count(css(".no-ribbon")) == 0
+  _ = harvest(tab)
+  for part in ["aside", "dialog"] {
+    expect tab.texts(css("{part} .goals b")) == ["Met, with 1", "Missed, with 1", "Missed, with 1"]
+    expect tab.texts(css("{part} .no-ribbon"))
+      == ["No ribbon was kept, since this isn't your own street. Change it to make it yours."]
+  }
+
+  expect tab.count(css(".won")) == 0 and tab.texts(css("dialog .primary")) == ["Try another way"]
 }
 
 test "a friend's better street leaves you the ribbon that you had" {
@@ -72,6 +87,8 @@ test "an answer that's the same as a street that you've set aside wins" {
   tab.reload()
   show_answer(tab)
   expect harvest(tab) == perfect and ribbons(tab) == 3
+  expect tab.texts(css("dialog .won b")) == ["Won, with 0", "Won, with 0", "Won, with 3"]
+  expect tab.count(css(".no-ribbon")) == 0 and tab.texts(css("dialog .primary")) == ["Next summer"]
 }
 
 test "ribbons that an answer won in an earlier version stay" {
@@ -144,6 +161,7 @@ test "however a harvest is watched, it wins just when the street is yours" {
 
   expect tab.texts(css("aside .tally li")) == perfect
   expect ribbons(tab) == if is_yours { 3 } else { 0 }
+  expect tab.count(css("aside .won")) == ribbons(tab)
 }
 
 test "a harvested answer wins once another tab has built it, and the ribbons outlast that street" {
@@ -151,7 +169,7 @@ test "a harvested answer wins once another tab has built it, and the ribbons out
   show_answer(watcher)
   expect harvest(watcher) == perfect and ribbons(watcher) == 0
   build_answer(builder)
-  expect ribbons(watcher) == 3
+  expect ribbons(watcher) == 3 and watcher.count(css("dialog .won")) == 3
   builder.click("Clear")
   builder.reload()
   expect ribbons(watcher) == 3 and ribbons(builder) == 3

@@ -32,7 +32,7 @@ figure { min-height: 0; margin: 0; overflow: clip; border: 2px solid var(--ink);
 }
 
 .scores { display: flex; flex-wrap: wrap; align-items: center; gap: 12px 30px; padding-top: 12px }
-.scores > :global(ul) { flex: 1 1 300px }
+.scores > :global(:is(.tally, .judging)) { flex: 1 1 300px }
 .obituaries { flex-basis: 100%; margin: 0; color: var(--faded-ink); font: 0.9rem var(--font-heading) }
 
 footer {

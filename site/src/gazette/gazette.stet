@@ -34,7 +34,7 @@ pub view Gazette() {
     }
     <div class="scores">
       <TallyRow trips={playback.trips}/>
-      <GoalList goals={game.summer.goals} trips={playback.trips}/>
+      <GoalList draft={game.current} trips={playback.trips}/>
       if compost_notice(playback.trips) is some(notice) {
         <p class="obituaries"><b>"Obituaries: "</b>{notice}</p>
       }
@@ -56,7 +56,7 @@ view LeadStory(trip: Trip) {
 }
 
 view Choices() {
-  live has_ribbon = game.summer.ribbons(playback.trips) > 0
+  live has_ribbon = game.current.is_players() and game.summer.ribbons(playback.trips) > 0
 
   <footer>
     <button class="ghost" on.click={sharing.copy_link()}>"Copy link"</button>

@@ -21,7 +21,7 @@ pub view Notebook() {
       if not game.summer.is_free() {
         <div class="aim-list">
           <GoalList
-            goals={game.summer.goals}
+            draft={game.current}
             trips={if playback.is_finished { playback.trips } else { none }}
           />
         </div>

@@ -1,24 +1,35 @@
 // The goals and the tally.
-import ../rules/goals { Goal }
+import ../rules/draft { Draft }
 import ../rules/harvest { Fate, Trip }
 import ../rules/summary { tally }
 import ../scene/fates { FateArt }
 
 // `trips` is none until there's a whole harvest to judge.
-pub view GoalList(goals: List<Goal>, trips: List<Trip>?) {
-  if goals.is_empty() { return }
-  <ul class="goals">
-    for i, goal in goals key i {
-      is_met = trips is some(all) and goal.is_met(all)
-      <li class.won={is_met}>
-        <Ribbon/>
-        <span>"{goal.wording()} "</span>
-        if trips is some(all) {
-          <b>"{if is_met { "Won" } else { "Missed" }}, with {goal.measure(all)}"</b>
-        }
-      </li>
+pub view GoalList(draft: Draft, trips: List<Trip>?) {
+  live can_win = draft.is_players()
+
+  if draft.summer.is_free() { return }
+  <div class="judging">
+    <ul class="goals">
+      for i, goal in draft.summer.goals key i {
+        is_met = trips is some(all) and goal.is_met(all)
+        <li class.met={is_met} class.won={is_met and @can_win}>
+          <Ribbon/>
+          <span>"{goal.wording()} "</span>
+          if trips is some(all) { <b>"{verdict(is_met, @can_win)}, with {goal.measure(all)}"</b> }
+        </li>
+      }
+    </ul>
+    if trips is not none and not @can_win {
+      <p class="no-ribbon">"No ribbon was kept, since this isn't your own street. Change it to make it yours."</p>
     }
-  </ul>
+  </div>
+}
+
+table verdict(is_met: Bool, can_win: Bool) -> Str {
+  true  | true  => "Won"
+  true  | false => "Met"
+  false | _     => "Missed"
 }
 
 view Ribbon() {
