@@ -27,6 +27,11 @@ h1, h2, h3 { font-family: var(--font-heading) }
 .crop-icon { display: inline-block; flex: none; width: 1.7em; vertical-align: middle }
 .toasts { --toasts-inset: auto 1rem 8.5rem auto }
 
+/* A message stays above the tray, which can have two rows in a narrow window. */
+@media (max-width: 899px) {
+  .toasts { --toasts-inset: auto 1rem 14rem auto }
+}
+
 .fate-eaten { color: var(--leaf) }
 .fate-preserved { color: #1d7385 }
 .fate-composted { color: #85491f }

@@ -99,3 +99,14 @@ test "under 900 pixels, every puzzle opens on its goals, and then the start of i
     expect street.y + 30.0 <= min(bench.y, F64(height))
   }
 }
+
+test "the message after Clear doesn't cover the tray" {
+  (width, height) = each((320, 568), (640, 720), (900, 700))
+  tab = open_tab("/")
+  tab.resize(width, height)
+  tab.click("Your Own Street")
+  tab.click("Clear")
+  message = tab.bounding_box(css(".toast"))
+  expect is_within(message, window_box(width, height))
+  expect not message.overlaps(tab.bounding_box(css(".tray")))
+}

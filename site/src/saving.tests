@@ -1,4 +1,4 @@
-import test_tabs { css, open_blank_tab, open_tab }
+import test_tabs { css, open_blank_tab, open_tab, wait }
 import ./helpers { harvest_first_summer, place }
 
 with test_tabs
@@ -104,6 +104,18 @@ test "undo and redo step through the changes, but never into another summer" {
   expect tab.is_disabled("Undo") and tab.is_disabled("Redo")
   tab.click("Over the Fence")
   expect tab.is_visible("No. 1, pickler")
+}
+
+test "Clear doesn't ask, but says for a moment that Undo brings the street back" {
+  tab = open_tab("/")
+  place(tab, "Large family", 4)
+  tab.click("Clear")
+  expect tab.count(css("dialog")) == 0 and tab.is_visible("No. 4, lawn")
+  expect tab.has_text(css(".toast"), "Street cleared. Undo brings it back.")
+  wait(6s)
+  expect tab.count(css(".toast")) == 0
+  tab.click("Undo")
+  expect tab.is_visible("No. 4, large family")
 }
 
 test "undo lets go of a piece that it takes off the street" {

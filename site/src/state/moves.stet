@@ -64,6 +64,7 @@ pub fn redo() {
 pub fn clear() {
   tidy_up()
   game.rebuild(game.current.cleared())
+  toasts.show("Street cleared. Undo brings it back.")
 }
 
 pub fn show_answer() {
