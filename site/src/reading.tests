@@ -92,3 +92,15 @@ test "the most crowded street there can be is still all accounted for" {
   tab.click("Results")
   expect tab.texts(css("dialog .tally li")) == ["22 eaten", "0 preserved", "110 composted"]
 }
+
+test "a goat keeper eats two of a plot's four tomatoes" {
+  tab = open_tab("/")
+  tab.click("Your Own Street")
+  tab.click("Clear")
+  place(tab, "Goat keeper", 1)
+  place(tab, "Tomato plot", 2)
+  tab.click("Harvest!")
+  tab.click("Results")
+  expect tab.texts(css("dialog .tally li")) == ["4 eaten", "0 preserved", "3 composted"]
+  expect tab.texts(css(".obituaries")) == ["Obituaries: 1 pumpkin at No. 1, 2 tomatoes at No. 1."]
+}
