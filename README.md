@@ -17,6 +17,23 @@ It's written in Stet, whose pages are experimental. It has only been tried in Ch
     stet prove          # proves the claims
     stet release        # writes site/dist, to be served at the top of a site
 
+## The figures
+
+These are fixed, since saved streets and links have to give the same harvest tomorrow. A change to
+any one of them fails `rules/households.tests`. The last four columns are appetites.
+
+| Household     | Grows       | What it keeps is | Zucchini | Tomatoes | Cucumbers | Pumpkins |
+|---------------|-------------|------------------|---------:|---------:|----------:|---------:|
+| Keen gardener | 6 zucchini  | eaten            |        1 |        1 |         0 |        0 |
+| Large family  | 3 cucumbers | eaten            |        3 |        3 |         1 |        1 |
+| Pickler       | 3 tomatoes  | preserved        |        4 |        0 |         3 |        0 |
+| Baker         | 2 tomatoes  | eaten            |        3 |        0 |         0 |        3 |
+| Sauce maker   | 2 pumpkins  | preserved        |        1 |        5 |         0 |        0 |
+| Goat keeper   | 3 pumpkins  | eaten            |        2 |        2 |         2 |        2 |
+| Grump         | 2 zucchini  | eaten            |        0 |        0 |         0 |        0 |
+
+A plot of any crop yields 4.
+
 ## The rules
 
 The claims are in `site/src/rules`, where `laws.stet` words the rules of giving, and
@@ -69,7 +86,7 @@ The claims are in `site/src/rules`, where `laws.stet` words the rules of giving,
 
 **Where the proofs stop.** They're about the values that `rules/` works out, and not about what the
 page passes in or draws. Outside the harvest, they cover only calls that don't panic. They take the
-tables of yields and appetites as given.
+figures above as given, and a test holds those fixed.
 
 **Checked on every call:** that a move names a spot on the street, that a route starts from a lawn,
 a plot or a home, and that a summer's answer or a shared street could have been built.

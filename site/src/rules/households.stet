@@ -1,4 +1,5 @@
-// What grows on the street, and who is there to want it.
+// What grows on the street, and who is there to want it. The figures are fixed, since saved streets
+// and links have to give the same harvest tomorrow.
 
 pub table Crop | title: Str | one: Str   | many: Str {
   zucchini     | "Zucchini" | "zucchini" | "zucchini"
