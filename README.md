@@ -64,7 +64,10 @@ The claims are in `site/src/rules`, where `laws.stet` words the rules of giving,
 - Two homes have a friendly path just when a gift passed between them on its way to a kitchen, and
   its wear is the number of such gifts.
 - A goal is met just when the compost is within its limit, or the jars, paths or passes reach its
-  target. The prize counts only a zucchini that found a kitchen. Each goal that's met is one ribbon.
+  target. The prize counts only a zucchini that found a kitchen.
+- Awarding a harvest of your own street leaves its summer with a ribbon for each goal that's met, or
+  with as many as it had, if that's more. A street that isn't yours changes no ribbons. No award
+  lowers a summer's count, or touches another's.
 - Trips are scheduled to overlap. But on the beat of each gift, the trips that are over leave the
   giver and each neighbor with the appetites that the giver went by. All are over by the last beat.
 
@@ -80,6 +83,7 @@ The claims are in `site/src/rules`, where `laws.stet` words the rules of giving,
 - A change replaces no street but the one on show: your others are still handed over to be saved.
   Switching among your streets loses none of them. A street that's bare, or as the summer opens,
   needn't be kept.
+- A change makes no street yours but the one that it builds, and showing a street makes none yours.
 - A street that's been read from a save or a link is accepted just when it could have been built.
 - A puzzle is ready to harvest just when somebody lives there, every household and plot is placed,
   and every plot is in reach.
@@ -94,10 +98,12 @@ a plot or a home, and that a summer's answer or a shared street could have been 
 **Only tested:**
 
 - After every event in the page tests: a piece in hand is still where it was picked up, no harvest
-  runs on a street that isn't ready, a finished harvest shows all of its street's trips, and each
-  tab builds on the street that's saved.
-- That the page shows the harvest and the schedule of its own street, and keeps ribbons only once
-  the harvest is over.
+  runs on a street that isn't ready, a finished harvest shows all of its street's trips, one of
+  your own street has left you its ribbons, and each tab builds on the street that's saved.
+- That the page shows the harvest and the schedule of its own street, and awards that harvest only
+  once it's over. That putting a piece down where it was doesn't count as a change.
+- That every summer's whole tray is in view, at ten widths from 320 pixels up, and that each puzzle's
+  first screen has its goals and the start of its street, in five windows from 320 by 568 up.
 - That a link or an answer is only shown, and that the streets set aside come back after a reload.
 - That a street reads back from its saved text or its link, and that old saves and links still open.
 - That all 24 ribbons can be won, and how each goal and refusal is worded.
@@ -118,6 +124,8 @@ a plot or a home, and that a summer's answer or a shared street could have been 
   aside, is yours. Ribbons that were saved before this rule stay.
 - Changing a shown street makes it yours, and it can then win. The game doesn't try to tell copying
   from building, so an answer wins if you copy it, or move a piece away and back.
+- The tray never scrolls: its pieces shrink, and then go on to another row. Under 900 pixels wide,
+  the goals are above the street, and the hint is below it.
 - **Clear** doesn't ask first. A brief message says that Undo brings the street back.
 - A shared street or an answer replaces your saved one only when you change it. Yours is then set
   aside, and **Switch to my other street** goes through that summer's streets in turn. To be rid of
