@@ -102,8 +102,9 @@ a plot or a home, and that a summer's answer or a shared street could have been 
   your own street has left you its ribbons, and each tab builds on the street that's saved.
 - That the page shows the harvest and the schedule of its own street, and awards that harvest only
   once it's over. That putting a piece down where it was doesn't count as a change.
-- That every summer's whole tray is in view, at ten widths from 320 pixels up, and that each puzzle's
-  first screen has its goals and the start of its street, in five windows from 320 by 568 up.
+- That every summer's whole tray is in view, at ten widths from 320 pixels up.
+- That each puzzle's first screen has its goals and the start of its street, in five windows from
+  320 by 568 up. A phone that's held sideways is too short for both.
 - That a link or an answer is only shown, and that the streets set aside come back after a reload.
 - That a street reads back from its saved text or its link, and that old saves and links still open.
 - That all 24 ribbons can be won, and how each goal and refusal is worded.

@@ -16,12 +16,16 @@ pub view GoalList(draft: Draft, trips: List<Trip>?) {
         <li class.met={is_met} class.won={is_met and @can_win}>
           <Ribbon/>
           <span>"{goal.wording()} "</span>
-          if trips is some(all) { <b>"{verdict(is_met, @can_win)}, with {goal.measure(all)}"</b> }
+          if trips is some(all) {
+            <b>"{verdict(is_met, @can_win)}, with {goal.measure(all)}"</b>
+          }
         </li>
       }
     </ul>
     if trips is not none and not @can_win {
-      <p class="no-ribbon">"No ribbon was kept, since this isn't your own street. Change it to make it yours."</p>
+      <p class="no-ribbon">
+        "No ribbon was kept, since this isn't your own street. Change it to make it yours."
+      </p>
     }
   </div>
 }
