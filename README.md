@@ -111,6 +111,29 @@ a plot or a home, and that a summer's answer or a shared street could have been 
 - All else that the page draws and does, including the signs, the paths, the growing zucchini, the
   map, dragging, the keyboard, undo and saving.
 
+## The ledger
+
+When a harvest ends, a ledger says why each vegetable went where it did. It's beside the street, or
+below it under 900 pixels, and a button in the Gazette leads to it.
+
+- Vegetables with the same lot, stops and fate share a row. Composted rows come first, and each part
+  goes by its rows' first turns in the picking.
+- Pressing a lot on the harvested street leaves only the rows that grew or stopped there.
+- Choosing a row draws its route, and explains its vegetables one at a time. Each giver's stop has
+  every neighbor's unmet appetite at that moment, or "already had it", and one reason: the only one
+  left, the hungriest, or the lowest number in a tie. A kitchen says what room it had left, and a
+  composter that every neighbor had had it, or that there were none.
+- A composted vegetable gets one verdict, where "room" is appetite for its crop that's still unmet
+  when the summer ends. **No room:** no home has any. **Last chance:** the latest stop from which
+  gifts could have taken it to room, through homes that it never visited, with the home that's the
+  fewest gifts away, or the lowest number in a tie. **No way:** there's room, but no such stop.
+- **Rearrange** keeps it as "Last harvest", with all its rows and the chosen route. It goes on
+  describing the street that was harvested, and says so whenever the street on show differs. It goes
+  at the next **Harvest!**, on leaving the summer, or on a reload.
+- Reading it changes no street and no ribbon.
+
+The Gazette's map has lot numbers, and no vegetable on it hides a home.
+
 ## Where the brief was silent
 
 - "Already had it" means that very vegetable, and not another of its kind.
