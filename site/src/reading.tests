@@ -1,5 +1,5 @@
 import test_tabs { css, open_tab }
-import ./helpers { corner_address, harvest_first_summer, place }
+import ./helpers { corner_address, harvest_first_summer, place, show_answer }
 
 with test_tabs
 
@@ -17,7 +17,7 @@ test "the Gazette traces the most regifted vegetable" {
   }
 
   expect tab.attribute(css(".stop", text: "D"), "transform") == "translate(872.0 108.0)"
-  expect tab.attribute(css("[data-stop='D']"), "transform") == "translate(828 160) scale(3.15)"
+  expect tab.attribute(css("[data-stop='D']"), "transform") == "translate(828 170) scale(3.15)"
   expect tab.texts(css(".diary li")).map(entry => entry.contains("“")) == [true, true, true, false]
   expect tab.has_text(css(".diary li:last-child"), "Pickled it")
   expect tab.texts(css("dialog .tally li")) == ["10 eaten", "8 preserved", "0 composted"]
@@ -32,6 +32,30 @@ test "the map follows the way that the gift went, and cuts no corner" {
   tab.click("Harvest!")
   tab.click("Results")
   expect tab.attribute(css(".leg"), "d") == "M152.0 108.0 L332.0 108.0 L332.0 288.0"
+}
+
+test "the map numbers its lots, and its giant zucchini leaves the house that kept it in view" {
+  (width, height) = each((390, 800), (1280, 720))
+  tab = open_tab("/")
+  tab.resize(width, height)
+  tab.click("The Great Glut")
+  show_answer(tab)
+  tab.click("Harvest!")
+  tab.click("Results")
+
+  // As on the street, the trees and the pond have no numbers.
+  numbers = List.filled_by(24, lot => lot + 1).filter(number => number is not (4 | 19 | 24))
+  expect tab.texts(css(".map .lot-number")) == numbers.map(number => "{number}")
+
+  giant = tab.bounding_box(css("[data-stop='M'] .crop-zucchini"))
+  house = tab.bounding_box(css("[data-map-lot='12'] .home .inked"))
+  paper = tab.bounding_box(css("figure"))
+  expect giant.width > 2.0 * house.width and not giant.overlaps(house)
+  expect giant.y + giant.height <= paper.y + paper.height
+
+  // Nor is any other house or number drawn under a vegetable.
+  expect tab.count(css(".sighting ~ [data-map-lot]")) == numbers.size
+  expect tab.count(css("[data-map-lot] ~ .sighting")) == 0
 }
 
 test "it reports a sad end too, and offers another try" {

@@ -12,6 +12,8 @@
 
 .stop circle { fill: var(--tomato); stroke: var(--pale-paper); stroke-width: 4 }
 .stop text { fill: white; font: 700 25px var(--font-heading); text-anchor: middle }
+.lot-number circle { fill: var(--pale-paper); stroke: #a08a63; stroke-width: 2 }
+.lot-number text { fill: var(--ink); font: 700 28px var(--font-sans); text-anchor: middle }
 
 @media (min-width: 900px) {
   .map { height: 100% }
