@@ -16,6 +16,21 @@ main {
   color: var(--ink);
 }
 
+@media (min-width: 900px) {
+  .with-ledger {
+    grid-template-areas:
+      "masthead masthead masthead"
+      "board ledger notebook"
+      "caption ledger notebook"
+      "bench bench bench";
+    grid-template-rows: auto minmax(0, 1fr) 54px auto;
+    grid-template-columns: minmax(0, 1fr) clamp(260px, 26vw, 380px) clamp(210px, 22vw, 330px);
+    column-gap: 8px;
+  }
+
+  .with-ledger :global(.advice p) { font-size: 0.82rem }
+}
+
 @media (max-width: 899px) {
   main {
     grid-template:
@@ -24,6 +39,10 @@ main {
     gap: 5px;
     height: auto;
     padding: 10px;
+  }
+
+  .with-ledger {
+    grid-template-areas: "masthead" "story" "goals" "caption" "board" "ledger" "bench" "figures" "hint";
   }
 
   /* The bench floats over the foot of the window, so the focus has to scroll clear of it, even

@@ -1,8 +1,10 @@
 import widgets/toasts
 import widgets/tooltips
 import ./gazette/gazette { Gazette }
+import ./ledger/panel { LedgerPanel }
 import ./state/keys
 import ./state/playback
+import ./state/review
 import ./views/bench { Bench }
 import ./views/board { Board }
 import ./views/masthead { Masthead }
@@ -10,11 +12,12 @@ import ./views/notebook { Notebook }
 import ./views/tray { DraggedPiece }
 
 view Page() {
-  <main class="light" on.keydown={keys.press(event)}>
+  <main class="light" class.with-ledger={review.ledger is not none} on.keydown={keys.press(event)}>
     <Masthead/>
     <Notebook/>
     <Bench/>
     <Board/>
+    if review.ledger is some(ledger) { <LedgerPanel ledger={ledger}/> }
     if playback.shows_gazette { <Gazette/> }
     <DraggedPiece/>
     <toasts.ToastList/>

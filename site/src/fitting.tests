@@ -1,6 +1,8 @@
 // What a player needs has to be on the screen, whatever its size.
-import test_tabs { BoundingBox, css, open_tab }
+import test_tabs { BoundingBox, css, open_tab, wait }
+import ./helpers { read_ledger }
 import ./rules/almanac { summers }
+import ./rules/share_code
 
 with test_tabs
 
@@ -109,4 +111,37 @@ test "the message after Clear doesn't cover the tray" {
   message = tab.bounding_box(css(".toast"))
   expect is_within(message, window_box(width, height))
   expect not message.overlaps(tab.bounding_box(css(".tray")))
+}
+
+test "the ledger is beside the street or below it, and the goals and the tray stay in view" {
+  set_time_limit(120s)
+  (width, height) = each((320, 568), (899, 700), (900, 600), (1280, 720))
+  window = window_box(width, height)
+  tab = open_tab("/")
+  tab.resize(width, height)
+
+  // These have the longest story, the longest goals and the fullest tray.
+  for summer in summers.filter(it => it.id is "lane" | "glut" | "free") {
+    tab.visit("/#{share_code.write(summer, summer.answer)}")
+    wait(1m)  // The link's message has gone by then.
+    read_ledger(tab)
+    expect is_within(tab.bounding_box(css("#ledger h2")), window)
+    for is_building in [false, true] {
+      if is_building { tab.click("Rearrange") }
+      (street, ledger) = (tab.bounding_box(css("#board")), tab.bounding_box(css("#ledger")))
+      goals = if summer.is_free() { [] } else { tab.bounding_boxes(css(".goals li")) }
+      expect goals.size == summer.goals.size
+      if width < 900 {
+        expect ledger.y >= street.y + street.height and goals.all(goal => goal.y < street.y)
+      } else {
+        expect ledger.x >= street.x + street.width and is_within(ledger, window)
+        (column, aims) = (tab.bounding_box(css("aside")), tab.bounding_box(css(".aims")))
+        expect goals.all(goal => is_within(goal, column) and is_within(goal, aims))
+        expect not tab.overflows_horizontally(css("aside, .aims"))
+      }
+
+      expect is_within(tab.bounding_box(css(".bench")), window)
+      expect not tab.overflows_horizontally(css("html, #ledger .rows"))
+    }
+  }
 }

@@ -1,5 +1,5 @@
 // Steps that several page tests share.
-import test_tabs { BrowserTab }
+import test_tabs { BrowserTab, css }
 import ./rules/almanac { summer_with_id }
 import ./rules/share_code
 import ./rules/sketch { street_of }
@@ -33,4 +33,16 @@ pub fn corner_address() -> Text {
     ~|.|.|.|.|.
     """)
   "/#{share_code.write(summer_with_id("free") else panic("there's no free street"), street)}"
+}
+
+// Harvests the street on show, and goes from the Gazette to the ledger.
+pub fn read_ledger(tab: BrowserTab) {
+  tab.click("Harvest!")
+  tab.click("Results")
+  tab.click("Read the ledger")
+}
+
+// Each of the ledger's rows, as in "2 zucchini from No. 3 (3, 8, eaten)".
+pub fn ledger_rows(tab: BrowserTab) -> List<Text> {
+  tab.texts(css("#ledger td:not([colspan])")).chunks(3).map(row => "{row[0]} ({row[1]}, {row[2]})")
 }

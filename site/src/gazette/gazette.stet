@@ -60,6 +60,7 @@ view Choices() {
 
   <footer>
     <button class="ghost" on.click={sharing.copy_link()}>"Copy link"</button>
+    <button on.click={moves.go_to_ledger()}>"Read the ledger"</button>
     <button class.primary={not @has_ribbon} on.click={playback.stop()}>"Try another way"</button>
     if game.next_summer is some(next) {
       <button class.primary={@has_ribbon} on.click={moves.open(next)}>"Next summer"</button>

@@ -6,8 +6,9 @@ import ./drag
 import ./game
 import ./hand
 import ./playback
+import ./review
 
-// Nothing that refers to the street may outlast a change to it.
+// Nothing that refers to the street may outlast a change to it. The ledger has its own copy.
 fn tidy_up() {
   let_go()
   playback.stop()
@@ -25,6 +26,7 @@ pub fn put_back() {
 
 pub fn open(summer: Summer) {
   tidy_up()
+  if summer.id != game.summer.id { review.discard() }
   game.open(summer)
 }
 
@@ -47,8 +49,15 @@ pub fn toggle_harvest() {
   if playback.is_harvest { return playback.stop() }
   if game.chore is some(chore) { return toasts.show(chore, kind: :warning) }
   tidy_up()
+  review.discard()
   playback.start()
   Window.scroll_into_view("board")
+}
+
+pub fn go_to_ledger() {
+  playback.close_gazette()
+  Window.focus("ledger-title")
+  Window.scroll_into_view("ledger")
 }
 
 pub fn undo() {

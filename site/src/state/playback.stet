@@ -4,6 +4,7 @@ import ../rules/harvest { Neighborhood, harvest_of }
 import ../rules/schedule { begun_by, last_beat, over_by, schedule }
 import ./game
 import ./progress
+import ./review
 
 const milliseconds_per_beat = 850.0
 const hurry = 3.0
@@ -35,6 +36,10 @@ tested claim if @is_finished and game.current.is_players() {
   progress.ribbons(game.summer) >= game.summer.ribbons(@trips)
 }
 
+// A harvest that's over has a ledger, and no harvest is shown beside another's.
+tested claim if @is_finished { review.ledger?.trips == @trips }
+tested claim if @is_harvest { not review.is_outdated }
+
 pub fn start() {
   @is_harvest = true
   @is_playing = true
@@ -57,6 +62,7 @@ pub fn wind_to(chosen: Int) {
   @is_playing = false
   @clock = F64(chosen)
   award_ribbons()
+  if @is_finished { review.open() }
 }
 
 pub fn award_ribbons() {

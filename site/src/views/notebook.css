@@ -20,6 +20,22 @@ p { margin: 0; line-height: 1.4 }
 .forecast span { margin-left: auto; color: var(--faded-ink) }
 .forecast .glut span { color: var(--tomato); font-weight: 700 }
 
+/* The column is narrower beside the ledger, and the goals are the last to give way. */
+@media (min-width: 900px) {
+  .beside-ledger { grid-template: auto minmax(200px, 1fr) auto / minmax(0, 1fr); font-size: 0.85rem }
+  .beside-ledger section { gap: 4px; padding: 8px 10px }
+  .beside-ledger h2 { font-size: 1.15rem }
+  .beside-ledger p { line-height: 1.25 }
+  .beside-ledger :global(details) { font-size: inherit }
+  .beside-ledger button { white-space: normal }
+  .beside-ledger :global(.goals li) { gap: 5px }
+  .beside-ledger :global(.goals b) { flex: 0 0 3.6em; font-size: 0.8rem; text-align: right; white-space: normal }
+  .beside-ledger :global(.ribbon) { width: 13px }
+  .beside-ledger :global(.tally svg) { width: 22px }
+  .beside-ledger :global(.tally b) { font-size: 1.1rem }
+  .beside-ledger :global(.tally span) { font-size: 0.75rem }
+}
+
 @media (max-width: 899px) {
   aside, .aims { display: contents }
   .story { grid-area: story; gap: 2px; padding: 5px 10px; font-size: 0.85rem }

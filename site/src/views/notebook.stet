@@ -5,11 +5,12 @@ import ../scene/vegetables { CropIcon }
 import ../state/game
 import ../state/moves
 import ../state/playback
+import ../state/review
 import ./help { Hint }
 import ./scores { GoalList, TallyRow }
 
 pub view Notebook() {
-  <aside>
+  <aside class.beside-ledger={review.ledger is not none}>
     <section class="story">
       <h2>{game.summer.title}</h2>
       <p>{game.summer.story}</p>

@@ -1,0 +1,109 @@
+// What the ledger lists, and how long it lasts.
+import test_tabs { BrowserTab, becomes_true, css, open_tab }
+import ./helpers { harvest_first_summer, ledger_rows, place, read_ledger, show_answer }
+
+with test_tabs
+
+const changed = "The street has changed since this harvest."
+
+fn harvest_good_hedges() -> BrowserTab {
+  tab = open_tab("/")
+  tab.click("Good Hedges")
+  read_ledger(tab)
+  tab
+}
+
+fn totals(tab: BrowserTab) -> Text { tab.texts(css("#ledger .totals li")).join(", ") }
+
+test "Good Hedges has 25 vegetables in 16 rows, with the composted ones first" {
+  tab = harvest_good_hedges()
+  expect tab.count(css("dialog")) == 0 and tab.is_focused(css("h2", text: "The ledger"))
+  expect totals(tab) == "18 eaten, 1 preserved, 6 composted"
+  expect tab.is_visible("25 vegetables in 16 rows.") and ledger_rows(tab).size == 16
+  expect ledger_rows(tab)[..3] == [
+    "2 cucumbers from No. 9 (9, 4, 3, 2, composted)",
+    "4 zucchini from No. 5 (5, 4, 3, 2, composted)",
+    "1 zucchini from No. 2 (2, 3, 8, eaten)",
+  ]
+}
+
+test "the ledger comes when a harvest ends, whether it's watched or wound to its end" {
+  tab = open_tab("/")
+  tab.set_frame_rate(5)
+  harvest_first_summer(tab)
+  expect tab.count(css("#ledger")) == 0
+  if each(true, false) {
+    tab.click("Hurry")
+    expect becomes_true(20s, () => tab.is_visible("Close"))
+    tab.click("Close")
+  } else {
+    tab.type("Time of summer", tab.attribute("Time of summer", "max") else "")
+  }
+
+  expect totals(tab) == "10 eaten, 8 preserved, 0 composted"
+  tab.click("Watch again")
+  expect totals(tab) == "10 eaten, 8 preserved, 0 composted"
+}
+
+test "Rearrange keeps the ledger, which says whenever the street differs" {
+  tab = harvest_good_hedges()
+  rows = ledger_rows(tab)
+  tab.click("Rearrange")
+  expect tab.is_visible("Last harvest") and not tab.is_visible(changed)
+  tab.click("Hedge")
+  tab.click("No. 3 to No. 4, fence")
+  expect tab.is_visible(changed) and ledger_rows(tab) == rows
+  expect totals(tab) == "18 eaten, 1 preserved, 6 composted"
+  tab.click("Undo")
+  expect not tab.is_visible(changed)
+  tab.click("Redo")
+  read_ledger(tab)
+  expect totals(tab) == "18 eaten, 4 preserved, 3 composted" and not tab.is_visible(changed)
+  expect ledger_rows(tab).size == 17
+    and ledger_rows(tab)[..2] == [
+      "1 zucchini from No. 3 (3, 2, composted)",
+      "2 cucumbers from No. 9 (9, 4, 5, 10, composted)",
+    ]
+}
+
+test "it outlasts an answer, another tab's move and a harvest that's refused" {
+  tab = open_tab("/")
+  harvest_first_summer(tab)
+  tab.click("Results")
+  tab.click("Try another way")
+  rows = ledger_rows(tab)
+  place(open_tab("/"), "No. 5, pickler", 9)
+  expect tab.is_visible(changed) and ledger_rows(tab) == rows
+  tab.click("Clear")
+  tab.click("Harvest!")
+  tab.click("Over the Fence")
+  expect tab.is_visible(changed) and ledger_rows(tab) == rows
+
+  // The answer is the very street that was harvested.
+  show_answer(tab)
+  expect not tab.is_visible(changed) and ledger_rows(tab) == rows
+}
+
+type Ending = next_harvest | other_summer | reload
+
+test "it goes at the next Harvest, on leaving the summer, or on a reload" {
+  tab = harvest_good_hedges()
+  expect tab.count(css("#ledger")) == 1
+  match Ending.all[each(0..Ending.all.size)] {
+    :next_harvest => {
+      tab.click("Rearrange")
+      tab.click("Harvest!")
+      expect tab.count(css("#ledger")) == 0
+
+      // A harvest that's left partway has no ledger.
+      tab.click("Rearrange")
+    }
+    :other_summer => {
+      tab.click("Over the Fence")
+      tab.click("Good Hedges")
+    }
+    :reload => tab.reload()
+  }
+
+  expect tab.count(css("#ledger")) == 0
+}

@@ -1,0 +1,31 @@
+section {
+  grid-area: ledger;
+  display: grid;
+  grid-template: auto minmax(0, 1fr) / minmax(0, 1fr);
+  overflow: clip;
+  border: 1px solid var(--crease);
+  border-radius: 14px;
+  background: var(--pale-paper);
+  font-size: 0.87rem;
+  line-height: 1.25;
+}
+
+.heading { display: grid; gap: 3px; padding: 8px 10px 6px; border-bottom: 1px solid var(--crease) }
+h2 { margin: 0; font-size: 1.15rem; outline: none }
+p { margin: 0 }
+.totals { display: flex; flex-wrap: wrap; gap: 0 10px; margin: 0; padding: 0; list-style: none }
+.totals li { margin: 0 }
+.outdated { margin-bottom: 3px; padding: 3px 6px; border-radius: 6px; background: #fdeebf; font-weight: 700 }
+.extent { color: var(--faded-ink) }
+
+.rows { --row-background: var(--pale-paper); min-height: 0; border: 0; border-radius: 0; background: none }
+.rows :global(table) { min-width: 0; font-size: inherit }
+.rows :global(:is(th, td)) { height: auto; padding: 5px 3px; white-space: normal }
+.rows :global(:is(th, td):first-child) { padding-left: 10px }
+.rows :global(:is(th, td):last-child) { padding-right: 8px }
+
+/* The rows scroll by themselves, so that the street is never far above the one that's being read. */
+@media (max-width: 899px) {
+  section { scroll-margin-bottom: 120px }
+  .rows { max-height: max(100svh - 330px, 280px) }
+}
