@@ -1,5 +1,5 @@
 // Steps that several page tests share.
-import test_tabs { BrowserTab, css }
+import test_tabs { BrowserTab, css, open_tab }
 import ./rules/almanac { summer_with_id }
 import ./rules/share_code
 import ./rules/sketch { street_of }
@@ -45,4 +45,25 @@ pub fn read_ledger(tab: BrowserTab) {
 // Each of the ledger's rows, as in "2 zucchini from No. 3 (3, 8, eaten)".
 pub fn ledger_rows(tab: BrowserTab) -> List<Text> {
   tab.texts(css("#ledger td:not([colspan])")).chunks(3).map(row => "{row[0]} ({row[1]}, {row[2]})")
+}
+
+pub fn harvest_good_hedges() -> BrowserTab {
+  tab = open_tab("/")
+  tab.click("Good Hedges")
+  read_ledger(tab)
+  tab
+}
+
+// Clears the free street, puts each piece at its house number, and reads the ledger.
+pub fn harvest_own_street(pieces: List<(Text, Int)>) -> BrowserTab {
+  tab = open_tab("/")
+  tab.click("Your Own Street")
+  tab.click("Clear")
+  for (piece, number) in pieces {
+    place(tab, piece, number)
+    tab.press("escape")
+  }
+
+  read_ledger(tab)
+  tab
 }

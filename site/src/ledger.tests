@@ -1,17 +1,13 @@
 // What the ledger lists, and how long it lasts.
 import test_tabs { BrowserTab, becomes_true, css, open_tab }
-import ./helpers { harvest_first_summer, ledger_rows, place, read_ledger, show_answer }
+import ./helpers {
+  harvest_first_summer, harvest_good_hedges, harvest_own_street, ledger_rows, place, read_ledger,
+  show_answer,
+}
 
 with test_tabs
 
 const changed = "The street has changed since this harvest."
-
-fn harvest_good_hedges() -> BrowserTab {
-  tab = open_tab("/")
-  tab.click("Good Hedges")
-  read_ledger(tab)
-  tab
-}
 
 fn totals(tab: BrowserTab) -> Text { tab.texts(css("#ledger .totals li")).join(", ") }
 
@@ -106,4 +102,46 @@ test "it goes at the next Harvest, on leaving the summer, or on a reload" {
   }
 
   expect tab.count(css("#ledger")) == 0
+}
+
+test "pressing a lot leaves only the rows that grew or stopped there" {
+  tab = harvest_good_hedges()
+  all = ledger_rows(tab)
+  tab.click("No. 2, grump")
+  expect ledger_rows(tab) == all[..3] + ["1 zucchini from No. 2 (2, 3, 4, preserved)"]
+  expect tab.is_visible("8 of the 25 vegetables grew or stopped at No. 2.")
+  expect tab.attribute("No. 2, grump", "aria-pressed") == "true"
+  tab.click("No. 6, lawn")
+  expect ledger_rows(tab).is_empty()
+  expect tab.is_visible("None of the 25 vegetables grew or stopped at No. 6.")
+  tab.click("Show all")
+  expect ledger_rows(tab) == all and tab.is_focused(css("#ledger h2"))
+
+  // A second press on the lot brings them all back too.
+  tab.press_in("No. 2, grump", "enter")
+  expect ledger_rows(tab).size == 4
+  tab.press("enter")
+  expect ledger_rows(tab) == all
+}
+
+test "a plot's vegetables belong to the plot, and to the home that picked them" {
+  tab = harvest_own_street([("Keen gardener", 1), ("Zucchini plot", 2), ("Pickler", 4)])
+  rows = ledger_rows(tab)
+  expect totals(tab) == "1 eaten, 0 preserved, 12 composted"
+    and rows == [
+      "4 zucchini from No. 2 (1, composted)",
+      "3 tomatoes from No. 4 (4, composted)",
+      "5 zucchini from No. 1 (1, composted)",
+      "1 zucchini from No. 1 (1, eaten)",
+    ]
+  tab.click("No. 2, zucchini plot")
+  expect ledger_rows(tab) == rows[..1]
+  tab.click("No. 1, keen gardener")
+  expect ledger_rows(tab) == [rows[0], rows[2], rows[3]]
+  expect tab.is_visible("10 of the 13 vegetables grew or stopped at No. 1.")
+
+  // After Rearrange, all the rows show, and the same press picks the gardener up.
+  tab.click("Rearrange")
+  tab.click("No. 1, keen gardener")
+  expect ledger_rows(tab) == rows and tab.is_visible("Put it back")
 }

@@ -16,7 +16,9 @@ p { margin: 0 }
 .totals { display: flex; flex-wrap: wrap; gap: 0 10px; margin: 0; padding: 0; list-style: none }
 .totals li { margin: 0 }
 .outdated { margin-bottom: 3px; padding: 3px 6px; border-radius: 6px; background: #fdeebf; font-weight: 700 }
-.extent { color: var(--faded-ink) }
+.extent { display: flex; flex-wrap: wrap; align-items: center; gap: 0 6px; color: var(--faded-ink) }
+.extent:has(button) { flex-wrap: nowrap; justify-content: space-between }
+.extent button { flex: none }
 
 .rows { --row-background: var(--pale-paper); min-height: 0; border: 0; border-radius: 0; background: none }
 .rows :global(table) { min-width: 0; font-size: inherit }

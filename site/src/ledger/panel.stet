@@ -10,6 +10,7 @@ import ../state/review
 
 pub view LedgerPanel(ledger: Ledger) {
   live counts = tally(ledger.trips)
+  live rows = if review.pressed_lot is some(lot) { ledger.rows_at(lot) } else { ledger.rows }
 
   <section id="ledger" aria-labelledby="ledger-title">
     <div class="heading">
@@ -26,12 +27,30 @@ pub view LedgerPanel(ledger: Ledger) {
           <p class="outdated">"The street has changed since this harvest."</p>
         }
         <p class="extent">
-          "{ledger.trips.size} vegetables in {ledger.rows.size.with_noun("row", "rows")}."
+          <span>{extent(ledger, @rows, review.pressed_lot)}</span>
+          if review.pressed_lot is not none {
+            <button class="small" on.click={show_all()}>"Show all"</button>
+          } else if playback.is_harvest {
+            <span>"Press a lot to look it up."</span>
+          }
         </p>
       </div>
     </div>
-    <Rows rows={ledger.rows}/>
+    if not @rows.is_empty() { <Rows rows={@rows} key={review.pressed_lot else -1}/> }
   </section>
+}
+
+// The button goes once it's pressed, so the focus needs somewhere to be.
+fn show_all() {
+  review.show_all()
+  Window.focus("ledger-title")
+}
+
+fn extent(ledger: Ledger, shown: [Row], pressed_lot: Int?) -> Text {
+  (count, all) = (shown.sum(row => row.turns.size), ledger.trips.size)
+  lot = pressed_lot else return "{count} vegetables in {shown.size.with_noun("row", "rows")}."
+  share: Text = if count == 0 { "None" } else { "{count}" }
+  "{share} of the {all} vegetables grew or stopped at {address(lot)}."
 }
 
 // A row in words. It goes by its first vegetable's turn.
@@ -57,7 +76,7 @@ view Rows(rows: List<Row>) {
 
   // All the rows are on one page.
   live table = data_table.table(rows.map(line_of), line => "{line.turn}", @columns, Query {
-    page_size: max(rows.size, 1),
+    page_size: rows.size,
   })
 
   <data_table.Table table={@table} label="Trips" cards={false} class="rows"/>

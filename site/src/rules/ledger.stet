@@ -23,6 +23,15 @@ pub fn Ledger.new(street: Street) -> Ledger {
   Ledger { street, area: Neighborhood(street), rows: rows_of(trips), trips }
 }
 
+// The rows of the vegetables that grew or stopped on a lot.
+pub fn Ledger.rows_at(self, lot: Int) -> List<Row> {
+  claim result == @rows.filter(row => row.trip.bed.lot == lot or row.trip.stops.has(lot))
+
+  @rows.filter(row => row.was_at(lot))
+}
+
+pub fn Row.was_at(self, lot: Int) -> Bool { @trip.bed.lot == lot or @trip.stops.has(lot) }
+
 pub fn rows_of(trips: [Trip]) -> List<Row> {
   claim are_rows_of(result, trips)
 

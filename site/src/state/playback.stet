@@ -40,6 +40,9 @@ tested claim if @is_finished and game.current.is_players() {
 tested claim if @is_finished { review.ledger?.trips == @trips }
 tested claim if @is_harvest { not review.is_outdated }
 
+// While the player builds, all the rows show.
+tested claim if not @is_harvest { review.pressed_lot is none }
+
 pub fn start() {
   @is_harvest = true
   @is_playing = true
@@ -50,6 +53,7 @@ pub fn stop() {
   @is_harvest = false
   @shows_gazette = false
   @is_playing = false
+  review.show_all()
 }
 
 pub fn toggle_pause() {

@@ -4,6 +4,9 @@ import ./game
 
 pub var ledger: Ledger? = none
 
+// The lot that has been pressed, if only its rows are shown.
+pub var pressed_lot: Int? = none
+
 pub live is_outdated = @ledger is some(kept) and kept.street != game.street
 
 // A harvest that's watched again ends again, and the player keeps their place.
@@ -11,4 +14,11 @@ pub fn open() {
   if @ledger is none { @ledger = Ledger(game.street) }
 }
 
-pub fn discard() { @ledger = none }
+pub fn discard() {
+  @ledger = none
+  show_all()
+}
+
+pub fn press_lot(lot: Int) { @pressed_lot = if @pressed_lot == lot { none } else { lot } }
+
+pub fn show_all() { @pressed_lot = none }

@@ -6,15 +6,20 @@ import ../scene/ground { Ground }
 import ../scene/paths { Connections, FriendlyPaths }
 import ../state/game
 import ../state/playback
+import ../state/review
 import ../state/screen
-import ./targets { Targets }
+import ./targets { LedgerTargets, Targets }
 import ./travelers { Travelers }
 
 pub view Board() {
   <div class="stage">
     <div id="board" style.--shape={screen.layout.size().x / screen.layout.size().y}>
       <Picture/>
-      if not playback.is_harvest { <Targets/> }
+      if not playback.is_harvest {
+        <Targets/>
+      } else if review.ledger is not none {
+        <LedgerTargets/>
+      }
     </div>
   </div>
 }

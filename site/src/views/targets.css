@@ -17,6 +17,9 @@
 .inviting:where(.edge) { border-color: transparent; background: none }
 .inviting:hover, .inviting.aimed, .movable.aimed { background: #fff9 }
 .held, .held:hover { border: 4px solid var(--marigold); background: #fff5 }
+.lookup { cursor: pointer }
+.lookup:hover { background: #fff3 }
+.lookup[aria-pressed="true"] { border: 4px solid var(--marigold) }
 .target:focus-visible { outline: 3px solid var(--ink); outline-offset: 0 }
 
 /* An outline round every boundary would hide the signs, so each gets a dot. */

@@ -1,11 +1,12 @@
-// The unseen buttons that lie over the street while it's being built. They're HTML, since a
-// shape inside an SVG can't stop a finger from scrolling the page.
+// The unseen buttons that lie over the street. They're HTML, since a shape inside an SVG can't
+// stop a finger from scrolling the page.
 import icons { Icon }
 import ../rules/pieces { Spot, piece_at }
 import ../scene/layout { Point }
 import ../state/drag
 import ../state/game
 import ../state/hand
+import ../state/review
 import ../state/screen
 import ./descriptions { spot_name }
 
@@ -23,6 +24,21 @@ pub view Targets() {
   }
 }
 
+// On a harvested street, pressing a lot looks it up in the ledger.
+pub view LedgerTargets() {
+  for lot in 0..game.street.lots.size {
+    <Overlay
+      center={screen.layout.center(lot)}
+      width={162.0}
+      height={162.0}
+      class="lookup"
+      aria-label={spot_name(game.street, :lot(lot))}
+      aria-pressed={review.pressed_lot == lot}
+      on.click={review.press_lot(lot)}
+    />
+  }
+}
+
 fn is_inviting(spot: Spot) -> Bool {
   held = hand.held else return false
   game.summer.kit.check_fit(held.piece, spot) catch _ { return false }
@@ -30,19 +46,15 @@ fn is_inviting(spot: Spot) -> Bool {
 }
 
 view Target(spot: Spot, center: Point, width: F64, height: F64) {
-  size = screen.layout.size()
-
-  <button
-    class="plain target"
+  <Overlay
+    center={center}
+    width={width}
+    height={height}
     class.edge={spot is :edge(_)}
     class.inviting={is_inviting(spot)}
     class.aimed={drag.target == spot}
     class.movable={hand.movable_at(spot) is not none}
     class.held={hand.held?.from == spot}
-    style.left="{center.x / size.x * 100.0}%"
-    style.top="{center.y / size.y * 100.0}%"
-    style.width="{width / size.x * 100.0}%"
-    style.height="{height / size.y * 100.0}%"
     aria-label={spot_name(game.street, spot)}
     on.click={if drag.is_real_click(event) { hand.press(spot) }}
     on.pointerdown={drag.begin(hand.movable_at(spot), event)}
@@ -53,5 +65,20 @@ view Target(spot: Spot, center: Point, width: F64, height: F64) {
     if game.summer.kit.is_fixed(spot) and piece_at(game.street, spot) is not none {
       <span class="pin"><Icon name={icons.pin}/></span>
     }
+  </Overlay>
+}
+
+view Overlay(center: Point, width: F64, height: F64, children: view() = view() {}, ...button) {
+  size = screen.layout.size()
+
+  <button
+    class="plain target"
+    style.left="{center.x / size.x * 100.0}%"
+    style.top="{center.y / size.y * 100.0}%"
+    style.width="{width / size.x * 100.0}%"
+    style.height="{height / size.y * 100.0}%"
+    ...
+  >
+    children()
   </button>
 }
