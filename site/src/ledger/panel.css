@@ -25,6 +25,12 @@ p { margin: 0 }
 .rows :global(:is(th, td)) { height: auto; padding: 5px 3px; white-space: normal }
 .rows :global(:is(th, td):first-child) { padding-left: 10px }
 .rows :global(:is(th, td):last-child) { padding-right: 8px }
+.rows :global(tr:has([aria-current])) { --row-background: #fdeebf }
+.rows .opened { --row-background: #fff8e3 }
+
+/* A row that's scrolled to comes clear of the table's header, with room for its explanation. */
+.rows { scroll-padding-top: 34px }
+.row-link { min-height: 0; padding: 0; font: inherit; font-weight: 700; text-align: start; white-space: normal; scroll-margin-bottom: 200px }
 
 /* The rows scroll by themselves, so that the street is never far above the one that's being read. */
 @media (max-width: 899px) {

@@ -7,10 +7,10 @@ import ../rules/street { address }
 import ../rules/summary { tally }
 import ../state/playback
 import ../state/review
+import ./explanation { Explanation }
 
 pub view LedgerPanel(ledger: Ledger) {
   live counts = tally(ledger.trips)
-  live rows = if review.pressed_lot is some(lot) { ledger.rows_at(lot) } else { ledger.rows }
 
   <section id="ledger" aria-labelledby="ledger-title">
     <div class="heading">
@@ -27,7 +27,7 @@ pub view LedgerPanel(ledger: Ledger) {
           <p class="outdated">"The street has changed since this harvest."</p>
         }
         <p class="extent">
-          <span>{extent(ledger, @rows, review.pressed_lot)}</span>
+          <span>{extent(ledger, review.rows, review.pressed_lot)}</span>
           if review.pressed_lot is not none {
             <button class="small" on.click={show_all()}>"Show all"</button>
           } else if playback.is_harvest {
@@ -36,7 +36,7 @@ pub view LedgerPanel(ledger: Ledger) {
         </p>
       </div>
     </div>
-    if not @rows.is_empty() { <Rows rows={@rows} key={review.pressed_lot else -1}/> }
+    if not review.rows.is_empty() { <Rows ledger={ledger} rows={review.rows} key={review.pressed_lot else -1}/> }
   </section>
 }
 
@@ -67,7 +67,7 @@ fn line_of(row: Row) -> Line {
   }
 }
 
-view Rows(rows: List<Row>) {
+view Rows(ledger: Ledger, rows: List<Row>) {
   live columns = [
     data_table.column("vegetables", "Vegetables", sortable: false),
     data_table.column("stops", "Stops", sortable: false),
@@ -79,5 +79,36 @@ view Rows(rows: List<Row>) {
     page_size: rows.size,
   })
 
-  <data_table.Table table={@table} label="Trips" cards={false} class="rows"/>
+  <data_table.Table table={@table} label="Trips" cards={false} class="rows">
+    view row(index, item) {
+      is_chosen = review.choice?.row == rows[index]
+      <data_table.TableRow table={@table} index={index} row={item}>
+        view cell(line, field) {
+          match field {
+            "vegetables" => <button
+              id="trip-{line.turn}"
+              class="plain row-link"
+              aria-label="{line.vegetables} ({line.stops}, {line.fate})"
+              aria-current={if is_chosen { "true" }}
+              aria-expanded={is_chosen}
+              on.click={press(rows[index])}
+            >
+              {line.vegetables}
+            </button>
+            "stops" => "{line.stops}"
+            else => <span class="fate-{rows[index].trip.fate.name}">{line.fate}</span>
+          }
+        }
+      </data_table.TableRow>
+      if is_chosen and review.choice is some(choice) {
+        <tr class="opened"><td colspan="3"><Explanation ledger={ledger} choice={choice}/></td></tr>
+      }
+    }
+  </data_table.Table>
+}
+
+// The row may have moved, if one above it was open.
+fn press(row: Row) {
+  review.press_row(row)
+  if review.choice is not none { Window.scroll_into_view("trip-{row.turns[0]}") }
 }
