@@ -1,6 +1,8 @@
 // What the ledger says about one vegetable.
-import test_tabs { BrowserTab, css }
-import ./helpers { harvest_good_hedges, harvest_own_street, ledger_rows }
+import test_tabs { BrowserTab, css, open_tab }
+import ./helpers {
+  corner_address, harvest_good_hedges, harvest_own_street, ledger_rows, read_ledger,
+}
 
 with test_tabs
 
@@ -88,4 +90,48 @@ test "a chosen row stays chosen until a lot's press hides it" {
   tab.click("No. 8, baker")
   tab.click("Show all")
   expect stops(tab).is_empty()
+}
+
+// One attribute of each of the route's parts of this class, in order.
+fn drawn(tab: BrowserTab, class: Str, attribute: Str) -> List<Text> {
+  List.filled_by(
+    tab.count(css(".trail .{class}")),
+    i => tab.attribute(css(".trail > :nth-child({i + 1} of .{class})"), attribute) else "",
+  )
+}
+
+test "a chosen row's route is drawn with its arrows, and stays while the street is rebuilt" {
+  tab = harvest_good_hedges()
+  expect tab.count(css(".trail")) == 0
+  tab.click(wanderers)
+  for step in ["Rearrange", "Hedge", "No. 3 to No. 4, fence", "Undo"] {
+    tab.click(step)
+    expect drawn(tab, "way", "d")
+      == ["M854.0 134.0 L674.0 134.0", "M674.0 134.0 L494.0 134.0", "M494.0 134.0 L314.0 134.0"]
+    expect drawn(tab, "arrow", "transform").map(it => it.ends_with("rotate(180)"))
+      == [true, true, true]
+    expect tab.texts(css(".trail .letter")) == ["A", "B", "C", "D"]
+    expect drawn(tab, "letter", "transform")[3] == "translate(314.0 134.0)"
+  }
+
+  tab.click("Harvest!")
+  expect tab.count(css(".trail")) == 0
+}
+
+test "the route goes the way that the gift did, even once the street has been cleared" {
+  tab = open_tab(corner_address())
+  read_ledger(tab)
+  tab.click("2 zucchini from No. 1 (1, 8, preserved)")
+  tab.click("Clear")
+  expect drawn(tab, "way", "d") == ["M134.0 134.0 L314.0 134.0 L314.0 314.0"]
+  expect drawn(tab, "arrow", "transform")
+    == ["translate(198.8 134.0) rotate(0)", "translate(314.0 198.8) rotate(90)"]
+  expect stops(tab)[1] == "B No. 8, pickler Preserved it, and had room for 3 more."
+}
+
+test "a plot's route begins at the plot" {
+  tab = harvest_own_street([("Keen gardener", 1), ("Zucchini plot", 2)])
+  tab.click("4 zucchini from No. 2 (1, composted)")
+  expect drawn(tab, "picking", "d") == ["M314.0 134.0 L134.0 134.0"]
+  expect drawn(tab, "letter", "transform") == ["translate(134.0 134.0)"]
 }

@@ -3,13 +3,14 @@ import icons { Icon }
 import widgets/dialog
 import ../rules/harvest { Trip }
 import ../rules/summary { most_regifted }
+import ../scene/trail { stop_letter }
 import ../state/game
 import ../state/moves
 import ../state/playback
 import ../state/screen
 import ../state/sharing
 import ../views/scores { GoalList, TallyRow }
-import ./map { TripMap, stop_letter }
+import ./map { TripMap }
 import ./story { compost_notice, diary, headline, subheading }
 
 pub view Gazette() {

@@ -8,6 +8,7 @@ import ../scene/gardens { Plot }
 import ../scene/ground { Pond, Tree }
 import ../scene/houses { House }
 import ../scene/layout { Layout, Point, lane_width, line_through }
+import ../scene/trail { stop_letter }
 import ../scene/vegetables { Gift }
 
 // How far a vegetable reaches from its center, before it's scaled.
@@ -70,9 +71,6 @@ view Sighting(layout: Layout, trip: Trip, passes: Int) {
     <Gift crop={trip.bed.crop} passes={passes}/>
   </g>
 }
-
-// Stops have letters, since the houses already have numbers.
-pub fn stop_letter(index: Int) -> Text { "{Char(u8(65 + index))}" }
 
 view Backdrop(layout: Layout, street: Street, visited: List<Int>) {
   <path d={layout.lane()} stroke="#dcc99b" stroke-width={lane_width - 16.0}/>

@@ -1,10 +1,10 @@
 // One vegetable's trip, stop by stop.
 import icons { Icon }
-import ../gazette/map { stop_letter }
 import ../rules/harvest { Fate }
 import ../rules/ledger { Ledger }
 import ../rules/reasons { Deed, Reason, deed_at, neighbors_at }
 import ../rules/street { address }
+import ../scene/trail { stop_letter }
 import ../state/review { Choice }
 import ../views/descriptions { spot_name }
 

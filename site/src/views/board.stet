@@ -4,6 +4,7 @@ import ../scene/boundaries { BoundaryArt }
 import ../scene/gardens { LotArt }
 import ../scene/ground { Ground }
 import ../scene/paths { Connections, FriendlyPaths }
+import ../scene/trail { Trail }
 import ../state/game
 import ../state/playback
 import ../state/review
@@ -38,6 +39,9 @@ view Picture() {
       <g data-lot={lot + 1} transform="translate({screen.layout.center(lot).pair()})">
         <LotArt lot={lot} content={content} garden={@gardens[lot]}/>
       </g>
+    }
+    if review.ledger is some(ledger) and review.choice is some(choice) {
+      <Trail layout={screen.layout} street={ledger.street} trip={choice.row.trip}/>
     }
     if playback.is_harvest { <Travelers/> }
   </svg>
