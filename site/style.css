@@ -11,6 +11,7 @@
   --leaf: #2f6b35;
   --tomato: #bd3f2b;
   --marigold: #f2b632;
+  --verdict: #43409c;
   --radius: 10px;
   --font-size: 15px;
   --font-sans: ui-rounded, "Segoe UI", "Liberation Sans", system-ui, sans-serif;

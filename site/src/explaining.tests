@@ -135,3 +135,50 @@ test "a plot's route begins at the plot" {
   expect drawn(tab, "picking", "d") == ["M314.0 134.0 L134.0 134.0"]
   expect drawn(tab, "letter", "transform") == ["translate(134.0 134.0)"]
 }
+
+fn verdict(tab: BrowserTab) -> Text { tab.texts(css(".verdict")).join("") }
+
+fn marked(tab: BrowserTab, label: Str) -> Text? {
+  tab.attribute(css("#board .mark", text: label), "transform")
+}
+
+fn lot_at(tab: BrowserTab, number: Int) -> Text? {
+  tab.attribute(css("[data-lot='{number}']"), "transform")
+}
+
+test "a last chance is named and marked, for the street that was harvested" {
+  tab = harvest_good_hedges()
+  for step in [wanderers, "Rearrange", "Hedge", "No. 3 to No. 4, fence", "Undo", "Redo"] {
+    tab.click(step)
+    expect verdict(tab) == "Last chance: No. 3. There was room at No. 13, 2 gifts away."
+    expect marked(tab, "Last chance") == lot_at(tab, 3) and marked(tab, "Room") == lot_at(tab, 13)
+  }
+
+  read_ledger(tab)
+  tab.click("2 cucumbers from No. 9 (9, 4, 5, 10, composted)")
+  expect verdict(tab) == "Last chance: No. 9. There was room at No. 13, 2 gifts away."
+  expect marked(tab, "Last chance") == lot_at(tab, 9) and marked(tab, "Room") == lot_at(tab, 13)
+  tab.click(ledger_rows(tab)[16])
+  expect verdict(tab) == "" and tab.count(css(".mark")) == 0
+}
+
+test "there's no room if the summer ends with none, whatever there was at the time" {
+  tab = harvest_own_street([("Grump", 1), ("Grump", 2), ("Grump", 3), ("Baker", 4)])
+  expect tab.texts(css(".totals li")) == ["3 eaten", "0 preserved", "5 composted"]
+  rows = ledger_rows(tab)
+  expect rows.size == 5 and rows[0] == "2 zucchini from No. 2 (2, 1, composted)"
+  for step in [rows[0], "Next vegetable"] {
+    tab.click(step)
+    expect verdict(tab) == "No room. When the summer ended, no home had room for zucchini."
+    expect tab.count(css(".mark")) == 0
+  }
+}
+
+test "there's no way to room that nobody adjoins" {
+  tab = harvest_own_street([("Keen gardener", 1), ("Zucchini plot", 2), ("Pickler", 4)])
+  for i, home in ["No. 4", "No. 1", "No. 4"] {
+    tab.click(ledger_rows(tab)[i])
+    expect verdict(tab)
+      == "No way. There was room at {home}, but no gifts could have taken it there."
+  }
+}

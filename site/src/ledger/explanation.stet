@@ -1,9 +1,10 @@
 // One vegetable's trip, stop by stop.
 import icons { Icon }
-import ../rules/harvest { Fate }
+import ../rules/harvest { Fate, Trip }
 import ../rules/ledger { Ledger }
 import ../rules/reasons { Deed, Reason, deed_at, neighbors_at }
 import ../rules/street { address }
+import ../rules/verdict { Verdict }
 import ../scene/trail { stop_letter }
 import ../state/review { Choice }
 import ../views/descriptions { spot_name }
@@ -26,10 +27,32 @@ pub view Explanation(ledger: Ledger, choice: Choice) {
         </button>
       }
     </div>
+    if review.verdict is some(verdict) { <VerdictNote trip={trip} verdict={verdict}/> }
     <ol aria-label="Its stops">
       for stop in 0..trip.stops.size { <Stop ledger={ledger} turn={turn} stop={stop}/> }
     </ol>
   </div>
+}
+
+view VerdictNote(trip: Trip, verdict: Verdict) {
+  crop = trip.bed.crop.many
+
+  <p class="verdict">
+    match verdict {
+      :no_room => {
+        <b>"No room. "</b>
+        "When the summer ended, no home had room for {crop}."
+      }
+      :last_chance(stop, rescue) => {
+        <b>"Last chance: {address(trip.stops[stop])}. "</b>
+        "There was room at {address(rescue.home)}, {rescue.gifts.with_noun("gift", "gifts")} away."
+      }
+      :no_way(homes) => {
+        <b>"No way. "</b>
+        "There was room at {homes.map(address).join(", ")}, but no gifts could have taken it there."
+      }
+    }
+  </p>
 }
 
 // Each takes the focus, so that Tab can read down a trip that's longer than the ledger is high.

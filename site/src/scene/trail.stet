@@ -43,3 +43,12 @@ view Arrow(from: Point, to: Point) {
     transform="translate({from.toward(to, 0.36).pair()}) rotate({degrees.to_fixed(0)})"
   />
 }
+
+// A frame round a lot, with a tag beside its number, where it hides no gate or hedge.
+pub view Mark(layout: Layout, lot: Int, label: Str) {
+  <g class="mark" transform="translate({layout.center(lot).pair()})">
+    <rect class="frame" x="-86" y="-86" width="172" height="172" rx="14"/>
+    <rect class="tag" x="-53" y="-86" width="139" height="30" rx="12"/>
+    <text x="17" y="-64">{label}</text>
+  </g>
+}

@@ -1,5 +1,6 @@
 // The ledger of the last harvest, and the player's place in it. None of this is saved.
 import ../rules/ledger { Ledger, Row }
+import ../rules/verdict { verdict_on }
 import ./game
 
 // A row, and which of its vegetables is being explained.
@@ -17,6 +18,12 @@ pub live rows: List<Row> = match (@ledger, @pressed_lot) {
   (some(kept), some(lot)) => kept.rows_at(lot)
   (some(kept), none) => kept.rows
   (none, _) => []
+}
+
+pub live verdict = if @ledger is some(kept) and @choice is some(chosen) {
+  verdict_on(kept, chosen.turn())
+} else {
+  none
 }
 
 pub live is_outdated = @ledger is some(kept) and kept.street != game.street

@@ -4,7 +4,7 @@ import ../scene/boundaries { BoundaryArt }
 import ../scene/gardens { LotArt }
 import ../scene/ground { Ground }
 import ../scene/paths { Connections, FriendlyPaths }
-import ../scene/trail { Trail }
+import ../scene/trail { Mark, Trail }
 import ../state/game
 import ../state/playback
 import ../state/review
@@ -42,6 +42,10 @@ view Picture() {
     }
     if review.ledger is some(ledger) and review.choice is some(choice) {
       <Trail layout={screen.layout} street={ledger.street} trip={choice.row.trip}/>
+      if review.verdict is some(:last_chance(stop, rescue)) {
+        <Mark layout={screen.layout} lot={choice.row.trip.stops[stop]} label="Last chance"/>
+        <Mark layout={screen.layout} lot={rescue.home} label="Room"/>
+      }
     }
     if playback.is_harvest { <Travelers/> }
   </svg>
