@@ -1,8 +1,9 @@
 // What a player needs has to be on the screen, whatever its size.
-import test_tabs { BoundingBox, css, open_tab, wait }
-import ./helpers { read_ledger }
+import test_tabs { BoundingBox, BrowserTab, css, open_tab, wait }
+import ./helpers { ledger_rows, read_ledger, show_answer }
 import ./rules/almanac { summers }
 import ./rules/share_code
+import ./rules/sketch { street_of }
 
 with test_tabs
 
@@ -144,4 +145,73 @@ test "the ledger is beside the street or below it, and the goals and the tray st
       expect not tab.overflows_horizontally(css("html, #ledger .rows"))
     }
   }
+}
+
+// Tabs from a chosen row down its stops, each of which has to come wholly into view.
+fn tab_through_stops(tab: BrowserTab, count: Int, window: BoundingBox) {
+  expect tab.count(css("#ledger .stop")) == count
+  for _ in 0..tab.count(css(".stepper button")) { tab.press("tab") }
+  for place in 1..=count {
+    tab.press("tab")
+    stop = tab.bounding_box(css("#ledger .stop:nth-child({place}):focus"))
+    expect is_within(stop, window) and is_within(stop, tab.bounding_box(css("#ledger .rows")))
+    expect not stop.overlaps(tab.bounding_box(css(".bench")))
+  }
+
+  expect not tab.overflows_horizontally(css("html, #ledger .rows"))
+}
+
+test "on a phone, the keyboard alone reads The Great Glut's longest trip, and wins nothing" {
+  set_time_limit(120s)
+  tab = open_tab("/")
+  tab.resize(390, 800)
+  tab.click("The Great Glut")
+  show_answer(tab)
+  tab.click("Harvest!")
+  tab.click("Results")
+  tab.press_in("Read the ledger", "enter")
+  expect tab.texts(css(".totals li")) == ["34 eaten", "18 preserved", "0 composted"]
+  expect tab.is_visible("52 vegetables in 32 rows.") and ledger_rows(tab).size == 32
+
+  longest = "1 zucchini from No. 23 (23, 17, 16, 15, 14, 1, 3, 9, 10, 11, 5, 6, 12, eaten)"
+  for _ in 0..40 {
+    if not tab.is_focused(longest) { tab.press("tab") }
+  }
+
+  tab.press("enter")
+  tab_through_stops(tab, 13, window_box(390, 800))
+  expect tab.attribute("The Great Glut", "data-tip") == "The Great Glut: 0 of 3 ribbons"
+}
+
+test "the fullest street's ledger can be read with a finger and by the keyboard" {
+  set_time_limit(120s)
+  (width, height) = each((320, 568), (900, 600))
+
+  // A zucchini from No. 20 goes through 21 of the 22 homes, which is as far as one can here.
+  street = street_of("""
+    G|G|G|G|G|*
+    - # # # - -
+    G|G#G|G|G#G
+    ==+=+=====+
+    G#G#G#G|G#G
+    - - - - - -
+    ~|G#G|G#G|G
+    """)
+  tab = open_tab("/#{share_code.write(summers[8], street)}")
+  tab.resize(width, height)
+  wait(1m)  // The link's message has gone by then.
+  read_ledger(tab)
+  rows = ledger_rows(tab)
+  expect rows.sum(row => row.cut(' ').0.to_int() else panic("no number")) == 132
+  expect tab.bounding_boxes(css("#ledger tbody tr")).all(row => row.height >= 36.0)
+
+  tab.tap("No. 20, keen gardener")
+  expect 0 < ledger_rows(tab).size < rows.size
+  tab.tap("Show all")
+  longest = rows.max_by(row => row.size) else panic("no rows")
+  tab.tap(longest)
+  tab.tap("Next vegetable")
+  expect tab.has_text(css(".stepper"), "Zucchini 2 of")
+  tab.focus(longest)
+  tab_through_stops(tab, 21, window_box(width, height))
 }

@@ -145,3 +145,22 @@ test "a plot's vegetables belong to the plot, and to the home that picked them" 
   tab.click("No. 1, keen gardener")
   expect ledger_rows(tab) == rows and tab.is_visible("Put it back")
 }
+
+test "reading the ledger changes no street and no ribbon" {
+  tab = open_tab("/")
+  harvest_first_summer(tab)
+  tab.click("Results")
+  saved = tab.stored(:local, "too-many-zucchini")
+  tab.click("Read the ledger")
+  for row in ledger_rows(tab) { tab.click(row) }
+  for number in 1..=10 { tab.click(css(".lookup:nth-of-type({number})")) }
+  tab.press("backspace")
+  tab.click("Rearrange")
+  for row in ledger_rows(tab) { tab.click(row) }
+  expect saved is not none and tab.stored(:local, "too-many-zucchini") == saved
+  expect tab.count(css(".earned")) == 3 and not tab.is_visible(changed)
+
+  // Nor has it left anything to undo.
+  tab.click("Undo")
+  expect tab.is_visible("No. 5, lawn") and tab.is_visible(changed)
+}

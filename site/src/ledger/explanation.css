@@ -7,7 +7,7 @@ ol { display: grid; gap: 7px }
 .stepper span { display: block; color: var(--faded-ink) }
 .verdict { padding: 5px 8px; border-left: 4px solid var(--verdict); border-radius: 4px; background: #e7e9fb }
 .verdict b { display: block }
-.stop { display: flex; align-items: start; gap: 7px; border-radius: 4px }
+.stop { display: flex; align-items: start; gap: 7px; border-radius: 4px; scroll-margin-bottom: 8px }
 .stop ul { color: var(--faded-ink) }
 .taker { color: var(--ink) }
 
