@@ -36,7 +36,9 @@ pub view LedgerPanel(ledger: Ledger) {
         </p>
       </div>
     </div>
-    if not review.rows.is_empty() { <Rows ledger={ledger} rows={review.rows} key={review.pressed_lot else -1}/> }
+    if not review.rows.is_empty() {
+      <Rows ledger={ledger} rows={review.rows} key={review.pressed_lot else -1}/>
+    }
   </section>
 }
 

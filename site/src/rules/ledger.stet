@@ -1,4 +1,5 @@
 // The ledger of one harvest. A vegetable's turn is its place in the picking, counting from 0.
+import ./beds { Bed, beds_of, grows_on }
 import ./harvest { Fate, Neighborhood, Trip, harvest_of }
 import ./laws
 import ./street { Street, is_ascending }
@@ -19,24 +20,44 @@ pub type Ledger {
 pub fn Ledger.new(street: Street) -> Ledger {
   claim identical(result.street, street) and result.trips == harvest_of(street)
 
+  // A lot has one bed, so two trips are the same if their lot, stops and fate are.
+  claim every one in result.trips {
+    every other in result.trips { one.bed.lot != other.bed.lot or one.bed == other.bed }
+  }
+
   trips = harvest_of(street)
+  prove every trip in trips {
+    trips.count(it => it.bed == trip.bed) > 0 and grows_on(street, trip.bed)
+  }
+
+  proof one_bed_to_a_lot(street)
   Ledger { street, area: Neighborhood(street), rows: rows_of(trips), trips }
 }
 
 // The rows of the vegetables that grew or stopped on a lot.
 pub fn Ledger.rows_at(self, lot: Int) -> List<Row> {
-  claim result == @rows.filter(row => row.trip.bed.lot == lot or row.trip.stops.has(lot))
+  claim every row in result { @rows.has(row) }
+  claim every turn, trip in @trips {
+    (any row in result { row.turns.has(turn) }) == (trip.bed.lot == lot or trip.stops.has(lot))
+  }
 
-  @rows.filter(row => row.was_at(lot))
+  prove every turn in 0..@trips.size {
+    any row in @rows { row.turns.has(turn) }
+  }
+
+  @rows.filter(row => row.trip.bed.lot == lot or row.trip.stops.has(lot))
 }
-
-pub fn Row.was_at(self, lot: Int) -> Bool { @trip.bed.lot == lot or @trip.stops.has(lot) }
 
 pub fn rows_of(trips: [Trip]) -> List<Row> {
   claim are_rows_of(result, trips)
 
   var rows = List<Row>()
   for turn, trip in trips {
+    invariant has_each_once(rows, trips[..turn]) and adds_up(rows, trips[..turn])
+    invariant every later in 0..rows.size {
+      every sooner in 0..later { rows[sooner].trip != rows[later].trip }
+    }
+
     if rows.find_where(row => row.trip == trip) is some(at) {
       rows[at].turns.push(turn)
     } else {
@@ -76,6 +97,14 @@ pub spec fn is_in_order(rows: [Row]) -> Bool {
       above.turns[0] <= below.turns[0]
     } else {
       above.trip.fate == :composted
+    }
+  }
+}
+
+proof fn one_bed_to_a_lot(street: Street) {
+  claim every one: Bed {
+    every other: Bed {
+      if grows_on(street, one) and grows_on(street, other) and one.lot == other.lot { one == other }
     }
   }
 }

@@ -1,6 +1,6 @@
 // Why each of a vegetable's holders did what they did.
 import ./harvest { Trip, unmet }
-import ./laws { unmet_after }
+import ./laws { is_hungriest, unmet_after }
 import ./ledger { Ledger }
 import ./rights_of_way { adjoin }
 
@@ -70,7 +70,17 @@ pub fn deed_at(ledger: Ledger, turn: Int, stop: Int) -> Deed {
   if stop < trip.passes() {
     taker = trip.stops[stop + 1]
     hunger = unmet(ledger.area, ledger.trips[..turn], taker, trip.bed.crop)
-    return :gave(taker, reason_for(neighbors_at(ledger, turn, stop), taker, hunger))
+    prove is_hungriest(
+      ledger.area,
+      ledger.trips[..turn],
+      trip.bed.crop,
+      trip.stops[stop],
+      trip.stops[..stop + 1],
+      taker,
+    )
+    neighbors = neighbors_at(ledger, turn, stop)
+    prove any it in neighbors { it.home == taker and it.wanted == hunger }
+    return :gave(taker, reason_for(neighbors, taker, hunger))
   }
 
   if not trip.found_kitchen() { return :composted }
@@ -78,6 +88,13 @@ pub fn deed_at(ledger: Ledger, turn: Int, stop: Int) -> Deed {
 }
 
 fn reason_for(neighbors: [Neighbor], taker: Int, hunger: Int) -> Reason {
+  proved require any it in neighbors { it.home == taker and it.wanted == hunger }
+  proved require every it in neighbors {
+    if it.wanted is some(wanted) { wanted < hunger or (wanted == hunger and taker <= it.home) }
+  }
+
+  claim is_reason(result, neighbors, taker)
+
   if neighbors.all(it => it.home == taker or it.wanted is none) { return :only_one_left }
   if neighbors.any(it => it.home != taker and it.wanted == hunger) { :tie } else { :hungriest }
 }

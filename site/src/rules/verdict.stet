@@ -2,12 +2,14 @@
 // when the summer ends.
 import ./harvest { Neighborhood, Trip, unmet }
 import ./households { Crop }
-import ./laws { may_receive, unmet_after }
+import ./laws { is_lawful, may_receive, unmet_after }
 import ./ledger { Ledger }
 import ./street { is_ascending }
 
+part proofs/verdict
+
 // A home with room, and how many gifts away it was.
-pub data Rescue { home: Int, gifts: Int }
+pub data Rescue { home: Int, gifts: Size }
 
 // `stop` is a place in the trip's stops, and not a lot.
 pub type Verdict = no_room | last_chance(stop: Int, rescue: Rescue) | no_way(homes: List<Int>)
@@ -57,6 +59,16 @@ fn nearest_of(wanted: [Int], area: Neighborhood, visited: [Int], start: Int) -> 
 
   var reached: List<Int> = [start], gifts = 0
   loop {
+    invariant gifts >= 0 and every home: Int {
+      reached.has(home) == could_pass(area, visited, start, home, gifts)
+    }
+
+    invariant every home in wanted {
+      every fewer in 0..gifts { not could_pass(area, visited, start, home, fewer) }
+    }
+
+    decreases area.households.keys().count(home => not reached.has(home))
+
     if reached.filter(home => wanted.has(home)).min() is some(home) {
       return Rescue { home, gifts }
     }
@@ -66,7 +78,12 @@ fn nearest_of(wanted: [Int], area: Neighborhood, visited: [Int], start: Int) -> 
         and not visited.has(home)
         and reached.any(giver => area.adjoining.has((giver, home)))
     )
-    if next.is_empty() { return none }
+    proof one_gift_farther(area, visited, start, gifts, reached, next)
+    if next.is_empty() {
+      proof goes_no_farther(area, visited, start, gifts)
+      return none
+    }
+
     reached.append(next)
     gifts += 1
   }
@@ -116,5 +133,56 @@ pub spec fn is_just(verdict: Verdict, ledger: Ledger, trip: Trip) -> Bool {
           every gifts: Int { not is_chance(ledger, trip, stop, home, gifts) }
         }
       }
+  }
+}
+
+// A last chance is named just when the grower is joined, through adjoining homes, to a home with
+// room. So keeping to the homes that the vegetable never visited misses nothing.
+pub proof fn last_chance_just_when_joined(ledger: Ledger, turn: Int) {
+  require 0 <= turn < ledger.trips.size and ledger.trips[turn].fate == :composted
+
+  spec trip = ledger.trips[turn]
+  spec is_joined = any home: Int {
+    has_room(ledger, home, trip.bed.crop)
+      and any gifts: Int { could_pass(ledger.area, [], trip.bed.grower, home, gifts) }
+  }
+
+  claim if verdict_on(ledger, turn) returns verdict {
+    (verdict is some(:last_chance(_, _))) == is_joined
+  }
+
+  // Nor is the player ever sent to a home that turned the vegetable down.
+  claim if verdict_on(ledger, turn) returns some(:last_chance(_, rescue)) {
+    rescue.gifts >= 1 and not trip.stops.has(rescue.home)
+  }
+
+  prove is_lawful(ledger.area, ledger.trips[..turn], trip)
+  prove every stop in 0..trip.stops.size {
+    not has_room(ledger, trip.stops[stop], trip.bed.crop)
+  } by {
+    holder_has_no_room(ledger, turn, stop)
+  }
+
+  prove every home: Int {
+    every gifts: Int {
+      if could_pass(ledger.area, [], trip.stops[0], home, gifts) {
+        any stop in 0..trip.stops.size {
+          could_pass(ledger.area, trip.stops, trip.stops[stop], home, gifts)
+        }
+      }
+    }
+  } by {
+    leaves_from_a_stop(ledger.area, trip.stops, home, gifts)
+  }
+
+  if verdict_on(ledger, turn) returns some(:last_chance(stop, rescue)) {
+    (grower, holder) = (trip.bed.grower, trip.stops[stop])
+    prove is_chance(ledger, trip, stop, rescue.home, rescue.gifts)
+    prove not trip.stops.has(rescue.home)
+    prove rescue.gifts >= 1
+    reaches_its_stop(ledger.area, trip.stops, stop)
+    goes_on(ledger.area, trip.stops, grower, holder, stop, rescue.home, rescue.gifts)
+    prove could_pass(ledger.area, [], grower, rescue.home, stop + rescue.gifts)
+    prove is_joined
   }
 }

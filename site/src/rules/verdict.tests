@@ -2,7 +2,6 @@ import ./neighbors { neighbors_of }
 import ./sample_streets { random_street }
 import ./sketch { street_of }
 import ./snapshot { gardens_of }
-import ./street { Street }
 
 // The verdict on the first vegetable from one lot.
 fn verdict_from(sketch: Str, lot: Int) -> Verdict? {

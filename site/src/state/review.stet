@@ -42,7 +42,9 @@ pub fn discard() {
   show_all()
 }
 
-pub fn press_row(row: Row) { @choice = if @choice?.row == row { none } else { Choice { row } } }
+pub fn press_row(row: Row) {
+  @choice = if @choice?.row == row { none } else { Choice { row } }
+}
 
 // After a row's last vegetable comes its first again.
 pub fn step(by: Int) {
