@@ -1,5 +1,5 @@
 // The ledger of one harvest. A vegetable's turn is its place in the picking, counting from 0.
-import ./beds { Bed, beds_of, grows_on }
+import ./beds { grows_on }
 import ./harvest { Fate, Neighborhood, Trip, harvest_of }
 import ./laws
 import ./street { Street, is_ascending }
@@ -30,7 +30,6 @@ pub fn Ledger.new(street: Street) -> Ledger {
     trips.count(it => it.bed == trip.bed) > 0 and grows_on(street, trip.bed)
   }
 
-  proof one_bed_to_a_lot(street)
   Ledger { street, area: Neighborhood(street), rows: rows_of(trips), trips }
 }
 
@@ -97,14 +96,6 @@ pub spec fn is_in_order(rows: [Row]) -> Bool {
       above.turns[0] <= below.turns[0]
     } else {
       above.trip.fate == :composted
-    }
-  }
-}
-
-proof fn one_bed_to_a_lot(street: Street) {
-  claim every one: Bed {
-    every other: Bed {
-      if grows_on(street, one) and grows_on(street, other) and one.lot == other.lot { one == other }
     }
   }
 }

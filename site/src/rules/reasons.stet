@@ -78,9 +78,7 @@ pub fn deed_at(ledger: Ledger, turn: Int, stop: Int) -> Deed {
       trip.stops[..stop + 1],
       taker,
     )
-    neighbors = neighbors_at(ledger, turn, stop)
-    prove any it in neighbors { it.home == taker and it.wanted == hunger }
-    return :gave(taker, reason_for(neighbors, taker, hunger))
+    return :gave(taker, reason_for(neighbors_at(ledger, turn, stop), taker, hunger))
   }
 
   if not trip.found_kitchen() { return :composted }

@@ -156,12 +156,9 @@ pub proof fn last_chance_just_when_joined(ledger: Ledger, turn: Int) {
     rescue.gifts >= 1 and not trip.stops.has(rescue.home)
   }
 
+  // Whoever held a composted vegetable had no room then, and room never grows.
   prove is_lawful(ledger.area, ledger.trips[..turn], trip)
-  prove every stop in 0..trip.stops.size {
-    not has_room(ledger, trip.stops[stop], trip.bed.crop)
-  } by {
-    holder_has_no_room(ledger, turn, stop)
-  }
+  prove every stop in 0..trip.stops.size { not has_room(ledger, trip.stops[stop], trip.bed.crop) }
 
   prove every home: Int {
     every gifts: Int {
@@ -182,7 +179,5 @@ pub proof fn last_chance_just_when_joined(ledger: Ledger, turn: Int) {
     prove rescue.gifts >= 1
     reaches_its_stop(ledger.area, trip.stops, stop)
     goes_on(ledger.area, trip.stops, grower, holder, stop, rescue.home, rescue.gifts)
-    prove could_pass(ledger.area, [], grower, rescue.home, stop + rescue.gifts)
-    prove is_joined
   }
 }

@@ -62,18 +62,6 @@ proof fn stays_within(area: Neighborhood, avoided: [Int], from: Int, gifts: Int,
   if more >= 0 { stays_within(area, avoided, from, gifts, more - 1) }
 }
 
-// Whoever held a composted vegetable had no room then, and room never grows.
-proof fn holder_has_no_room(ledger: Ledger, turn: Int, stop: Int) {
-  require 0 <= turn < ledger.trips.size and ledger.trips[turn].fate == :composted
-  require 0 <= stop < ledger.trips[turn].stops.size
-
-  spec trip = ledger.trips[turn]
-  claim not has_room(ledger, trip.stops[stop], trip.bed.crop)
-
-  prove is_lawful(ledger.area, ledger.trips[..turn], trip)
-  prove unmet_after(ledger.area, ledger.trips[..turn], trip.stops[stop], trip.bed.crop) <= 0
-}
-
 // A way from the grower has a last home that's one of the stops, and avoids them all from there.
 proof fn leaves_from_a_stop(area: Neighborhood, stops: [Int], to: Int, gifts: Int) {
   require stops.size >= 1
