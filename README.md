@@ -3,7 +3,8 @@
 A puzzle about a street where everyone grows too much of something. Place households, plots, gates
 and hedges so that every surplus finds a kitchen, and then press **Harvest!** to watch the gifts go
 over the fences. An unwanted zucchini keeps traveling, and grows at every stop. Gifts that find a
-kitchen wear friendly paths, and the local paper maps the summer's most regifted vegetable.
+kitchen wear friendly paths, and the local paper maps the summer's most regifted vegetable. A
+ledger then says why each vegetable went where it did.
 
 There are eight summers with three ribbons each, and a free street with no goals. Drag a piece from
 the tray, or choose it and then its place, with a mouse, a finger or the keyboard. Drag it off the
@@ -71,6 +72,20 @@ The claims are in `site/src/rules`, where `laws.stet` words the rules of giving,
 - Trips are scheduled to overlap. But on the beat of each gift, the trips that are over leave the
   giver and each neighbor with the appetites that the giver went by. All are over by the last beat.
 
+**Proved of the ledger,** for any street:
+
+- It's of that street's own harvest. Every vegetable is in exactly one row, with just those that had
+  the same lot, stops and fate. The rows add up to the tally, fate by fate, and are in the order
+  that's given below.
+- A lot's rows hold just the vegetables that grew or stopped there.
+- A stop lists just the homes that adjoin the holder. Each had already had the vegetable, or has the
+  appetite that the giver went by. The reason that's given is true of that list, a kitchen's room is
+  what was left after that vegetable, and a composter's neighbors had all had it.
+- Just the composted vegetables get a verdict, and it's the one that's defined below, with the right
+  stop, home and number of gifts, or with all the homes that have room.
+- A last chance is named just when the grower is joined, through adjoining homes, to a home with
+  room. That home is never one that the vegetable visited.
+
 **Proved of building,** for any summer:
 
 - Placing, moving and removing never lose or invent a piece, shift a fixed one, or touch another
@@ -99,7 +114,12 @@ a plot or a home, and that a summer's answer or a shared street could have been 
 
 - After every event in the page tests: a piece in hand is still where it was picked up, no harvest
   runs on a street that isn't ready, a finished harvest shows all of its street's trips, one of
-  your own street has left you its ribbons, and each tab builds on the street that's saved.
+  your own street has left you its ribbons, and each tab builds on the street that's saved. A
+  finished harvest has its own ledger, and the chosen row is one that's listed.
+- How the ledger is worded and drawn, the count for a pressed lot, when it comes and goes, and that
+  reading it changes no street or ribbon.
+- That the ledger leaves the goals and the tray in view, in four windows from 320 by 568 up, and
+  that a finger and the keyboard can read it on a street of 132 vegetables.
 - That the page shows the harvest and the schedule of its own street, and awards that harvest only
   once it's over. That putting a piece down where it was doesn't count as a change.
 - That every summer's whole tray is in view, at ten widths from 320 pixels up.
@@ -132,7 +152,7 @@ below it under 900 pixels, and a button in the Gazette leads to it.
   at the next **Harvest!**, on leaving the summer, or on a reload.
 - Reading it changes no street and no ribbon.
 
-The Gazette's map has lot numbers, and no vegetable on it hides a home.
+The Gazette's map has lot numbers, and its last vegetable lies clear of the house where it ended.
 
 ## Where the brief was silent
 
@@ -150,6 +170,12 @@ The Gazette's map has lot numbers, and no vegetable on it hides a home.
   from building, so an answer wins if you copy it, or move a piece away and back.
 - The tray never scrolls: its pieces shrink, and then go on to another row. Under 900 pixels wide,
   the goals are above the street, and the hint is below it.
+- A harvest that's left partway has no ledger. One that has ended keeps it through **Watch again**
+  or winding back, and so does a **Harvest!** that's refused. **Try another way** is a Rearrange.
+- Pressing a lot or a row a second time undoes the first press. A chosen row is let go if pressing a
+  lot hides it. Stepping past a row's last vegetable comes round to its first.
+- From 900 pixels up, the ledger is a column between the street and the goals, and both of those
+  narrow to make room. At any width, its rows scroll by themselves.
 - **Clear** doesn't ask first. A brief message says that Undo brings the street back.
 - A shared street or an answer replaces your saved one only when you change it. Yours is then set
   aside, and **Switch to my other street** goes through that summer's streets in turn. To be rid of
@@ -164,10 +190,12 @@ The Gazette's map has lot numbers, and no vegetable on it hides a home.
 ## The code
 
 In `site/src`, `rules/` has the rules and the puzzles, with no vars or views. `state/` has the vars,
-`scene/` the drawings, `views/` the page, and `gazette/` the newspaper. The page tests are beside
-`app.stet`. The one long proof, that the search for routes misses nothing, is in `rules/proofs/`.
+`scene/` the drawings, `views/` the page, `gazette/` the newspaper, and `ledger/` the ledger. The
+page tests are beside `app.stet`. The two long proofs, that the searches for routes and for a last
+chance miss nothing, are in `rules/proofs/`.
 
-The page uses Stet's look, icons, dialog, toasts, tooltips, shortcuts and undo. It leaves out two
-parts that might have fitted. extra/sortable reorders lists, while these pieces go on a map's lots
-and edges. extra/zoomable pans by dragging, which here moves a piece, so on a phone the street turns
-to run down the page instead.
+The page uses Stet's look, icons, dialog, toasts, tooltips, shortcuts, undo and data table. It
+leaves out three parts that might have fitted. extra/sortable reorders lists, while these pieces go
+on a map's lots and edges. extra/zoomable pans by dragging, which here moves a piece, so on a phone
+the street turns to run down the page instead. extra/panes would let the ledger be resized, but a
+divider could then squeeze the goals out of view.
