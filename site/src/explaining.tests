@@ -182,3 +182,13 @@ test "there's no way to room that nobody adjoins" {
       == "No way. There was room at {home}, but no gifts could have taken it there."
   }
 }
+
+test "a row can be pressed anywhere along it, and not only on its name" {
+  set_time_limit(120s)
+  tab = harvest_good_hedges()
+  row = css("#ledger tbody tr:nth-child(2)")
+  tab.point_at(row, tab.bounding_box(row).width - 30.0, 20.0)
+  tab.pointer_down()
+  tab.pointer_up()
+  expect which(tab).starts_with("Zucchini 1 of 4")
+}

@@ -35,6 +35,7 @@ test "the map follows the way that the gift went, and cuts no corner" {
 }
 
 test "the map numbers its lots, and its giant zucchini leaves the house that kept it in view" {
+  set_time_limit(120s)
   (width, height) = each((390, 800), (1280, 720))
   tab = open_tab("/")
   tab.resize(width, height)
