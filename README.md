@@ -154,6 +154,29 @@ below it under 900 pixels, and a button in the Gazette leads to it.
 
 The Gazette's map has lot numbers, and its last vegetable lies clear of the house where it ended.
 
+## A neighbor's help
+
+In each puzzle, the opened hint has **Place one piece for me**. Your Own Street doesn't.
+
+- A press finds the first spot where the answer has a piece that the street on show doesn't, and
+  puts that piece there. Lots come first, lowest number first. Gates and hedges follow together, by
+  the lower of their lot numbers, and then by the higher.
+- Once all the answer's pieces are in place, a press takes away the first gate or hedge that the
+  answer doesn't have, in the same order.
+- A brief message says what was done. The spot is marked for a moment, and brought into view. The
+  hint stays open, and the keyboard stays on the button.
+- The change is a move of the player's own. It's saved, it makes a shown street yours, and the
+  street can still win. Made during a harvest, it first ends that harvest, as **Rearrange** does.
+- If the street already is the answer, a press says so and changes nothing. A harvest goes on, a
+  piece stays in hand, and an answer that's only shown doesn't become yours.
+- Pressing over and over always ends at the answer. A press never disturbs a piece that's where the
+  answer has it, and one Undo takes back all that it changed.
+
+The ticket didn't say where the piece comes from. It comes from the tray while there's one left, and
+otherwise from the first spot that has one where the answer doesn't. As in any move, a piece that's
+in the way goes to where the new one came from. But a hedge can't go on the lane, so one that would
+have to goes to the tray.
+
 ## Where the brief was silent
 
 - "Already had it" means that very vegetable, and not another of its kind.
