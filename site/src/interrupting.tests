@@ -6,7 +6,16 @@ import ./rules/share_code
 
 with test_tabs
 
-type Interruption = undo | redo | clear | answer | link | other_summer | other_tab | other_street
+type Interruption =
+  | undo
+  | redo
+  | clear
+  | answer
+  | nudge
+  | link
+  | other_summer
+  | other_tab
+  | other_street
 
 // The first summer, ready to harvest, with a street set aside, a step to undo and one to redo.
 fn open_built_street() -> BrowserTab {
@@ -29,6 +38,10 @@ fn interrupt(tab: BrowserTab, interruption: Interruption) {
     :answer => {
       tab.click("Ask a neighbor for a hint")
       tab.click("Show me an answer")
+    }
+    :nudge => {
+      tab.click("Ask a neighbor for a hint")
+      tab.click("Place one piece for me")
     }
     :link => tab.visit("/#{share_code.write(summers[0], summers[0].answer)}")
     :other_summer => tab.click("Good Hedges")

@@ -2,6 +2,7 @@
 // handler can show or save a street that couldn't have been built.
 import ./building { Held }
 import ./harvest { Trip }
+import ./nudge { nudge }
 import ./pieces { Spot }
 import ./street { Street }
 import ./summer { Summer }
@@ -66,6 +67,8 @@ pub fn Draft.remove(self, spot: Spot) -> Draft {
 
   @rebuilt(@summer.kit.remove(@street, spot))
 }
+
+pub fn Draft.nudged(self, spot: Spot) -> Draft { @rebuilt(nudge(@summer, @street, spot)) }
 
 pub fn Draft.cleared(self) -> Draft {
   claim result.is_edit_of(self, @summer.kit.bare)

@@ -1,7 +1,7 @@
 // A neighbor's help, which takes a street toward its summer's answer one piece at a time.
 import ./building { Held }
 import ./pieces { Piece, Spot, piece_at, spots_of }
-import ./street { Street }
+import ./street { Street, address }
 import ./summer { Summer }
 
 // The spot that the neighbor sees to next, or none if the street is the answer. Nothing is taken
@@ -29,4 +29,20 @@ fn first_stray(summer: Summer, street: Street, piece: Piece) -> Spot {
   spots_of(street.grid)
       .first_where(it => piece_at(street, it) == piece and piece_at(summer.answer, it) != piece)
     else panic("the answer has more of a piece than its kit")
+}
+
+// `street` is as it was before the nudge.
+pub fn describe_nudge(summer: Summer, street: Street, spot: Spot) -> Text {
+  place = match spot {
+    :lot(lot) => "at {address(lot)}"
+    :edge(edge) => "between {address(edge.low)} and {address(edge.high)}"
+  }
+
+  if piece_at(summer.answer, spot) is some(piece) {
+    article = if piece.goes_on_edge() { "a" } else { "the" }
+    return "A neighbor put {article} {piece.title().lower_ascii()} {place}."
+  }
+
+  spare = piece_at(street, spot) else panic("there's nothing to take away")
+  "A neighbor took away the {spare.title().lower_ascii()} {place}."
 }

@@ -1,5 +1,6 @@
 // The things that a player does which touch more than one part of the state.
 import widgets/toasts
+import ../rules/nudge { describe_nudge, spot_to_nudge }
 import ../rules/street { Street }
 import ../rules/summer { Summer }
 import ./drag
@@ -74,6 +75,15 @@ pub fn clear() {
   tidy_up()
   game.rebuild(game.current.cleared())
   toasts.show("Street cleared. Undo brings it back.")
+}
+
+// A press that changes nothing doesn't end a harvest either.
+pub fn ask_for_piece() {
+  spot = spot_to_nudge(game.summer, game.street)
+    else return toasts.show("This is already the neighbor's answer.")
+  toasts.show(describe_nudge(game.summer, game.street, spot))
+  tidy_up()
+  game.rebuild(game.current.nudged(spot))
 }
 
 pub fn show_answer() {

@@ -8,3 +8,4 @@ footer { position: sticky; bottom: 0; margin-bottom: 0; padding-block: 12px; bac
 details { padding: 0; border: 0; font-size: 0.93rem }
 summary { padding-block: 4px; color: var(--leaf) }
 details p { margin: 2px 0 8px; color: var(--faded-ink); line-height: 1.3 }
+.offers { display: flex; flex-wrap: wrap; gap: 6px }

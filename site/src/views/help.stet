@@ -49,8 +49,13 @@ pub view Hint() {
   <details key={game.summer.id}>
     <summary>"Ask a neighbor for a hint"</summary>
     <p>{game.summer.hint}</p>
-    <button class="small" on.click={moves.show_answer()}>
-      if game.summer.is_free() { "Show me an example" } else { "Show me an answer" }
-    </button>
+    <div class="offers">
+      if not game.summer.is_free() {
+        <button class="small" on.click={moves.ask_for_piece()}>"Place one piece for me"</button>
+      }
+      <button class="small" on.click={moves.show_answer()}>
+        if game.summer.is_free() { "Show me an example" } else { "Show me an answer" }
+      </button>
+    </div>
   </details>
 }

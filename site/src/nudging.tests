@@ -1,0 +1,160 @@
+// A neighbor places one piece at a time.
+import test_tabs { BrowserTab, css, open_tab, wait }
+import ./helpers { place }
+import ./rules/almanac { summers }
+import ./rules/share_code
+import ./rules/sketch { street_of }
+
+with test_tabs
+
+const button = "Place one piece for me"
+const already = "This is already the neighbor's answer."
+
+fn open_hint(summer: Str) -> BrowserTab {
+  tab = open_tab("/")
+  tab.click(summer)
+  tab.click("Ask a neighbor for a hint")
+  tab
+}
+
+// The newest comes first, and each ends with its button.
+fn latest_message(tab: BrowserTab) -> Text {
+  tab.texts(css(".toast"))[0].strip_suffix(" ×") else panic("the message has no button")
+}
+
+// Presses the button, and returns what the page says.
+fn ask(tab: BrowserTab) -> Text {
+  tab.click(button)
+  latest_message(tab)
+}
+
+// Returns the tally, and leaves the Gazette open.
+fn harvest(tab: BrowserTab) -> List<Text> {
+  tab.click("Harvest!")
+  tab.click("Results")
+  tab.texts(css("dialog .tally li"))
+}
+
+test "two presses build Over the Fence, a third changes nothing, and the street wins" {
+  tab = open_hint("Over the Fence")
+  expect ask(tab) == "A neighbor put the large family at No. 4."
+  expect tab.is_visible("No. 4, large family") and tab.is_visible("No. 5, lawn")
+  expect ask(tab) == "A neighbor put the pickler at No. 5." and tab.is_visible("No. 5, pickler")
+  expect ask(tab) == already
+  expect harvest(tab) == ["10 eaten", "8 preserved", "0 composted"]
+  expect tab.attribute("Over the Fence", "data-tip") == "Over the Fence: 3 of 3 ribbons"
+}
+
+test "a piece in the way goes back to the tray, and the press is undone, redone and saved" {
+  tab = open_hint("Over the Fence")
+  place(tab, "Pickler", 4)
+  tab.click(button)
+  expect tab.is_visible("No. 4, large family") and tab.texts(css(".tray .left")) == ["0", "1"]
+  tab.click("Undo")
+  expect tab.is_visible("No. 4, pickler") and tab.texts(css(".tray .left")) == ["1", "0"]
+  tab.click("Redo")
+  tab.reload()
+  expect tab.is_visible("No. 4, large family")
+}
+
+test "a piece that you've placed rightly is passed over, and gates follow the lots" {
+  tab = open_hint("Across the Lane")
+  place(tab, "Large family", 8)
+  expect ask(tab) == "A neighbor put the baker at No. 4."
+  expect ask(tab) == "A neighbor put the grump at No. 10."
+  expect ask(tab) == "A neighbor put a gate between No. 2 and No. 7."
+  expect ask(tab) == "A neighbor put a gate between No. 5 and No. 10."
+  expect harvest(tab) == ["11 eaten", "9 preserved", "0 composted"]
+}
+
+test "a press ends a finished harvest, and keeps its ledger" {
+  tab = open_hint("Good Hedges")
+  _ = harvest(tab)
+  tab.press("escape")
+  expect ask(tab) == "A neighbor put a hedge between No. 4 and No. 5."
+  expect tab.is_visible("Hedge") and tab.is_visible("No. 4 to No. 5, hedge")
+  expect tab.is_focused(button) and tab.texts(css("#ledger h2")) == ["Last harvest"]
+  expect tab.texts(css(".totals li")) == ["18 eaten", "1 preserved", "6 composted"]
+  expect tab.is_visible("The street has changed since this harvest.")
+  expect ask(tab) == "A neighbor put a hedge between No. 4 and No. 9."
+  expect harvest(tab) == ["18 eaten", "7 preserved", "0 composted"]
+}
+
+test "a spare hedge is taken away last" {
+  tab = open_hint("Grumps' Row")
+  tab.click("Hedge")
+  tab.click("No. 1 to No. 2, fence")
+  for deed in [
+    "put the pickler at No. 2",
+    "put the baker at No. 4",
+    "put the sauce maker at No. 6",
+    "put the large family at No. 9",
+    "put the tomato plot at No. 10",
+    "put the goat keeper at No. 12",
+    "put a hedge between No. 2 and No. 7",
+    "put a gate between No. 9 and No. 10",
+    "put a gate between No. 9 and No. 14",
+    "took away the hedge between No. 1 and No. 2",
+  ] {
+    expect tab.is_visible("No. 1 to No. 2, hedge")
+    expect ask(tab) == "A neighbor {deed}."
+  }
+
+  expect not tab.is_visible("No. 1 to No. 2, hedge")
+  expect harvest(tab) == ["19 eaten", "12 preserved", "0 composted"]
+}
+
+test "each puzzle offers a piece before its answer, and the free street offers only an example" {
+  tab = open_tab("/")
+  for summer in summers {
+    tab.click(summer.title)
+    expect not tab.is_visible(button)
+    tab.click("Ask a neighbor for a hint")
+    expect tab.texts(css("details button"))
+      == if summer.title == "Your Own Street" {
+        ["Show me an example"]
+      } else {
+        [button, "Show me an answer"]
+      }
+  }
+}
+
+test "one Undo takes back a press that moved a gate and sent a hedge to the tray" {
+  street = street_of("U|P|U|B|U\n- # - - -\nS|G|~|F#t\n==+===+==\n*|K|U|.|*")
+  tab = open_tab("/#{share_code.write(summers[6], street)}")
+  tab.click("Ask a neighbor for a hint")
+  expect ask(tab) == "A neighbor put a gate between No. 9 and No. 10."
+  expect tab.is_enabled("Hedge") and not tab.is_visible("No. 7 to No. 12, gate")
+  tab.click("Undo")
+  expect tab.is_visible("No. 9 to No. 10, hedge") and tab.is_visible("No. 7 to No. 12, gate")
+}
+
+test "a press builds on a friend's street, and sets yours aside" {
+  tab = open_hint("Over the Fence")
+  place(tab, "Large family", 4)
+  tab.visit("/#{share_code.write(summers[0], street_of("F|G|U|.|P\n=========\n*|S|B|.|~"))}")
+  expect ask(tab) == "A neighbor put the large family at No. 4."
+  tab.reload()
+  expect tab.is_visible("No. 1, lawn") and tab.is_visible("No. 5, pickler")
+  tab.click("Switch to my other street")
+  expect tab.is_visible("No. 4, large family") and tab.is_visible("No. 5, lawn")
+}
+
+test "a press on a shown answer leaves its harvest running, and doesn't make it yours" {
+  tab = open_hint("Over the Fence")
+  tab.click("Show me an answer")
+  tab.click("Harvest!")
+  expect ask(tab) == already and tab.is_visible("Pause")
+  tab.click("Results")
+  expect tab.has_text(css("dialog"), "No ribbon was kept") and tab.count(css(".earned")) == 0
+  tab.press("escape")
+  tab.click("Undo")
+  expect tab.is_visible("No. 4, lawn") and tab.is_disabled("Undo")
+}
+
+test "two tabs take turns to press, and build one street" {
+  (left, right) = (open_hint("Over the Fence"), open_hint("Over the Fence"))
+  expect ask(left) == "A neighbor put the large family at No. 4."
+  expect ask(right) == "A neighbor put the pickler at No. 5."
+  expect ask(left) == already
+}
