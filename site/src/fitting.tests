@@ -4,6 +4,7 @@ import ./helpers { ledger_rows, read_ledger, show_answer }
 import ./rules/almanac { summers }
 import ./rules/share_code
 import ./rules/sketch { street_of }
+import ./rules/street { Edge }
 
 with test_tabs
 
@@ -214,4 +215,57 @@ test "the fullest street's ledger can be read with a finger and by the keyboard"
   expect tab.has_text(css(".stepper"), "Zucchini 2 of")
   tab.focus(longest)
   tab_through_stops(tab, 21, window_box(width, height))
+}
+
+const nudge_button = "Place one piece for me"
+
+fn expect_marked_in_view(tab: BrowserTab, target: Str, window: BoundingBox) {
+  mark = tab.bounding_box(css("#spotlight"))
+  expect mark == tab.bounding_box(target) and is_within(mark, window)
+  expect not mark.overlaps(tab.bounding_box(css(".bench")))
+}
+
+test "on a phone, Enter alone builds The Great Glut, and each piece is marked and in view" {
+  set_time_limit(120s)
+  (width, height) = each((390, 800), (320, 568), (800, 400))
+  tab = open_tab("/")
+  tab.resize(width, height)
+  tab.click("The Great Glut")
+  tab.press_in("Ask a neighbor for a hint", "enter")
+  tab.press("tab")
+  for target in [
+    "No. 3, large family", "No. 5, baker", "No. 9, baker", "No. 10, sauce maker", "No. 11, pickler",
+    "No. 12, large family", "No. 14, pickler", "No. 16, goat keeper", "No. 17, goat keeper",
+    "No. 1 to No. 2, gate", "No. 2 to No. 8, gate", "No. 8 to No. 14, gate",
+    "No. 11 to No. 12, hedge",
+  ] {
+    expect tab.is_focused(nudge_button)
+    tab.press("enter")
+    expect_marked_in_view(tab, target, window_box(width, height))
+  }
+
+  expect tab.is_visible("A neighbor put a hedge between No. 11 and No. 12.")
+  tab.press("enter")
+  expect tab.is_visible("This is already the neighbor's answer.")
+}
+
+test "the place of a hedge that's taken away during a harvest is marked and in view" {
+  (width, height) = each((320, 568), (1280, 720))
+  var street = copy summers[6].answer
+  street.add_hedge(Edge(0, 1))
+  tab = open_tab("/#{share_code.write(summers[6], street)}")
+  tab.resize(width, height)
+  wait(1m)  // The link's message has gone by then.
+  read_ledger(tab)
+  tab.press_in("Ask a neighbor for a hint", "enter")
+  tab.press_in(nudge_button, "enter")
+  mark = tab.bounding_box(css("#spotlight"))
+  expect is_within(mark, window_box(width, height))
+  expect not mark.overlaps(tab.bounding_box(css(".bench")))
+
+  // The mark doesn't stop the hedge from being put back.
+  tab.click("Hedge")
+  expect tab.bounding_box(css("#spotlight")) == tab.bounding_box("No. 1 to No. 2, fence")
+  tab.click("No. 1 to No. 2, fence")
+  expect tab.is_visible("No. 1 to No. 2, hedge")
 }

@@ -152,6 +152,27 @@ test "a press on a shown answer leaves its harvest running, and doesn't make it 
   expect tab.is_visible("No. 4, lawn") and tab.is_disabled("Undo")
 }
 
+test "the mark lasts a moment from the latest press, and a press that changes nothing has none" {
+  tab = open_hint("Over the Fence")
+  for _ in 0..2 {
+    tab.click(button)
+    wait(2s)
+    expect tab.count(css("#spotlight")) == 1
+  }
+
+  wait(2s)
+  expect tab.count(css("#spotlight")) == 0
+  expect ask(tab) == already and tab.count(css("#spotlight")) == 0
+}
+
+test "the mark goes with the street that it was on" {
+  tab = open_hint("Good Hedges")
+  tab.click(button)
+  expect tab.count(css("#spotlight")) == 1
+  tab.click(each("Undo", "Clear", "Show me an answer", "Over the Fence", "Harvest!"))
+  expect tab.count(css("#spotlight")) == 0
+}
+
 test "two tabs take turns to press, and build one street" {
   (left, right) = (open_hint("Over the Fence"), open_hint("Over the Fence"))
   expect ask(left) == "A neighbor put the large family at No. 4."

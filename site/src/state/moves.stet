@@ -8,11 +8,13 @@ import ./game
 import ./hand
 import ./playback
 import ./review
+import ./spotlight
 
 // Nothing that refers to the street may outlast a change to it. The ledger has its own copy.
 fn tidy_up() {
   let_go()
   playback.stop()
+  spotlight.turn_off()
 }
 
 pub fn let_go() {
@@ -84,6 +86,7 @@ pub fn ask_for_piece() {
   toasts.show(describe_nudge(game.summer, game.street, spot))
   tidy_up()
   game.rebuild(game.current.nudged(spot))
+  spotlight.shine_on(spot)
 }
 
 pub fn show_answer() {

@@ -9,7 +9,8 @@ import ../state/game
 import ../state/playback
 import ../state/review
 import ../state/screen
-import ./targets { LedgerTargets, Targets }
+import ../state/spotlight
+import ./targets { LedgerTargets, Spotlight, Targets }
 import ./travelers { Travelers }
 
 pub view Board() {
@@ -21,6 +22,7 @@ pub view Board() {
       } else if review.ledger is not none {
         <LedgerTargets/>
       }
+      if spotlight.spot is some(spot) { <Spotlight spot={spot} key={spot}/> }
     </div>
   </div>
 }

@@ -34,3 +34,26 @@
 }
 
 .pin { position: absolute; top: 44%; right: 0; rotate: 30deg; color: #47682f; font-size: 0.8rem; line-height: 1 }
+
+#spotlight {
+  position: absolute;
+  translate: -50% -50%;
+  border-radius: 14px;
+  outline: 4px solid var(--verdict);
+  box-shadow: 0 0 10px 9px white;
+  scroll-margin: 16px;
+  pointer-events: none;
+}
+
+@media (prefers-reduced-motion: no-preference) {
+  #spotlight { animation: close-in 0.4s ease-out }
+}
+
+@keyframes close-in {
+  from { outline-offset: 16px }
+}
+
+/* The spot has to come clear of the bench, and of the message above that, if the window has room. */
+@media (max-width: 899px) {
+  #spotlight { scroll-margin-bottom: min(300px, 100svh - 160px) }
+}

@@ -2,7 +2,6 @@
 // stop a finger from scrolling the page.
 import icons { Icon }
 import ../rules/pieces { Spot, piece_at }
-import ../scene/layout { Point }
 import ../state/drag
 import ../state/game
 import ../state/hand
@@ -11,15 +10,12 @@ import ../state/screen
 import ./descriptions { spot_name }
 
 pub view Targets() {
-  for lot in 0..game.street.lots.size {
-    <Target spot={:lot(lot)} center={screen.layout.center(lot)} width={162.0} height={162.0}/>
-  }
+  for lot in 0..game.street.lots.size { <Target spot={:lot(lot)}/> }
 
   // An edge is only offered when pressing it would do something, since it covers part of two lots.
   for i, edge in game.street.grid.edges() key i {
     if hand.has_edge_piece or hand.movable_at(:edge(edge)) is not none {
-      (width, height) = if screen.layout.is_vertical(edge) { (58.0, 116.0) } else { (116.0, 58.0) }
-      <Target spot={:edge(edge)} center={screen.layout.middle(edge)} width={width} height={height}/>
+      <Target spot={:edge(edge)}/>
     }
   }
 }
@@ -28,9 +24,7 @@ pub view Targets() {
 pub view LedgerTargets() {
   for lot in 0..game.street.lots.size {
     <Overlay
-      center={screen.layout.center(lot)}
-      width={162.0}
-      height={162.0}
+      spot={:lot(lot)}
       class="lookup"
       aria-label={spot_name(game.street, :lot(lot))}
       aria-pressed={review.pressed_lot == lot}
@@ -45,11 +39,9 @@ fn is_inviting(spot: Spot) -> Bool {
   hand.movable_at(spot) is none
 }
 
-view Target(spot: Spot, center: Point, width: F64, height: F64) {
+view Target(spot: Spot) {
   <Overlay
-    center={center}
-    width={width}
-    height={height}
+    spot={spot}
     class.edge={spot is :edge(_)}
     class.inviting={is_inviting(spot)}
     class.aimed={drag.target == spot}
@@ -68,17 +60,49 @@ view Target(spot: Spot, center: Point, width: F64, height: F64) {
   </Overlay>
 }
 
-view Overlay(center: Point, width: F64, height: F64, children: view() = view() {}, ...button) {
-  size = screen.layout.size()
+view Overlay(spot: Spot, children: view() = view() {}, ...button) {
+  area = area_of(spot)
 
   <button
     class="plain target"
-    style.left="{center.x / size.x * 100.0}%"
-    style.top="{center.y / size.y * 100.0}%"
-    style.width="{width / size.x * 100.0}%"
-    style.height="{height / size.y * 100.0}%"
+    style.left="{area.left}%"
+    style.top="{area.top}%"
+    style.width="{area.width}%"
+    style.height="{area.height}%"
     ...
   >
     children()
   </button>
+}
+
+// This isn't part of a target, since an edge has none once its gate or hedge is taken away.
+pub view Spotlight(spot: Spot) {
+  area = area_of(spot)
+
+  <div
+    id="spotlight"
+    style.left="{area.left}%"
+    style.top="{area.top}%"
+    style.width="{area.width}%"
+    style.height="{area.height}%"
+  ></div>
+}
+
+// A spot's center and size, in hundredths of the board's width and height.
+data Area { left: F64, top: F64, width: F64, height: F64 }
+
+fn area_of(spot: Spot) -> Area {
+  (center, width, height) = match spot {
+    :lot(lot) => (screen.layout.center(lot), 162.0, 162.0)
+    :edge(edge) if screen.layout.is_vertical(edge) => (screen.layout.middle(edge), 58.0, 116.0)
+    :edge(edge) => (screen.layout.middle(edge), 116.0, 58.0)
+  }
+
+  size = screen.layout.size()
+  Area {
+    left: center.x / size.x * 100.0,
+    top: center.y / size.y * 100.0,
+    width: width / size.x * 100.0,
+    height: height / size.y * 100.0,
+  }
 }

@@ -1,0 +1,15 @@
+// The spot that a neighbor has just changed, which is marked for a moment.
+import ../rules/pieces { Spot }
+
+pub var spot: Spot? = none
+
+pub action shine_on(changed: Spot) {
+  restart if running
+
+  @spot = changed
+  Window.scroll_into_view("spotlight")
+  await sleep(3s)
+  turn_off()
+}
+
+pub fn turn_off() { @spot = none }
