@@ -28,6 +28,13 @@ h1, h2, h3 { font-family: var(--font-heading) }
 .crop-icon { display: inline-block; flex: none; width: 1.7em; vertical-align: middle }
 .toasts { --toasts-inset: auto 1rem 8.5rem auto }
 
+/* Good news replaces the last, or a neighbor's would pile up over their button and the street. */
+.toast[data-kind="success"] ~ .toast[data-kind="success"] { display: none }
+
+/* Showing the neighbor's piece can scroll Harvest! to under their message, so a press goes through. */
+.toasts, .toast[data-kind="success"] { pointer-events: none }
+.toast, .toast button { pointer-events: auto }
+
 /* A message stays above the tray, which can have two rows in a narrow window. */
 @media (max-width: 899px) {
   .toasts { --toasts-inset: auto 1rem 14rem auto }

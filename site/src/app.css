@@ -29,6 +29,9 @@ main {
   }
 
   .with-ledger :global(.advice p) { font-size: 0.82rem }
+
+  /* The hint can now be at the foot of the notebook, so a message keeps off that column. */
+  .with-ledger :global(.toasts) { --toasts-inset: auto calc(30px + clamp(210px, 22vw, 330px)) 8.5rem auto }
 }
 
 @media (max-width: 899px) {

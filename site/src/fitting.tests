@@ -225,6 +225,38 @@ fn expect_marked_in_view(tab: BrowserTab, target: Str, window: BoundingBox) {
   expect not mark.overlaps(tab.bounding_box(css(".bench")))
 }
 
+fn is_clear_of_messages(tab: BrowserTab, target: Str) -> Bool {
+  messages = tab.bounding_boxes(css(".toast"))
+  not messages.is_empty() and not messages.any(it => it.overlaps(tab.bounding_box(target)))
+}
+
+test "a mouse that stays where it is can press again and again" {
+  set_time_limit(120s)
+  (width, height) = each((900, 600), (1280, 660))
+  tab = open_tab("/")
+  tab.resize(width, height)
+  tab.click("Grumps' Row")
+  tab.click("Ask a neighbor for a hint")
+  tab.hover(nudge_button)
+  for _ in 0..9 {
+    tab.pointer_down()
+    tab.pointer_up()
+    expect is_clear_of_messages(tab, nudge_button)
+  }
+
+  expect tab.is_visible("A neighbor put a gate between No. 9 and No. 14.")
+}
+
+test "beside the ledger, the neighbor's message doesn't cover their button" {
+  tab = open_tab("/")
+  tab.resize(900, 600)
+  tab.click("Good Hedges")
+  read_ledger(tab)
+  tab.click("Ask a neighbor for a hint")
+  tab.click(nudge_button)
+  expect is_clear_of_messages(tab, nudge_button) and is_clear_of_messages(tab, css("#spotlight"))
+}
+
 test "on a phone, Enter alone builds The Great Glut, and each piece is marked and in view" {
   set_time_limit(120s)
   (width, height) = each((390, 800), (320, 568), (800, 400))
@@ -242,11 +274,31 @@ test "on a phone, Enter alone builds The Great Glut, and each piece is marked an
     expect tab.is_focused(nudge_button)
     tab.press("enter")
     expect_marked_in_view(tab, target, window_box(width, height))
+    if height >= 568 { expect is_clear_of_messages(tab, css("#spotlight")) }
   }
 
   expect tab.is_visible("A neighbor put a hedge between No. 11 and No. 12.")
   tab.press("enter")
   expect tab.is_visible("This is already the neighbor's answer.")
+}
+
+test "Harvest! can be pressed while the neighbor's last message lies over it" {
+  tab = open_tab("/")
+  tab.resize(390, 800)
+  tab.click("The Great Glut")
+  tab.press_in("Ask a neighbor for a hint", "enter")
+  tab.press("tab")
+  for _ in 0..12 { tab.press("enter") }
+
+  // The pointer goes there first, since a test would scroll a covered button clear.
+  wait(1m)
+  tab.hover("Harvest!")
+  tab.press("enter")
+  expect not is_clear_of_messages(tab, "Harvest!")
+  tab.pointer_down()
+  tab.pointer_up()
+  expect tab.is_visible("Rearrange")
+  expect tab.is_visible("A neighbor put a hedge between No. 11 and No. 12.")
 }
 
 test "the place of a hedge that's taken away during a harvest is marked and in view" {

@@ -82,8 +82,8 @@ pub fn clear() {
 // A press that changes nothing doesn't end a harvest either.
 pub fn ask_for_piece() {
   spot = spot_to_nudge(game.summer, game.street)
-    else return toasts.show("This is already the neighbor's answer.")
-  toasts.show(describe_nudge(game.summer, game.street, spot))
+    else return toasts.show("This is already the neighbor's answer.", kind: :success)
+  toasts.show(describe_nudge(game.summer, game.street, spot), kind: :success)
   tidy_up()
   game.rebuild(game.current.nudged(spot))
   spotlight.shine_on(spot)
