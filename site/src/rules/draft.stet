@@ -2,7 +2,7 @@
 // handler can show or save a street that couldn't have been built.
 import ./building { Held }
 import ./harvest { Trip }
-import ./nudge { nudge }
+import ./nudge { nudge, spot_to_nudge }
 import ./pieces { Spot }
 import ./street { Street }
 import ./summer { Summer }
@@ -68,7 +68,15 @@ pub fn Draft.remove(self, spot: Spot) -> Draft {
   @rebuilt(@summer.kit.remove(@street, spot))
 }
 
-pub fn Draft.nudged(self, spot: Spot) -> Draft { @rebuilt(nudge(@summer, @street, spot)) }
+pub fn Draft.nudged(self) -> Draft {
+  claim match spot_to_nudge(@summer, @street) {
+    some(spot) => result.is_edit_of(self, nudge(@summer, @street, spot))
+    none => identical(result, self)
+  }
+
+  spot = spot_to_nudge(@summer, @street) else return self
+  @rebuilt(nudge(@summer, @street, spot))
+}
 
 pub fn Draft.cleared(self) -> Draft {
   claim result.is_edit_of(self, @summer.kit.bare)

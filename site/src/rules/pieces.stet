@@ -29,8 +29,21 @@ pub spec fn is_on(grid: Grid, spot: Spot) -> Bool {
   }
 }
 
+// Lots come first. Edges go by their lower lot, and then by their higher.
+pub spec fn comes_before(one: Spot, other: Spot) -> Bool {
+  match (one, other) {
+    (:lot(a), :lot(b)) => a < b
+    (:lot(_), :edge(_)) => true
+    (:edge(_), :lot(_)) => false
+    (:edge(a), :edge(b)) => a.comes_before(b)
+  }
+}
+
 pub fn spots_of(grid: Grid) -> List<Spot> {
   claim every spot: Spot { result.has(spot) == is_on(grid, spot) }
+  claim every later in 0..result.size {
+    every sooner in 0..later { comes_before(result[sooner], result[later]) }
+  }
 
   List.filled_by(grid.size(), lot => Spot.lot(lot)) + grid.edges().map(edge => Spot.edge(edge))
 }

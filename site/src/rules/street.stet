@@ -14,6 +14,10 @@ pub fn Edge.new(one: Int, other: Int) -> Edge {
   Edge { low: min(one, other), high: max(one, other) }
 }
 
+pub spec fn Edge.comes_before(self, other: Edge) -> Bool {
+  @low < other.low or (@low == other.low and @high < other.high)
+}
+
 // The lane runs just before the row `lane_row`.
 pub data Grid { columns: Int, rows: Int, lane_row: Int } where columns >= 1 and 1 <= lane_row < rows
 
@@ -51,7 +55,7 @@ pub fn Grid.around(self, lot: Int) -> List<Int> {
 pub fn Grid.edges(self) -> List<Edge> {
   claim every edge: Edge { result.has(edge) == @has_edge(edge) }
   claim every later in 0..result.size {
-    every sooner in 0..later { result[sooner] != result[later] }
+    every sooner in 0..later { result[sooner].comes_before(result[later]) }
   }
 
   var found = List<Edge>()
@@ -136,6 +140,27 @@ pub fn Street.add_hedge(edit self, edge: Edge) {
 }
 
 pub fn Street.clear_edge(edit self, edge: Edge) { _ = @built.swap_remove(edge) }
+
+pub proof fn is_built_somewhere(street: Street, kind: Boundary) {
+  require street.count_built(kind) > 0
+  claim any edge: Edge { street.grid.has_edge(edge) and street.boundary(edge) == kind }
+
+  prove any _, boundary in street.built { boundary == kind }
+  prove every edge, boundary in street.built { street.boundary(edge) == boundary }
+}
+
+pub proof fn are_equal(one: Street, other: Street) {
+  require one.grid == other.grid and one.lots == other.lots
+  require every edge: Edge {
+    if one.grid.has_edge(edge) { one.boundary(edge) == other.boundary(edge) }
+  }
+
+  claim one == other
+
+  prove every edge: Edge { one.built.get(edge) == other.built.get(edge) } by {
+    prove if one.grid.has_edge(edge) { one.boundary(edge) == other.boundary(edge) }
+  }
+}
 
 pub spec fn is_ascending(lots: [Int]) -> Bool {
   every later in 0..lots.size {

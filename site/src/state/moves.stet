@@ -85,7 +85,7 @@ pub fn ask_for_piece() {
     else return toasts.show("This is already the neighbor's answer.", kind: :success)
   toasts.show(describe_nudge(game.summer, game.street, spot), kind: :success)
   tidy_up()
-  game.rebuild(game.current.nudged(spot))
+  game.rebuild(game.current.nudged())
   spotlight.shine_on(spot)
 }
 
