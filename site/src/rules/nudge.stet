@@ -3,7 +3,7 @@ import ./building { Held, Kit }
 import ./pieces {
   Piece, Spot, comes_before, count_of, is_on, is_unchanged, piece_at, set_piece, spots_of,
 }
-import ./street { Edge, Grid, Street, address, are_equal, is_built_somewhere }
+import ./street { Boundary, Edge, Grid, Street, address }
 import ./summer { Summer }
 
 part proofs/nudge

@@ -45,7 +45,11 @@ pub fn spots_of(grid: Grid) -> List<Spot> {
     every sooner in 0..later { comes_before(result[sooner], result[later]) }
   }
 
-  List.filled_by(grid.size(), lot => Spot.lot(lot)) + grid.edges().map(edge => Spot.edge(edge))
+  lots = List.filled_by(grid.size(), lot => Spot.lot(lot))
+  edges = grid.edges().map(edge => Spot.edge(edge))
+  prove every lot in 0..grid.size() { lots[lot] == :lot(lot) }
+  prove every edge: Edge { edges.has(:edge(edge)) == grid.has_edge(edge) }
+  lots + edges
 }
 
 pub fn piece_at(street: Street, spot: Spot) -> Piece? {

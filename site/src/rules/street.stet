@@ -141,27 +141,6 @@ pub fn Street.add_hedge(edit self, edge: Edge) {
 
 pub fn Street.clear_edge(edit self, edge: Edge) { _ = @built.swap_remove(edge) }
 
-pub proof fn is_built_somewhere(street: Street, kind: Boundary) {
-  require street.count_built(kind) > 0
-  claim any edge: Edge { street.grid.has_edge(edge) and street.boundary(edge) == kind }
-
-  prove any _, boundary in street.built { boundary == kind }
-  prove every edge, boundary in street.built { street.boundary(edge) == boundary }
-}
-
-pub proof fn are_equal(one: Street, other: Street) {
-  require one.grid == other.grid and one.lots == other.lots
-  require every edge: Edge {
-    if one.grid.has_edge(edge) { one.boundary(edge) == other.boundary(edge) }
-  }
-
-  claim one == other
-
-  prove every edge: Edge { one.built.get(edge) == other.built.get(edge) } by {
-    prove if one.grid.has_edge(edge) { one.boundary(edge) == other.boundary(edge) }
-  }
-}
-
 pub spec fn is_ascending(lots: [Int]) -> Bool {
   every later in 0..lots.size {
     every sooner in 0..later { lots[sooner] < lots[later] }

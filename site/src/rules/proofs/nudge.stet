@@ -52,10 +52,9 @@ proof fn is_somewhere(street: Street, piece: Piece) {
   }
 
   if piece.goes_on_edge() {
-    is_built_somewhere(street, if piece == :gate { :gate } else { :hedge })
+    built = if piece == :gate { Boundary.gate } else { Boundary.hedge }
     prove every edge: Edge {
-      if street.grid.has_edge(edge)
-          and street.boundary(edge) == (if piece == :gate { :gate } else { :hedge }) {
+      if street.grid.has_edge(edge) and street.boundary(edge) == built {
         is_on(street.grid, :edge(edge)) and piece_at(street, :edge(edge)) == piece
       }
     }
@@ -67,7 +66,6 @@ proof fn is_the_answer(summer: Summer, street: Street) {
   require every spot: Spot { not is_wrong(summer, street, spot) }
   claim street == summer.answer
 
-  prove summer.kit.could_build(summer.answer)
   prove every lot, content in street.lots { content == summer.answer.lots[lot] } by {
     prove is_on(street.grid, :lot(lot)) and not is_wrong(summer, street, :lot(lot))
   }
@@ -77,8 +75,6 @@ proof fn is_the_answer(summer: Summer, street: Street) {
   } by {
     prove not is_wrong(summer, street, :edge(edge))
   }
-
-  are_equal(street, summer.answer)
 }
 
 proof fn fewer_are_wrong(summer: Summer, was: Street, now: Street, mended: Spot, spots: [Spot]) {
