@@ -8,8 +8,9 @@ ledger then says why each vegetable went where it did.
 
 There are eight summers with three ribbons each, and a free street with no goals. Drag a piece from
 the tray, or choose it and then its place, with a mouse, a finger or the keyboard. Drag it off the
-street to put it back. A harvest can be paused, hurried or wound to any moment. Streets and ribbons
-are kept in the browser, and the paper's **Copy link** passes a street to a friend.
+street to put it back. If you're stuck, a neighbor will place one piece for you. A harvest can be
+paused, hurried or wound to any moment. Streets and ribbons are kept in the browser, and the paper's
+**Copy link** passes a street to a friend.
 
 It's written in Stet, whose pages are experimental. It has only been tried in Chromium.
 
@@ -103,6 +104,16 @@ The claims are in `site/src/rules`, where `laws.stet` words the rules of giving,
 - A puzzle is ready to harvest just when somebody lives there, every household and plot is placed,
   and every plot is in reach.
 
+**Proved of a neighbor's help,** for any summer, and any street that could be built in it:
+
+- The neighbor has nothing to do just when the street is the answer. Otherwise they see to the first
+  wrong spot in the order that's given below, and leave it as the answer has it.
+- The piece is always to be had, and the move is never refused. It comes from where it's said to
+  below, the piece in its way goes where it's said to, and nothing else changes.
+- No spot that's as the answer has it is touched. Each press leaves fewer wrong spots, so pressing
+  over and over ends at the answer.
+- The result is shown and handed over to be saved, like any change of your own.
+
 **Where the proofs stop.** They're about the values that `rules/` works out, and not about what the
 page passes in or draws. Outside the harvest, they cover only calls that don't panic. They take the
 figures above as given, and a test holds those fixed.
@@ -125,6 +136,9 @@ a plot or a home, and that a summer's answer or a shared street could have been 
 - That every summer's whole tray is in view, at ten widths from 320 pixels up.
 - That each puzzle's first screen has its goals and the start of its street, in five windows from
   320 by 568 up. A phone that's held sideways is too short for both.
+- That one Undo takes back a neighbor's press, that it ends a harvest, and that a household or a plot
+  is never just taken away. The neighbor's message and mark, and that the mark is in view and the
+  button keeps the keyboard, in three windows under 900 pixels.
 - That a link or an answer is only shown, and that the streets set aside come back after a reload.
 - That a street reads back from its saved text or its link, and that old saves and links still open.
 - That all 24 ribbons can be won, and how each goal and refusal is worded.
@@ -177,6 +191,11 @@ otherwise from the first spot that has one where the answer doesn't. As in any m
 in the way goes to where the new one came from. But a hedge can't go on the lane, so one that would
 have to goes to the tray.
 
+The mark lasts three seconds. So that quick presses don't bury the button or the street, only the
+neighbor's latest message shows, and a press on it reaches whatever is under it. "Link copied" is
+the same kind of message. While there's a ledger beside the street, all messages keep off the
+notebook.
+
 ## Where the brief was silent
 
 - "Already had it" means that very vegetable, and not another of its kind.
@@ -214,8 +233,8 @@ have to goes to the tray.
 
 In `site/src`, `rules/` has the rules and the puzzles, with no vars or views. `state/` has the vars,
 `scene/` the drawings, `views/` the page, `gazette/` the newspaper, and `ledger/` the ledger. The
-page tests are beside `app.stet`. The two long proofs, that the searches for routes and for a last
-chance miss nothing, are in `rules/proofs/`.
+page tests are beside `app.stet`. The long proofs, that the searches for routes and for a last
+chance miss nothing, and that a neighbor's help ends at the answer, are in `rules/proofs/`.
 
 The page uses Stet's look, icons, dialog, toasts, tooltips, shortcuts, undo and data table. It
 leaves out three parts that might have fitted. extra/sortable reorders lists, while these pieces go

@@ -152,6 +152,13 @@ test "a press on a shown answer leaves its harvest running, and doesn't make it 
   expect tab.is_visible("No. 4, lawn") and tab.is_disabled("Undo")
 }
 
+test "a press that changes nothing leaves a piece in hand" {
+  tab = open_hint("Over the Fence")
+  tab.click("Show me an answer")
+  tab.click("No. 5, pickler")
+  expect ask(tab) == already and tab.is_visible("Put it back")
+}
+
 test "the mark lasts a moment from the latest press, and a press that changes nothing has none" {
   tab = open_hint("Over the Fence")
   for _ in 0..2 {
