@@ -47,8 +47,18 @@ pub fn spots_of(grid: Grid) -> List<Spot> {
 
   lots = List.filled_by(grid.size(), lot => Spot.lot(lot))
   edges = grid.edges().map(edge => Spot.edge(edge))
-  prove every lot in 0..grid.size() { lots[lot] == :lot(lot) }
+  prove every lot: Int {
+    if grid.has_lot(lot) { lots[lot] == :lot(lot) and lots.has(:lot(lot)) }
+  }
+
   prove every edge: Edge { edges.has(:edge(edge)) == grid.has_edge(edge) }
+  prove every spot: Spot {
+    match spot {
+      :lot(lot) => if grid.has_lot(lot) { lots.has(:lot(lot)) }
+      :edge(edge) => if grid.has_edge(edge) { edges.has(:edge(edge)) }
+    }
+  }
+
   lots + edges
 }
 
