@@ -70,18 +70,19 @@ The claims are in `site/src/rules`, where `laws.stet` words the rules of giving,
 - Awarding a harvest of your own street leaves its summer with a ribbon for each goal that's met, or
   with as many as it had, if that's more. A street that isn't yours changes no ribbons. No award
   lowers a summer's count, or touches another's.
-- Trips are scheduled to overlap. But on the beat of each gift, the trips that are over leave the
-  giver and each neighbor with the appetites that the giver went by. All are over by the last beat.
+- Several vegetables travel at once. Even so, as each gift sets off, the signs of the giver and
+  their neighbors have the appetites that decided it. Every trip is over when the harvest ends.
 
 **Proved of the ledger,** for any street:
 
 - It's of that street's own harvest. Every vegetable is in exactly one row, with just those that had
   the same lot, stops and fate. The rows add up to the tally, fate by fate, and are in the order
   that's given below.
-- A lot's rows hold just the vegetables that grew or stopped there.
-- A stop lists just the homes that adjoin the holder. Each had already had the vegetable, or has the
-  appetite that the giver went by. The reason that's given is true of that list, a kitchen's room is
-  what was left after that vegetable, and a composter's neighbors had all had it.
+- Looking up a lot finds just the vegetables that grew or stopped there.
+- A stop lists just the holder's neighbors, each with their appetite at that moment, or as having
+  had the vegetable already.
+- What's said at a stop is true: why that neighbor was chosen, how much room a kitchen had left, or
+  that there was nobody left to give it to.
 - Just the composted vegetables get a verdict, and it's the one that's defined below, with the right
   stop, home and number of gifts, or with all the homes that have room.
 - A last chance is named just when the grower is joined, through adjoining homes, to a home with
@@ -93,30 +94,33 @@ The claims are in `site/src/rules`, where `laws.stet` words the rules of giving,
   spot. A piece that's in the way goes to where the new one came from.
 - A move is accepted just when the piece is there to be taken, and it and any piece that it swaps
   with suit their new spots. No street has a hedge on the lane.
-- The street that's being played, and the one that's handed over to be saved, could always have been
-  built from the summer's tray. A change is made to the street on show, and the result is the one to
-  be saved. Showing somebody else's street leaves those to be saved alone.
-- A change replaces no street but the one on show: your others are still handed over to be saved.
-  Switching among your streets loses none of them. A street that's bare, or as the summer opens,
-  needn't be kept.
-- A change makes no street yours but the one that it builds, and showing a street makes none yours.
-- A street that's been read from a save or a link is accepted just when it could have been built.
+- The street on show, and each of your own, could always have been built from the summer's tray.
+- Placing, moving, removing or clearing changes the street on show, and makes just the result yours.
+- Looking at an answer or a friend's street doesn't make it yours, or change any that are.
+- A change loses none of your other streets, and nor does switching among them, unless one is bare
+  or just as the summer opens. That switching comes round to each is only tested.
+- A street from a save or a link is accepted just when it could have been built. Reading it from the
+  saved text or the link is only tested.
 - A puzzle is ready to harvest just when somebody lives there, every household and plot is placed,
   and every plot is in reach.
 
 **Proved of a neighbor's help,** for any summer, and any street that could be built in it:
 
-- The neighbor has nothing to do just when the street is the answer. Otherwise they see to the first
-  wrong spot in the order that's given below, and leave it as the answer has it.
-- The piece is always to be had, and the move is never refused. It comes from where it's said to
-  below, the piece in its way goes where it's said to, and nothing else changes.
-- No spot that's as the answer has it is touched. Each press leaves fewer wrong spots, so pressing
-  over and over ends at the answer.
-- The result is shown and handed over to be saved, like any change of your own.
+- Unless the street already is the answer, a press puts the first wrong spot right, and is never
+  refused. Missing pieces come before spare ones, and lots before gates and hedges, lowest first.
+- The piece comes from the tray, or if none is left, from the first spot where it's misplaced. One
+  that's in its way trades places with it, or goes to the tray if it can't. Nothing else changes.
+- A spot that's already right is never touched.
+- Each press leaves fewer wrong spots, so pressing over and over ends at the answer. That the answer
+  wins its ribbons is only tested.
+- A press that changes the street makes it yours and keeps your others, as your own move would.
 
-**Where the proofs stop.** They're about the values that `rules/` works out, and not about what the
-page passes in or draws. Outside the harvest, they cover only calls that don't panic. They take the
-figures above as given, and a test holds those fixed.
+**Where the proofs stop.**
+
+- They cover what `rules/` works out, and not the page around it. So it's only tested that a control
+  calls the right rule, that the result is drawn, saved and loaded, and that Undo and Redo work.
+- Only the harvest is proved never to panic. The other rules hold as long as their code doesn't.
+- They take the figures above as given, and a test holds those fixed.
 
 **Checked on every call:** that a move names a spot on the street, that a route starts from a lawn,
 a plot or a home, and that a summer's answer or a shared street could have been built.
