@@ -53,3 +53,61 @@ Each of these was seen. README.md accepts the first two.
 - **On a phone held sideways, the message hides the piece that it's about.** At 844 by 340, the
   fifth press in Grumps' Row has 63% of its mark covered, and the message outlasts the mark.
 - **Ctrl+Z ends a harvest even when there's nothing to undo,** and the Undo button is disabled.
+
+## 2027-01-08, second review, of 348529b
+
+The code is as it was for the review above, so its two bugs stand.
+
+**Tried,** on the built page in Chromium, with a mouse, emulated touch and keys:
+
+- 685 random drags, in four summers and six windows from 320 by 568 to 1440 by 900. Each placed,
+  swapped, removed or refused just what it should, and each street came back after a reload. Escape,
+  the right button or a second finger in the middle of a drag did no harm.
+- All 194 beats of the eight answers and the example, wound forward and back. At each, every vegetable
+  was in a bed, in the air or on a pile, and the piles, signs and tally agreed.
+- Streets of 22 grumps and of 22 gardeners, which played at 60 frames a second, and their maps.
+- 3,000 random presses, drags, scrolls and keys, with no panic.
+- Double clicks in the Gazette, a harvest that ends under **How to play**, 132 Undos in a row, dark
+  mode, forced colors, a link with a tracking query, and blocked storage, which gives a warning.
+
+I found no wrong harvest, and no lost street or ribbon.
+
+### Bugs
+
+**1. On a phone, "Next summer" opens the new puzzle with its title, story and goals off the screen.**
+
+- *Input:* at 390 by 664, with nothing saved, put the large family at No. 4 and the pickler at No. 5.
+  Press **Harvest!**, and then the Gazette's **Next summer**.
+- *Right:* The Plot Thickens opens on its goals. README.md says that "each puzzle's first screen has
+  its goals and the start of its street", and this button is the usual way to the next puzzle. The
+  story is also where this puzzle says who picks a plot.
+- *Seen:* the page is scrolled 242 pixels down. The title, the story and both compost goals are above
+  the window, and only "Preserve 9 or more" shows, at its top edge. It's the same at 360 by 640, 375
+  by 667, 390 by 800 and 412 by 915. At 320 by 568, no goal shows.
+- If the hint's answer was harvested instead, no goal showed in any of puzzles 2 to 8, at 320 by 568,
+  360 by 640, 390 by 664 or 390 by 800.
+
+**2. Dismissing the neighbor's message brings back an older one.** This is a small one.
+
+- *Input:* in The Great Glut, press **Place one piece for me** three times, under a second apart.
+  Then press the message's ×.
+- *Right:* no message is left. README.md says that "only the neighbor's latest message shows".
+- *Seen:* "A neighbor put the baker at No. 9." gives way to "A neighbor put the baker at No. 5.", as
+  if another piece had been placed. A second × brings up the large family at No. 3, and it takes a
+  third to be rid of them.
+
+### For the owner to decide
+
+Each of these was seen.
+
+- **On a phone, a swipe to scroll can remove a house.** At 390 by 800, in Your Own Street, swipe up
+  250 pixels from No. 15. The page stays still, and the gardener is dragged off the street, with no
+  message. Undo brings it back. Movable pieces stand on 15 of that street's 24 lots.
+- **"Show me an answer" can seem to do nothing.** It gives no message, and doesn't bring the street
+  into view as the button beside it does. In The Great Glut, 34 pixels of the street show at 320 by
+  568, and none at 844 by 340.
+- **A drop ignores scrolling until the mouse moves again.** At 800 by 600, in The Great Glut, drag a
+  baker over No. 2, turn the wheel until No. 8 is under it, and let go. It lands at No. 2.
+- **"My other street" can be the same street.** In Good Hedges, ask for one piece, show the answer,
+  and put back the hedge between No. 4 and No. 9. **Switch to my other street** appears, and pressing
+  it changes nothing.
