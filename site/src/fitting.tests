@@ -1,23 +1,12 @@
 // What a player needs has to be on the screen, whatever its size.
 import test_tabs { BoundingBox, BrowserTab, css, open_tab, wait }
-import ./helpers { ledger_rows, read_ledger, show_answer }
+import ./helpers { is_within, ledger_rows, nudge_button, read_ledger, show_answer, window_box }
 import ./rules/almanac { summers }
 import ./rules/share_code
 import ./rules/sketch { street_of }
 import ./rules/street { Edge }
 
 with test_tabs
-
-fn is_within(inner: BoundingBox, outer: BoundingBox) -> Bool {
-  outer.x <= inner.x
-    and inner.x + inner.width <= outer.x + outer.width
-    and outer.y <= inner.y
-    and inner.y + inner.height <= outer.y + outer.height
-}
-
-fn window_box(width: Int, height: Int) -> BoundingBox {
-  BoundingBox { x: 0.0, y: 0.0, width: F64(width), height: F64(height) }
-}
 
 test "Gate and Hedge are in view in a narrow window, and a gate can be placed" {
   (summer, width, height) = each(("Your Own Street", 800, 700), ("The Great Glut", 390, 800))
@@ -216,8 +205,6 @@ test "the fullest street's ledger can be read with a finger and by the keyboard"
   tab.focus(longest)
   tab_through_stops(tab, 21, window_box(width, height))
 }
-
-const nudge_button = "Place one piece for me"
 
 fn expect_marked_in_view(tab: BrowserTab, target: Str, window: BoundingBox) {
   mark = tab.bounding_box(css("#spotlight"))

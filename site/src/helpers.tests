@@ -1,8 +1,26 @@
 // Steps that several page tests share.
-import test_tabs { BrowserTab, css, open_tab }
+import test_tabs { BoundingBox, BrowserTab, css, open_tab }
 import ./rules/almanac { summer_with_id }
 import ./rules/share_code
 import ./rules/sketch { street_of }
+
+pub const nudge_button = "Place one piece for me"
+
+pub fn is_within(inner: BoundingBox, outer: BoundingBox) -> Bool {
+  outer.x <= inner.x
+    and inner.x + inner.width <= outer.x + outer.width
+    and outer.y <= inner.y
+    and inner.y + inner.height <= outer.y + outer.height
+}
+
+pub fn window_box(width: Int, height: Int) -> BoundingBox {
+  BoundingBox { x: 0.0, y: 0.0, width: F64(width), height: F64(height) }
+}
+
+// The newest comes first, and each ends with its button.
+pub fn messages(tab: BrowserTab) -> List<Text> {
+  tab.texts(css(".toast")).map(it => it.strip_suffix(" ×") else panic("the message has no button"))
+}
 
 pub fn place(tab: BrowserTab, piece: Str, number: Int) {
   tab.click(piece)

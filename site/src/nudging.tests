@@ -1,6 +1,6 @@
 // A neighbor places one piece at a time.
 import test_tabs { BrowserTab, css, open_tab, wait }
-import ./helpers { place }
+import ./helpers { messages, place }
 import ./rules/almanac { summers }
 import ./rules/share_code
 import ./rules/sketch { street_of }
@@ -17,15 +17,10 @@ fn open_hint(summer: Str) -> BrowserTab {
   tab
 }
 
-// The newest comes first, and each ends with its button.
-fn latest_message(tab: BrowserTab) -> Text {
-  tab.texts(css(".toast"))[0].strip_suffix(" ×") else panic("the message has no button")
-}
-
 // Presses the button, and returns what the page says.
 fn ask(tab: BrowserTab) -> Text {
   tab.click(button)
-  latest_message(tab)
+  messages(tab)[0]
 }
 
 // Returns the tally, and leaves the Gazette open.
