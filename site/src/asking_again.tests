@@ -1,0 +1,76 @@
+// From 900 pixels wide, a mouse that stays where it is can ask for one piece after another.
+import test_tabs { BrowserTab, css, open_tab, wait }
+import ./helpers { messages, nudge_button, place }
+import ./rules/almanac { summers }
+import ./rules/share_code
+import ./rules/street { Edge }
+
+with test_tabs
+
+fn open_summer(title: Str, width: Int, height: Int) -> BrowserTab {
+  tab = open_tab("/")
+  tab.resize(width, height)
+  tab.click(title)
+  tab
+}
+
+fn harvest_and_close_gazette(tab: BrowserTab) {
+  tab.click("Harvest!")
+  tab.click("Results")
+  tab.click("Close")
+}
+
+fn click_in_place(tab: BrowserTab) {
+  tab.pointer_down()
+  tab.pointer_up()
+}
+
+// Aiming by pixels moves a test to a browser that has a layout, where a button can move away.
+fn click_twice(tab: BrowserTab) {
+  button = tab.bounding_box(nudge_button)
+  tab.point_at(nudge_button, button.width / 2.0, button.height / 2.0)
+  click_in_place(tab)
+  wait(1s)
+  click_in_place(tab)
+}
+
+test "after a harvest, a second click places the second hedge, and the street wins" {
+  set_time_limit(120s)
+  (width, height) = each((1440, 900), (1280, 720), (1920, 1080))
+  tab = open_summer("Good Hedges", width, height)
+  harvest_and_close_gazette(tab)
+  tab.click("Ask a neighbor for a hint")
+  click_twice(tab)
+  expect messages(tab) == ["A neighbor put a hedge between No. 4 and No. 9."]
+  tab.click("Harvest!")
+  tab.click("Results")
+  expect tab.texts(css("dialog .tally li")) == ["18 eaten", "7 preserved", "0 composted"]
+  expect tab.attribute("Good Hedges", "data-tip") == "Good Hedges: 3 of 3 ribbons"
+}
+
+test "after a harvest, two clicks move two households, and give no gate away" {
+  set_time_limit(120s)
+  tab = open_summer("Across the Lane", 1280, 720)
+  place(tab, "Large family", 4)
+  place(tab, "Baker", 7)
+  place(tab, "Grump", 8)
+  harvest_and_close_gazette(tab)
+  tab.click("Ask a neighbor for a hint")
+  click_twice(tab)
+  expect ["No. 4, baker", "No. 7, grump", "No. 8, large family"].all(lot => tab.is_visible(lot))
+  expect tab.texts(css(".tray .left")) == ["0", "0", "0", "2"]
+}
+
+test "on a friend's street, two clicks place two hedges, and set your own street aside" {
+  set_time_limit(120s)
+  tab = open_summer("Good Hedges", 1440, 900)
+  tab.click("Ask a neighbor for a hint")
+  tab.click(nudge_button)
+  var friends = copy summers[3].kit.bare
+  friends.add_hedge(Edge(0, 1))
+  tab.visit("/#{share_code.write(summers[3], friends)}")
+  if not tab.is_visible(nudge_button) { tab.click("Ask a neighbor for a hint") }
+  click_twice(tab)
+  expect tab.is_visible("No. 4 to No. 5, hedge") and tab.is_visible("No. 4 to No. 9, hedge")
+  expect tab.count(css(".boundary-hedge")) == 2 and tab.is_visible("Switch to my other street")
+}
