@@ -1,9 +1,14 @@
 // From 900 pixels wide, a mouse that stays where it is can ask for one piece after another.
-import test_tabs { BrowserTab, css, open_tab, wait }
+import json
+import test_tabs { BrowserTab, css, open_blank_tab, open_tab, wait }
 import ./helpers { messages, nudge_button, place }
 import ./rules/almanac { summers }
+import ./rules/nudge { describe_nudge, nudge, spot_to_nudge }
+import ./rules/pieces { piece_at, set_piece, spots_of }
 import ./rules/share_code
-import ./rules/street { Edge }
+import ./rules/sketch
+import ./rules/street { Edge, Street }
+import ./rules/summer { Summer }
 
 with test_tabs
 
@@ -26,9 +31,13 @@ fn click_in_place(tab: BrowserTab) {
 }
 
 // Aiming by pixels moves a test to a browser that has a layout, where a button can move away.
-fn click_twice(tab: BrowserTab) {
+fn aim(tab: BrowserTab) {
   button = tab.bounding_box(nudge_button)
   tab.point_at(nudge_button, button.width / 2.0, button.height / 2.0)
+}
+
+fn click_twice(tab: BrowserTab) {
+  aim(tab)
   click_in_place(tab)
   wait(1s)
   click_in_place(tab)
@@ -73,4 +82,71 @@ test "on a friend's street, two clicks place two hedges, and set your own street
   click_twice(tab)
   expect tab.is_visible("No. 4 to No. 5, hedge") and tab.is_visible("No. 4 to No. 9, hedge")
   expect tab.count(css(".boundary-hedge")) == 2 and tab.is_visible("Switch to my other street")
+}
+
+// A street that can be harvested, and isn't the answer: it has no hedges, and its households are in
+// the reverse order.
+fn muddled(summer: Summer) -> Street {
+  var street = copy summer.answer
+  open = spots_of(street.grid).filter(spot => not summer.kit.is_fixed(spot))
+  homes = open.filter(spot => piece_at(summer.answer, spot) is some(:house(_)))
+  for i, home in homes {
+    set_piece(edit street, home, piece_at(summer.answer, homes[homes.size - 1 - i]))
+  }
+
+  for spot in open {
+    if piece_at(street, spot) == :hedge { set_piece(edit street, spot, none) }
+  }
+
+  street
+}
+
+type Puzzle = Int where 0 <= it < 8
+type Width = Int where 900 <= it <= 2000
+type Height = Int where 340 <= it <= 1200
+type Builder = player | friend | friend_while_player_has_one
+type Stage = unharvested | harvesting | harvested | rearranging
+
+test "whatever a click changes, the button stays put, and the next click asks for the next piece" (
+  puzzle: Puzzle,
+  width: Width,
+  height: Height,
+  builder: Builder,
+  stage: Stage,
+  wheel: u8,
+) {
+  set_time_limit(120s)
+  summer = summers[puzzle]
+  var street = muddled(summer)
+  saved = match builder {
+    :player => street
+    :friend => summer.kit.bare
+    :friend_while_player_has_one => summer.answer
+  }
+
+  tab = open_blank_tab()
+  tab.resize(width, height)
+  sketches = json.encode(Map.of([summer], it => (it.id, sketch.write(saved))))
+  tab.store(:local, "too-many-zucchini", "\{\"sketches\":{sketches}}")
+  tab.visit("/#{share_code.write(summer, street)}")
+  match stage {
+    :unharvested => {}
+    :harvesting => tab.click("Harvest!")
+    :harvested | :rearranging => harvest_and_close_gazette(tab)
+  }
+
+  if stage == :rearranging { tab.click("Rearrange") }
+  tab.click("Ask a neighbor for a hint")
+  tab.scroll_by(css(".story"), 0.0, F64(wheel))
+  aim(tab)
+  button = tab.bounding_box(nudge_button)
+  while spot_to_nudge(summer, street) is some(spot) {
+    click_in_place(tab)
+    expect messages(tab)[0] == describe_nudge(summer, street, spot)
+    expect tab.bounding_box(nudge_button) == button
+    street = nudge(summer, street, spot)
+  }
+
+  click_in_place(tab)
+  expect messages(tab)[0] == "This is already the neighbor's answer."
 }
