@@ -183,6 +183,8 @@ In each puzzle, the opened hint has **Place one piece for me**. Your Own Street 
   answer doesn't have, in the same order.
 - A brief message says what was done. The spot is marked for a moment, and brought into view. The
   hint stays open, and the keyboard stays on the button.
+- From 900 pixels wide, the hint is at the foot of the notebook, and opens upward. A click never
+  moves its button or scrolls the page, so another in the same place asks for the next piece.
 - The change is a move of the player's own. It's saved, it makes a shown street yours, and the
   street can still win. Made during a harvest, it first ends that harvest, as **Rearrange** does.
 - If the street already is the answer, a press says so and changes nothing. A harvest goes on, a
@@ -197,8 +199,8 @@ have to goes to the tray.
 
 The mark lasts three seconds. So that quick presses don't bury the button or the street, only the
 neighbor's latest message shows, and a press on it reaches whatever is under it. "Link copied" is
-the same kind of message. While there's a ledger beside the street, all messages keep off the
-notebook.
+the same kind of message. From 900 pixels wide, while the hint is open or there's a ledger, all
+messages keep off the notebook.
 
 ## Where the brief was silent
 

@@ -26,7 +26,6 @@ h1, h2, h3 { font-family: var(--font-heading) }
 .inked { fill: none; stroke: var(--ink); stroke-width: 1.8; stroke-linejoin: round; stroke-linecap: round }
 .shadow { fill: #2c4a1e; opacity: 0.16 }
 .crop-icon { display: inline-block; flex: none; width: 1.7em; vertical-align: middle }
-.toasts { --toasts-inset: auto 1rem 8.5rem auto }
 
 /* Good news replaces the last, or a neighbor's would pile up over their button and the street. */
 .toast[data-kind="success"] ~ .toast[data-kind="success"] { display: none }

@@ -5,7 +5,7 @@ main {
     "board notebook" minmax(0, 1fr)
     "caption notebook" 38px
     "bench bench" auto
-    / minmax(0, 1fr) 330px;
+    / minmax(0, 1fr) var(--notebook-width);
   gap: 10px 20px;
   max-width: 1640px;
   height: max(100dvh, 600px);
@@ -17,21 +17,30 @@ main {
 }
 
 @media (min-width: 900px) {
+  /* In a short window, the browser would otherwise scroll the page when the ledger's rows move. */
+  main { --notebook-width: 330px; overflow-anchor: none }
+
   .with-ledger {
+    --notebook-width: clamp(210px, 22vw, 330px);
     grid-template-areas:
       "masthead masthead masthead"
       "board ledger notebook"
       "caption ledger notebook"
       "bench bench bench";
     grid-template-rows: auto minmax(0, 1fr) 54px auto;
-    grid-template-columns: minmax(0, 1fr) clamp(260px, 26vw, 380px) clamp(210px, 22vw, 330px);
+    grid-template-columns: minmax(0, 1fr) clamp(260px, 26vw, 380px) var(--notebook-width);
     column-gap: 8px;
   }
 
   .with-ledger :global(.advice p) { font-size: 0.82rem }
 
-  /* The hint can now be at the foot of the notebook, so a message keeps off that column. */
-  .with-ledger :global(.toasts) { --toasts-inset: auto calc(30px + clamp(210px, 22vw, 330px)) 8.5rem auto }
+  /* A message stays above the shut hint. Once that's open, or there's a ledger, it keeps off the
+     notebook, which is centered with the page in a very wide window. */
+  main :global(.toasts) { --toasts-inset: auto 1rem 11rem auto }
+
+  main:is(.with-ledger, :has(:global(details[open]))) :global(.toasts) {
+    --toasts-inset: auto calc(max(0px, 50vw - 820px) + 30px + var(--notebook-width)) 8.5rem auto;
+  }
 }
 
 @media (max-width: 899px) {

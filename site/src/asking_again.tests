@@ -1,7 +1,8 @@
 // From 900 pixels wide, a mouse that stays where it is can ask for one piece after another.
 import json
+import random
 import test_tabs { BrowserTab, css, open_blank_tab, open_tab, wait }
-import ./helpers { messages, nudge_button, place }
+import ./helpers { is_within, messages, nudge_button, place, window_box }
 import ./rules/almanac { summers }
 import ./rules/nudge { describe_nudge, nudge, spot_to_nudge }
 import ./rules/pieces { piece_at, set_piece, spots_of }
@@ -101,22 +102,19 @@ fn muddled(summer: Summer) -> Street {
   street
 }
 
-type Puzzle = Int where 0 <= it < 8
-type Width = Int where 900 <= it <= 2000
-type Height = Int where 340 <= it <= 1200
 type Builder = player | friend | friend_while_player_has_one
 type Stage = unharvested | harvesting | harvested | rearranging
 
-test "whatever a click changes, the button stays put, and the next click asks for the next piece" (
-  puzzle: Puzzle,
-  width: Width,
-  height: Height,
-  builder: Builder,
-  stage: Stage,
-  wheel: u8,
-) {
+test "whatever a click changes, the button stays put, and the next click asks for the next piece" {
   set_time_limit(120s)
-  summer = summers[puzzle]
+
+  // Each builder meets each stage in a short window and in a taller one. The rest is drawn.
+  round = each(0..24)
+  (builder, stage) = (Builder.all[round % 3], Stage.all[round % 4])
+  var dice = random.new(u64(round))
+  summer = summers[dice.below(8)]
+  width = 900 + dice.below(1100)
+  height = if round < 12 { 340 + dice.below(320) } else { 660 + dice.below(540) }
   var street = muddled(summer)
   saved = match builder {
     :player => street
@@ -137,7 +135,7 @@ test "whatever a click changes, the button stays put, and the next click asks fo
 
   if stage == :rearranging { tab.click("Rearrange") }
   tab.click("Ask a neighbor for a hint")
-  tab.scroll_by(css(".story"), 0.0, F64(wheel))
+  tab.scroll_by(css(".story"), 0.0, F64(dice.below(250)))
   aim(tab)
   button = tab.bounding_box(nudge_button)
   while spot_to_nudge(summer, street) is some(spot) {
@@ -149,4 +147,20 @@ test "whatever a click changes, the button stays put, and the next click asks fo
 
   click_in_place(tab)
   expect messages(tab)[0] == "This is already the neighbor's answer."
+}
+
+test "a second click on the hint's title shuts it again" {
+  tab = open_summer("Good Hedges", 1280, 720)
+  title = tab.bounding_box("Ask a neighbor for a hint")
+  tab.click("Ask a neighbor for a hint")
+  expect tab.is_visible(nudge_button) and tab.bounding_box("Ask a neighbor for a hint") == title
+  click_in_place(tab)
+  expect not tab.is_visible(nudge_button)
+}
+
+test "in a wide window that's too short for the page, the keyboard still scrolls to the spot" {
+  tab = open_summer("The Great Glut", 1000, 340)
+  tab.press_in("Ask a neighbor for a hint", "enter")
+  tab.press_in(nudge_button, "enter")
+  expect is_within(tab.bounding_box(css("#spotlight")), window_box(1000, 340))
 }

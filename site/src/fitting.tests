@@ -126,9 +126,11 @@ test "the ledger is beside the street or below it, and the goals and the tray st
         expect ledger.y >= street.y + street.height and goals.all(goal => goal.y < street.y)
       } else {
         expect ledger.x >= street.x + street.width and is_within(ledger, window)
-        (column, aims) = (tab.bounding_box(css("aside")), tab.bounding_box(css(".aims")))
-        expect goals.all(goal => is_within(goal, column) and is_within(goal, aims))
-        expect not tab.overflows_horizontally(css("aside, .aims"))
+        for box in tab.bounding_boxes(css("aside, .notes, .aims")) {
+          expect goals.all(goal => is_within(goal, box))
+        }
+
+        expect not tab.overflows_horizontally(css("aside, .notes, .aims"))
       }
 
       expect is_within(tab.bounding_box(css(".bench")), window)

@@ -80,13 +80,15 @@ pub fn clear() {
 }
 
 // A press that changes nothing doesn't end a harvest either.
-pub fn ask_for_piece() {
+pub fn ask_for_piece(is_by_keyboard: Bool) {
   spot = spot_to_nudge(game.summer, game.street)
     else return toasts.show("This is already the neighbor's answer.", kind: :success)
   toasts.show(describe_nudge(game.summer, game.street, spot), kind: :success)
   tidy_up()
   game.rebuild(game.current.nudged())
-  spotlight.shine_on(spot)
+
+  // In a wide window, the button has to stay under the mouse.
+  spotlight.shine_on(spot, is_by_keyboard or Window.matches_media("(max-width: 899px)"))
 }
 
 pub fn show_answer() {

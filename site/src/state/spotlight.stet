@@ -3,11 +3,11 @@ import ../rules/pieces { Spot }
 
 pub var spot: Spot? = none
 
-pub action shine_on(changed: Spot) {
+pub action shine_on(changed: Spot, may_scroll: Bool) {
   restart if running
 
   @spot = changed
-  Window.scroll_into_view("spotlight")
+  if may_scroll { Window.scroll_into_view("spotlight") }
   await sleep(3s)
   turn_off()
 }

@@ -1,5 +1,6 @@
-aside { grid-area: notebook; display: grid; grid-template-rows: auto minmax(90px, 1fr) auto; gap: 8px; overflow-y: auto }
-.aims { overflow-y: auto }
+/* The hint has the foot of the column to itself, so nothing that changes in the notes can move it. */
+aside { grid-area: notebook; display: grid; grid-template: minmax(0, 1fr) auto / minmax(0, 1fr); gap: 8px }
+.notes { display: grid; grid-template: auto 1fr auto / minmax(0, 1fr); gap: 8px; overflow-y: auto }
 
 section {
   display: grid;
@@ -20,9 +21,11 @@ p { margin: 0; line-height: 1.4 }
 .forecast span { margin-left: auto; color: var(--faded-ink) }
 .forecast .glut span { color: var(--tomato); font-weight: 700 }
 
-/* The column is narrower beside the ledger, and the goals are the last to give way. */
 @media (min-width: 900px) {
-  .beside-ledger { grid-template: auto minmax(200px, 1fr) auto / minmax(0, 1fr); font-size: 0.85rem }
+  aside section.hint { padding-block: 0 }
+
+  /* The column is narrower beside the ledger. */
+  .beside-ledger { font-size: 0.85rem }
   .beside-ledger section { gap: 4px; padding: 8px 10px }
   .beside-ledger h2 { font-size: 1.15rem }
   .beside-ledger p { line-height: 1.25 }
@@ -37,16 +40,15 @@ p { margin: 0; line-height: 1.4 }
 }
 
 @media (max-width: 899px) {
-  aside, .aims { display: contents }
+  aside, .notes { display: contents }
   .story { grid-area: story; gap: 2px; padding: 5px 10px; font-size: 0.85rem }
   .story h2 { font-size: 1.1rem }
   .story p { line-height: 1.25 }
   .figures { grid-area: figures }
 
   /* The goals go above the street, and the hint stays below it. */
-  .aims > div { border: 1px solid var(--crease); border-radius: 14px; background: var(--pale-paper) }
-  .aim-list { grid-area: goals; padding: 5px 10px; font-size: 0.85rem }
-  .aim-list :global(.goals) { gap: 1px }
-  .aim-list :global(.ribbon) { width: 13px }
-  .hint { grid-area: hint; padding: 11px 16px }
+  .aims { grid-area: goals; padding: 5px 10px; font-size: 0.85rem }
+  .aims :global(.goals) { gap: 1px }
+  .aims :global(.ribbon) { width: 13px }
+  .hint { grid-area: hint }
 }

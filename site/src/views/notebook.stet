@@ -1,4 +1,4 @@
-// The column beside the street, with the summer's story, its goals and its crops.
+// The column beside the street, with the summer's story, its goals, its crops and its hint.
 import ../rules/beds { beds_of }
 import ../rules/households { Crop, appetite }
 import ../scene/vegetables { CropIcon }
@@ -11,6 +11,13 @@ import ./scores { GoalList, TallyRow }
 
 pub view Notebook() {
   <aside class.beside-ledger={review.ledger is not none}>
+    <Notes/>
+    <section class="hint"><Hint/></section>
+  </aside>
+}
+
+view Notes() {
+  <div class="notes">
     <section class="story">
       <h2>{game.summer.title}</h2>
       <p>{game.summer.story}</p>
@@ -18,17 +25,14 @@ pub view Notebook() {
         <button class="small" on.click={moves.switch_street()}>"Switch to my other street"</button>
       }
     </section>
-    <section class="aims">
-      if not game.summer.is_free() {
-        <div class="aim-list">
-          <GoalList
-            draft={game.current}
-            trips={if playback.is_finished { playback.trips } else { none }}
-          />
-        </div>
-      }
-      <div class="hint"><Hint/></div>
-    </section>
+    if not game.summer.is_free() {
+      <section class="aims">
+        <GoalList
+          draft={game.current}
+          trips={if playback.is_finished { playback.trips } else { none }}
+        />
+      </section>
+    }
     <section class="figures">
       if playback.is_harvest {
         <h3>"{playback.over.size} of {playback.trips.size} vegetables accounted for"</h3>
@@ -37,7 +41,7 @@ pub view Notebook() {
         <Forecast/>
       }
     </section>
-  </aside>
+  </div>
 }
 
 view Forecast() {
