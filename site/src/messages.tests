@@ -1,6 +1,8 @@
 // A message about a piece doesn't get in the way.
+import random
 import test_tabs { BrowserTab, css, open_tab, wait }
-import ./helpers { is_within, messages, nudge_button, window_box }
+import ./helpers { expect_clear_message, messages, nudge_button }
+import ./rules/almanac { summers }
 
 with test_tabs
 
@@ -10,14 +12,6 @@ fn open_glut(width: Int, height: Int) -> BrowserTab {
   tab.click("The Great Glut")
   tab.click("Ask a neighbor for a hint")
   tab
-}
-
-fn expect_clear_message(tab: BrowserTab, width: Int, height: Int) {
-  message = tab.bounding_boxes(css(".toast"))[0]
-  expect is_within(message, window_box(width, height))
-  for needed in tab.bounding_boxes(css(".tray, .main-action, #spotlight")) {
-    expect not message.overlaps(needed)
-  }
 }
 
 test "one × leaves none of the neighbor's messages" {
@@ -43,4 +37,34 @@ test "on a phone, The Great Glut's thirteen messages are clear of the tray, Harv
   }
 
   expect messages(tab) == ["A neighbor put a hedge between No. 11 and No. 12."]
+}
+
+test "in any window, the neighbor has one message at a time, and it's clear of what's needed next" {
+  set_time_limit(120s)
+
+  // Each puzzle is tried on a phone and in a larger window. The rest is drawn.
+  round = each(0..16)
+  var dice = random.new(u64(round))
+  summer = summers[round % 8]
+  width = if round < 8 { 320 + dice.below(110) } else { 430 + dice.below(1200) }
+  height = 568 + dice.below(if round % 2 == 0 { 40 } else { 600 })
+  tab = open_tab("/")
+  tab.resize(width, height)
+  tab.click(summer.title)
+
+  // Each of these leaves a warning that the neighbor's messages are stacked on.
+  if summer.chore(summer.kit.bare) is not none {
+    for _ in 0..dice.below(3) { tab.press_in("Harvest!", "enter") }
+  }
+
+  tab.press_in("Ask a neighbor for a hint", "enter")
+  loop {
+    tab.press_in(nudge_button, "enter")
+    expect tab.count(css(".toast[data-kind=success]")) == 1
+    expect_clear_message(tab, width, height)
+    if messages(tab)[0] == "This is already the neighbor's answer." { break }
+  }
+
+  tab.press_in(css(".toast:first-child .toast-dismiss"), "enter")
+  expect not messages(tab).any(it => it.contains("neighbor"))
 }
