@@ -197,10 +197,17 @@ otherwise from the first spot that has one where the answer doesn't. As in any m
 in the way goes to where the new one came from. But a hedge can't go on the lane, so one that would
 have to goes to the tray.
 
-The mark lasts three seconds. So that quick presses don't bury the button or the street, only the
-neighbor's latest message shows, and a press on it reaches whatever is under it. "Link copied" is
-the same kind of message. From 900 pixels wide, while the hint is open or there's a ledger, all
-messages keep off the notebook.
+The mark lasts three seconds.
+
+## Messages
+
+- What became of a piece is *news*, and so is "Link copied". There's one piece of news at a time, so
+  one × leaves none. A press on it reaches whatever is under it.
+- News appears as low in the window as it can while covering none of the tray, **Harvest!**, the
+  marked spot, the hint, the goals or the Gazette's buttons. It doesn't follow them when the page is
+  scrolled afterward. A phone that's held sideways may have no such place.
+- From 900 pixels wide, while the hint is open or there's a ledger, all messages keep off the
+  notebook.
 
 ## Where the brief was silent
 

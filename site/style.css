@@ -27,10 +27,10 @@ h1, h2, h3 { font-family: var(--font-heading) }
 .shadow { fill: #2c4a1e; opacity: 0.16 }
 .crop-icon { display: inline-block; flex: none; width: 1.7em; vertical-align: middle }
 
-/* Good news replaces the last, or a neighbor's would pile up over their button and the street. */
-.toast[data-kind="success"] ~ .toast[data-kind="success"] { display: none }
+/* While there's news, the list goes where state/messages.stet has found room. */
+.toasts.placed:has([data-kind="success"]) { top: var(--top) !important; bottom: auto !important }
 
-/* Showing the neighbor's piece can scroll Harvest! to under their message, so a press goes through. */
+/* The latest news can lie over the street, so a press goes through it. */
 .toasts, .toast[data-kind="success"] { pointer-events: none }
 .toast, .toast button { pointer-events: auto }
 

@@ -3,6 +3,7 @@ import widgets/tooltips
 import ./gazette/gazette { Gazette }
 import ./ledger/panel { LedgerPanel }
 import ./state/keys
+import ./state/messages
 import ./state/playback
 import ./state/review
 import ./views/bench { Bench }
@@ -20,7 +21,7 @@ view Page() {
     if review.ledger is some(ledger) { <LedgerPanel ledger={ledger}/> }
     if playback.shows_gazette { <Gazette/> }
     <DraggedPiece/>
-    <toasts.ToastList/>
+    <toasts.ToastList class.placed={messages.top is not none} style.--top="{messages.top else 0}px"/>
     <tooltips.Tooltips/>
   </main>
 }

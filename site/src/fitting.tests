@@ -271,23 +271,25 @@ test "on a phone, Enter alone builds The Great Glut, and each piece is marked an
   expect tab.is_visible("This is already the neighbor's answer.")
 }
 
-test "Harvest! can be pressed while the neighbor's last message lies over it" {
+test "a lot can be pressed while the neighbor's message lies over it" {
   tab = open_tab("/")
-  tab.resize(390, 800)
+  tab.resize(1200, 720)
   tab.click("The Great Glut")
-  tab.press_in("Ask a neighbor for a hint", "enter")
-  tab.press("tab")
-  for _ in 0..12 { tab.press("enter") }
+  tab.click("Ask a neighbor for a hint")
 
-  // The pointer goes there first, since a test would scroll a covered button clear.
-  wait(1m)
-  tab.hover("Harvest!")
-  tab.press("enter")
-  expect not is_clear_of_messages(tab, "Harvest!")
+  // The warning that this leaves lifts the message onto the street.
+  tab.click("Harvest!")
+  tab.click(nudge_button)
+  tab.click("Pickler")
+
+  // The pointer goes by pixels, since a test would scroll a covered button clear.
+  (message, lot) = (tab.bounding_boxes(css(".toast"))[0], tab.bounding_box("No. 22, lawn"))
+  expect message.overlaps(lot)
+  tab.point_at("No. 22, lawn", message.x + 10.0 - lot.x, message.y + 5.0 - lot.y)
   tab.pointer_down()
   tab.pointer_up()
-  expect tab.is_visible("Rearrange")
-  expect tab.is_visible("A neighbor put a hedge between No. 11 and No. 12.")
+  expect tab.is_visible("No. 22, pickler")
+  expect tab.is_visible("A neighbor put the large family at No. 3.")
 }
 
 test "the place of a hedge that's taken away during a harvest is marked and in view" {

@@ -6,6 +6,7 @@ import ../rules/summer { Summer }
 import ./drag
 import ./game
 import ./hand
+import ./messages
 import ./playback
 import ./review
 import ./spotlight
@@ -82,8 +83,8 @@ pub fn clear() {
 // A press that changes nothing doesn't end a harvest either.
 pub fn ask_for_piece(is_by_keyboard: Bool) {
   spot = spot_to_nudge(game.summer, game.street)
-    else return toasts.show("This is already the neighbor's answer.", kind: :success)
-  toasts.show(describe_nudge(game.summer, game.street, spot), kind: :success)
+    else return messages.announce("This is already the neighbor's answer.")
+  messages.announce(describe_nudge(game.summer, game.street, spot))
   tidy_up()
   game.rebuild(game.current.nudged())
 

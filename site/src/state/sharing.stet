@@ -4,6 +4,7 @@ import router
 import widgets/toasts
 import ../rules/share_code
 import ./game
+import ./messages
 import ./moves
 
 pub action copy_link() {
@@ -11,7 +12,7 @@ pub action copy_link() {
 
   link = "{window.location.origin}/#{share_code.write(game.summer, game.street)}"
   if await Clipboard.write(link) {
-    toasts.show("Link copied. Pass it over the fence.", kind: :success)
+    messages.announce("Link copied. Pass it over the fence.")
   } else {
     toasts.show("Copy this link: {link}", duration: 30s)
   }
