@@ -1,6 +1,8 @@
 // However the player gets to another puzzle, it opens on its goals.
 import test_tabs { BoundingBox, BrowserTab, css, open_tab }
-import ./helpers { harvest_first_summer, is_within, show_answer, window_box }
+import ./helpers { harvest_first_summer, is_within, nudge_button, show_answer, window_box }
+import ./rules/almanac { summers }
+import ./rules/share_code
 
 with test_tabs
 
@@ -40,4 +42,47 @@ test "after a shown answer, Next summer opens The Great Glut down to the start o
   screen = first_screen(tab, 320, 568)
   expect_story_and_goals(tab, "The Great Glut", screen)
   expect tab.bounding_box(css("#board")).y + 30.0 <= screen.height
+}
+
+type Way = next_summer | row_of_summers | link | reload_after_another_tab
+
+test "every way to another puzzle opens it as a new visit does, with nothing over its goals" {
+  set_time_limit(120s)
+  windows = [(320, 568), (390, 664), (899, 568), (900, 568), (1280, 620)]
+  round = each(0..20)
+  (way, (width, height)) = (Way.all[round % 4], windows[round % 5])
+  (last, next) = (summers[round % 7], summers[round % 7 + 1])
+
+  // The last puzzle is left scrolled, with a message on show.
+  tab = open_tab("/")
+  tab.resize(width, height)
+  tab.click(last.title)
+  show_answer(tab)
+  tab.click("Harvest!")
+  tab.scroll_by(css(".figures"), 0.0, 2000.0)
+  tab.click(nudge_button)
+  match way {
+    :next_summer => {
+      tab.click("Results")
+      tab.click("Next summer")
+    }
+    :row_of_summers => tab.click(next.title)
+    :link => tab.visit("/#{share_code.write(next, next.answer)}")
+    :reload_after_another_tab => {
+      open_tab("/").click(next.title)
+      tab.reload()
+    }
+  }
+
+  expect_story_and_goals(tab, next.title, first_screen(tab, width, height))
+  goals = tab.bounding_box(css(".goals"))
+  if width >= 900 { expect is_within(goals, tab.bounding_box(css(".notes"))) }
+  if tab.is_visible(css(".toast")) {
+    expect not tab.bounding_boxes(css(".toast")).any(message => message.overlaps(goals))
+  }
+
+  visitor = open_tab("/", browser: "visitor")
+  visitor.resize(width, height)
+  visitor.click(next.title)
+  expect goals == visitor.bounding_box(css(".goals"))
 }
