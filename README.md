@@ -201,8 +201,8 @@ The mark lasts three seconds.
 
 ## Messages
 
-- What became of a piece is *news*, and so is "Link copied". There's one piece of news at a time, so
-  one × leaves none. A press on it reaches whatever is under it.
+- What became of a piece is *news*, and so is a link that's copied or opened. There's one piece of
+  news at a time, so one × leaves none. A press on it reaches whatever is under it.
 - News appears as low in the window as it can while covering none of the tray, **Harvest!**, the
   marked spot, the hint, the goals or the Gazette's buttons. It doesn't follow them when the page is
   scrolled afterward. A phone that's held sideways may have no such place.
@@ -218,6 +218,8 @@ The mark lasts three seconds.
 - A puzzle can't be harvested until every household and plot is placed, and every plot is in reach.
   Gates and hedges may be left over.
 - Every summer is open from the start. It keeps the most ribbons that one harvest has won.
+- A summer opens at the top of the page, however you came to it. So does a reload, since another tab
+  may have moved on to another summer.
 - Ribbons are for your own street. An answer or a friend's street is harvested and judged as usual,
   but adds no ribbon, and the goals say why. A street that's the same as one of yours, saved or set
   aside, is yours. Ribbons that were saved before this rule stay.
@@ -253,4 +255,5 @@ The page uses Stet's look, icons, dialog, toasts, tooltips, shortcuts, undo and 
 leaves out three parts that might have fitted. extra/sortable reorders lists, while these pieces go
 on a map's lots and edges. extra/zoomable pans by dragging, which here moves a piece, so on a phone
 the street turns to run down the page instead. extra/panes would let the ledger be resized, but a
-divider could then squeeze the goals out of view.
+divider could then squeeze the goals out of view. Links are read without Stet's router, which would
+scroll a newly opened puzzle back to where the last one was left.

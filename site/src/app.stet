@@ -21,7 +21,10 @@ view Page() {
     if review.ledger is some(ledger) { <LedgerPanel ledger={ledger}/> }
     if playback.shows_gazette { <Gazette/> }
     <DraggedPiece/>
-    <toasts.ToastList class.placed={messages.top is not none} style.--top="{messages.top else 0}px"/>
+    <toasts.ToastList
+      class.placed={messages.top is not none}
+      style.--top="{messages.top else 0}px"
+    />
     <tooltips.Tooltips/>
   </main>
 }

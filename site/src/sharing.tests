@@ -93,3 +93,9 @@ test "clearing a friend's street keeps your own, and an empty street isn't set a
   tab.click("Switch to my other street")
   expect tab.is_visible("No. 1, pickler") and not tab.is_visible("Switch to my other street")
 }
+
+test "a link still opens after an app has escaped it, and added a query" {
+  code = share_code.write(summers[3], summers[3].answer).replace(".", "%2E")
+  tab = open_tab("/?from=chat#{code}")
+  expect tab.is_visible("No. 4 to No. 5, hedge") and tab.address() == "/"
+}

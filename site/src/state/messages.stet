@@ -25,7 +25,7 @@ fn dismiss(kind: toasts.Kind, age: Int) {
 }
 
 // The bench rides up and down a narrow window as the page scrolls, so no one place is always clear.
-action keep_clear() {
+pub action keep_clear() {
   restart if running
 
   await next_draw()

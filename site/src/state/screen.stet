@@ -1,6 +1,8 @@
 // How the street is laid out in this window.
+import browser
 import ../scene/layout { Layout }
 import ./game
+import ./messages
 
 fn is_narrow() -> Bool {
   (width, height) = Window.size()
@@ -16,4 +18,15 @@ task follow_window {
     await Window.wait_for(["resize"])
     @is_upright = is_narrow()
   }
+}
+
+// A summer opens on its story and its goals, however the player came to it.
+task open_at_top {
+  restart on game.summer.id
+
+  // Another tab may have moved on to another summer, so a reload begins at the top too.
+  window.history.scroll_restoration = :manual
+  Window.scroll("html", 0, 0)
+  Window.scroll("notes", 0, 0)
+  if messages.keep_clear.running { messages.keep_clear() }
 }

@@ -1,6 +1,5 @@
 // Links to a street, for showing a friend.
 import browser
-import router
 import widgets/toasts
 import ../rules/share_code
 import ./game
@@ -18,18 +17,24 @@ pub action copy_link() {
   }
 }
 
-task open_link {
-  restart on router.url
+// The router isn't used, since it would scroll the new street's page to where the last one was.
+task follow_links {
+  loop {
+    open_link()
+    await Window.wait_for(["hashchange"])
+  }
+}
 
-  code = router.fragment()
+fn open_link() {
+  code = (Window.address().cut('#').1 else "").percent_decode_lenient().utf8_lossy()
   if code.is_empty() { return }
   if share_code.parse(code) is some((summer, street)) {
     moves.visit(summer, street)
-    toasts.show("Somebody has passed you a street. Press Harvest to see how it does.")
+    messages.announce("Somebody has passed you a street. Press Harvest to see how it does.")
   } else {
     toasts.show("That link doesn't lead to a street.", kind: :warning)
   }
 
   // Otherwise a reload would bring the shared street back, over any changes to it.
-  router.replace("/")
+  Nav.replace("/")
 }

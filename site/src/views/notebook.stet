@@ -17,7 +17,7 @@ pub view Notebook() {
 }
 
 view Notes() {
-  <div class="notes">
+  <div id="notes" class="notes">
     <section class="story">
       <h2>{game.summer.title}</h2>
       <p>{game.summer.story}</p>
