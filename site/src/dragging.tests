@@ -1,5 +1,5 @@
 import test_tabs { css, open_tab }
-import ./helpers { place }
+import ./helpers { expect_clear_message, messages, place }
 
 with test_tabs
 
@@ -73,4 +73,41 @@ test "a press doesn't drag a piece that the keyboard has since moved" {
   tab.point_at(css("#board > svg"), 100.0, 100.0)
   tab.pointer_up()
   expect tab.is_visible("No. 9, sauce maker") and tab.is_visible("No. 1, lawn")
+}
+
+test "a swipe that takes a house off the street says so, and Undo brings it back" {
+  set_time_limit(120s)
+  tab = open_tab("/")
+  tab.resize(390, 800)
+  tab.click("Your Own Street")
+  tab.finger_down("No. 15, keen gardener", 30.0, 10.0)
+  tab.finger_move("No. 15, keen gardener", 30.0, -240.0)
+  tab.finger_up()
+  expect tab.is_visible("No. 15, lawn")
+  expect messages(tab) == ["You took away the keen gardener at No. 15."]
+  expect_clear_message(tab, 390, 800)
+  tab.tap("Undo")
+  expect tab.is_visible("No. 15, keen gardener") and tab.is_disabled("Undo")
+}
+
+test "a hedge that's dragged off the street gets a message, and one from the tray doesn't" {
+  set_time_limit(120s)
+  tab = open_tab("/")
+  tab.click("Good Hedges")
+  tab.click("Hedge")
+  tab.click("No. 4 to No. 5, fence")
+  tab.press("escape")
+  tab.drag("No. 4 to No. 5, hedge", css("h1"))
+  expect messages(tab) == ["You took away the hedge between No. 4 and No. 5."]
+  tab.click("Dismiss")
+  tab.drag("Hedge", css("h1"))
+  expect messages(tab).is_empty() and tab.texts(css(".left")) == ["2"]
+}
+
+test "a piece from the tray that's dropped on another says that it took that one away" {
+  tab = open_tab("/")
+  tab.drag("Pickler", "No. 4, lawn")
+  expect messages(tab).is_empty()
+  tab.drag("Large family", "No. 4, pickler")
+  expect messages(tab) == ["You took away the pickler at No. 4."]
 }
