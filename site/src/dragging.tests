@@ -1,5 +1,11 @@
-import test_tabs { css, open_tab }
+import json { Json }
+import random
+import test_tabs { BrowserTab, css, open_tab, wait }
 import ./helpers { expect_clear_message, messages, place }
+import ./rules/almanac { summers }
+import ./rules/pieces { all_pieces, count_of, piece_at, spots_of }
+import ./rules/street { Street }
+import ./views/descriptions { spot_name }
 
 with test_tabs
 
@@ -110,4 +116,76 @@ test "a piece from the tray that's dropped on another says that it took that one
   expect messages(tab).is_empty()
   tab.drag("Large family", "No. 4, pickler")
   expect messages(tab) == ["You took away the pickler at No. 4."]
+}
+
+const free = summers[8]
+
+data Saved { sketches: Map<Text, Text> }
+
+Saved is Json
+
+fn saved_street(tab: BrowserTab) -> Street {
+  saved = json.decode<Saved>(tab.stored(:local, "too-many-zucchini") else panic("nothing is saved"))
+  free.read_street(saved.sketches.get(free.id) else "") else free.opening()
+}
+
+// A message for each piece that the street has fewer of than it had.
+fn losses(was: Street, now: Street) -> List<Text> {
+  spots_of(was.grid).filter_map(spot => {
+    piece = try piece_at(was, spot)
+    if piece_at(now, spot) == piece or count_of(now, piece) >= count_of(was, piece) { return none }
+    place = match spot {
+      :lot(lot) => "at No. {lot + 1}"
+      :edge(edge) => "between No. {edge.low + 1} and No. {edge.high + 1}"
+    }
+
+    "You took away the {piece.title().lower_ascii()} {place}."
+  })
+}
+
+test "whatever is dragged wherever, the player is told of just the pieces that leave the street" {
+  set_time_limit(120s)
+  (width, height, is_finger) =
+    each((320, 568, true), (390, 800, true), (700, 600, false), (1280, 720, false))
+  var dice = random.new(u64(width))
+  tab = open_tab("/")
+  tab.resize(width, height)
+  tab.click(free.title)
+  var told = 0
+  for _ in 0..16 {
+    was = saved_street(tab)
+    built = spots_of(was.grid).filter(spot => piece_at(was, spot) is not none)
+    source = if dice.below(3) == 0 {
+      all_pieces[dice.below(all_pieces.size)].title()
+    } else {
+      spot_name(was, built[dice.below(built.size)])
+    }
+
+    // It goes to anywhere in the window, and now and then a key ends the drag.
+    tab.hover(source)
+    box = tab.bounding_box(source)
+    (x, y) = (F64(dice.below(width)) - box.x, F64(dice.below(height)) - box.y)
+    if is_finger {
+      tab.finger_down(source, box.width / 2.0, box.height / 2.0)
+      tab.finger_move(source, x, y)
+    } else {
+      tab.pointer_down()
+      tab.point_at(source, x, y)
+    }
+
+    match dice.below(8) {
+      0 => tab.press("backspace")
+      1 => tab.press("escape")
+      else => {}
+    }
+
+    if is_finger { tab.finger_up() } else { tab.pointer_up() }
+    expected = losses(was, saved_street(tab))
+    expect messages(tab).filter(it => it.starts_with("You took")) == expected
+    if not expected.is_empty() { expect_clear_message(tab, width, height) }
+    told += expected.size
+    wait(6s)
+  }
+
+  expect 0 < told < 16
 }
