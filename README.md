@@ -203,6 +203,9 @@ The mark lasts three seconds.
 
 - What became of a piece is *news*, and so is a link that's copied or opened. There's one piece of
   news at a time, so one × leaves none. A press on it reaches whatever is under it.
+- A swipe that starts on a movable piece drags it, so scroll from anywhere else. Whenever a drag takes
+  a piece off the street, the news says so, as in "You took away the keen gardener at No. 15." That
+  includes a piece that another from the tray is dropped on, and one that's put back in mid-drag.
 - News appears as low in the window as it can while covering none of the tray, **Harvest!**, the
   marked spot, the hint, the goals or the Gazette's buttons. It doesn't follow them when the page is
   scrolled afterward. A phone that's held sideways may have no such place.

@@ -118,6 +118,21 @@ test "a piece from the tray that's dropped on another says that it took that one
   expect messages(tab) == ["You took away the pickler at No. 4."]
 }
 
+test "your message replaces the neighbor's, and the next replaces yours" {
+  set_time_limit(120s)
+  tab = open_tab("/")
+  tab.click("Good Hedges")
+  tab.click("Ask a neighbor for a hint")
+  for _ in 0..2 { tab.click("Place one piece for me") }
+  tab.drag("No. 4 to No. 5, hedge", css("h1"))
+  tab.hover("No. 4 to No. 9, hedge")
+  tab.pointer_down()
+  tab.point_at(css("#board > svg"), 100.0, 100.0)
+  tab.press("backspace")
+  tab.pointer_up()
+  expect messages(tab) == ["You took away the hedge between No. 4 and No. 9."]
+}
+
 const free = summers[8]
 
 data Saved { sketches: Map<Text, Text> }

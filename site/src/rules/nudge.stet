@@ -1,9 +1,9 @@
 // A neighbor's help, which takes a street toward its summer's answer one piece at a time.
 import ./building { Held, Kit }
 import ./pieces {
-  Piece, Spot, comes_before, count_of, is_on, is_unchanged, piece_at, set_piece, spots_of,
+  Piece, Spot, comes_before, count_of, describe_removal, is_on, is_unchanged, piece_at, set_piece, spots_of,
 }
-import ./street { Boundary, Edge, Grid, Street, address }
+import ./street { Boundary, Edge, Grid, Street }
 import ./summer { Summer }
 
 part proofs/nudge
@@ -109,18 +109,12 @@ fn first_stray(summer: Summer, street: Street, piece: Piece) -> Spot {
 
 // `street` is as it was before the nudge.
 pub fn describe_nudge(summer: Summer, street: Street, spot: Spot) -> Text {
-  place = match spot {
-    :lot(lot) => "at {address(lot)}"
-    :edge(edge) => "between {address(edge.low)} and {address(edge.high)}"
-  }
-
   if piece_at(summer.answer, spot) is some(piece) {
     article = if piece.goes_on_edge() { "a" } else { "the" }
-    return "A neighbor put {article} {piece.title().lower_ascii()} {place}."
+    return "A neighbor put {article} {piece.title().lower_ascii()} {spot.whereabouts()}."
   }
 
-  spare = piece_at(street, spot) else panic("there's nothing to take away")
-  "A neighbor took away the {spare.title().lower_ascii()} {place}."
+  describe_removal("A neighbor", street, spot)
 }
 
 pub spec fn is_wrong(summer: Summer, street: Street, spot: Spot) -> Bool {

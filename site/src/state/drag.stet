@@ -1,9 +1,12 @@
 // Dragging a piece, from the tray or from the street. Nothing changes until it's dropped.
 import page
 import ../rules/building { Held }
-import ../rules/pieces { Spot }
+import ../rules/dropping { spot_taken }
+import ../rules/pieces { Spot, describe_removal }
 import ../scene/layout { Point }
+import ./game
 import ./hand
+import ./messages
 import ./screen
 
 // A press that moves fewer pixels than this is a click.
@@ -48,11 +51,20 @@ pub fn follow(event: PointerEvent) {
   @target = spot_under(position(event))
 }
 
-// A piece that's dropped off the street goes back to the tray.
 pub fn drop(event: PointerEvent) {
-  if @grip?.pointer_id != event.id { return }
+  if @grip?.pointer_id == event.id { end_at(@target) }
+}
+
+// A piece that's dropped off the street, where `place` is none, goes back to the tray.
+pub fn end_at(place: Spot?) {
   if @pointer is not none and hand.held is some(piece) {
-    if @target is some(spot) { _ = hand.place(piece, spot) } else { hand.put_back() }
+    was = game.street
+    if place is some(spot) { _ = hand.place(piece, spot) } else { hand.put_back() }
+
+    // A swipe that was meant to scroll is a drag too, so no piece goes without a word.
+    if game.street != was and spot_taken(was, piece, place) is some(taken) {
+      messages.announce(describe_removal("You", was, taken))
+    }
   }
 
   cancel()

@@ -24,8 +24,8 @@ pub fn let_go() {
 }
 
 pub fn put_back() {
+  drag.end_at(none)
   hand.put_back()
-  drag.cancel()
 }
 
 pub fn open(summer: Summer) {

@@ -5,6 +5,7 @@ import ../scene/piece_icon { PieceIcon }
 import ../state/drag
 import ../state/game
 import ../state/hand
+import ../state/moves
 import ../state/playback
 import ./descriptions { describe }
 
@@ -60,7 +61,7 @@ pub view Advice() {
       }
     </p>
     if hand.held?.from is not none {
-      <button class="small" on.click={hand.put_back()}>"Put it back"</button>
+      <button class="small" on.click={moves.put_back()}>"Put it back"</button>
     }
   </div>
 }
