@@ -6,11 +6,14 @@ import ./state/keys
 import ./state/messages
 import ./state/playback
 import ./state/review
+import ./state/sharing { BrowserCopier, Copier }
 import ./views/bench { Bench }
 import ./views/board { Board }
 import ./views/masthead { Masthead }
 import ./views/notebook { Notebook }
 import ./views/tray { DraggedPiece }
+
+with Copier = BrowserCopier {}
 
 view Page() {
   <main class="light" class.with-ledger={review.ledger is not none} on.keydown={keys.press(event)}>

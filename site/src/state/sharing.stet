@@ -6,11 +6,24 @@ import ./game
 import ./messages
 import ./moves
 
+// The clipboard has a port of its own, so that a test can refuse it.
+pub port Copier {
+  copy_text(text: Str) within forever -> copied | refused
+}
+
+pub data BrowserCopier {}
+
+pub BrowserCopier is Copier {
+  fn copy_text(self, text: Str) -> Copier.copy_text {
+    if await Clipboard.write(text) { :copied } else { :refused }
+  }
+}
+
 pub action copy_link() {
   skip if running
 
   link = "{window.location.origin}/#{share_code.write(game.summer, game.street)}"
-  if await Clipboard.write(link) {
+  if await Copier.copy_text(link) is :copied {
     messages.announce("Link copied. Pass it over the fence.")
   } else {
     toasts.show("Copy this link: {link}", duration: 30s)
