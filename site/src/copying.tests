@@ -1,4 +1,5 @@
 // A browser that refuses the clipboard is given the link to copy by hand.
+import random
 import test_tabs { BrowserTab, css, open_tab }
 import ./helpers { is_within, messages, window_box }
 import ./rules/almanac { summers }
@@ -36,4 +37,34 @@ test "the whole link and the × are in the message and the window, and the link 
   expect link.ends_with("/#{share_code.write(summers[8], summers[8].answer)}")
   friend = open_tab("/#{link.cut('#').1 else ""}", browser: "friend")
   expect friend.is_visible("No. 15, keen gardener")
+}
+
+test "any summer's link can be read and picked out in any window, however often it's asked for" {
+  set_time_limit(120s)
+  round = each(0..9)
+  var dice = random.new(u64(round))
+  summer = summers[8 - round]
+  (width, height) = (320 + dice.below(1 + 20 * round * round), 568 + dice.below(1 + 50 * round))
+  code = share_code.write(summer, summer.answer)
+  tab = open_tab("/#{code}")
+  tab.resize(width, height)
+  tab.click("Harvest!")
+  tab.click("Results")
+  for _ in 0..3 {
+    tab.click("Copy link")
+    expect_readable_link(tab, width, height)
+    expect not tab.bounding_boxes(css(".toast"))[0].overlaps(tab.bounding_box(css("dialog footer")))
+  }
+
+  // One click selects the link, and nothing else.
+  tab.click(css(".toast:first-child > span:last-of-type"))
+  tab.press("ctrl+c")
+  link = tab.copied() else panic("nothing was selected")
+  expect link.starts_with("http") and link.ends_with("/#{code}")
+  expect messages(tab).filter(it => it.contains(code)) == ["Copy this link: {link}"]
+
+  // It would otherwise lie over the next puzzle's story or goals for half a minute.
+  if summer.is_free() { return }
+  tab.click("Next summer")
+  expect not messages(tab).any(it => it.contains(code))
 }
