@@ -209,6 +209,8 @@ The mark lasts three seconds.
 - News appears as low in the window as it can while covering none of the tray, **Harvest!**, the
   marked spot, the hint, the goals or the Gazette's buttons. It doesn't follow them when the page is
   scrolled afterward. A phone that's held sideways may have no such place.
+- If the browser refuses the clipboard, **Copy link** shows the whole link, placed as news is, and
+  one click on it selects it. It lasts half a minute, or until you go to another summer.
 - From 900 pixels wide, while the hint is open or there's a ledger, all messages keep off the
   notebook.
 

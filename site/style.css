@@ -27,8 +27,13 @@ h1, h2, h3 { font-family: var(--font-heading) }
 .shadow { fill: #2c4a1e; opacity: 0.16 }
 .crop-icon { display: inline-block; flex: none; width: 1.7em; vertical-align: middle }
 
-/* While there's news, the list goes where state/messages.stet has found room. */
-.toasts.placed:has([data-kind="success"]) { top: var(--top) !important; bottom: auto !important }
+/* With news or a link in it, the list goes where state/messages.stet has found room. */
+.toasts:has([data-kind="success"], [data-kind="error"]) { top: var(--top) !important; bottom: auto !important }
+.toast { overflow-wrap: anywhere }
+
+/* A link to copy is below its words and the ×, and one press selects all of it. */
+.toast[data-kind="error"] { flex-wrap: wrap; justify-content: space-between; row-gap: 0 }
+.toast[data-kind="error"] > span { flex: 100%; order: 1; font-size: 0.8rem; user-select: all }
 
 /* The latest news can lie over the street, so a press goes through it. */
 .toasts, .toast[data-kind="success"] { pointer-events: none }

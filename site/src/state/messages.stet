@@ -1,5 +1,5 @@
-// The latest news, such as what became of a piece. It's one of the page's toasts, but there's only
-// one at a time, and it keeps clear of what the player needs next.
+// The latest news, such as what became of a piece, and a link to copy by hand. These are toasts,
+// but there's only one of each at a time, and they keep clear of what the player needs next.
 import page { Rect }
 import widgets/toasts
 import ../scene/gaps { Band, lowest_gap }
@@ -9,12 +9,23 @@ const needed: List<Text> = [".bench", "#spotlight", ".hint", ".goals", "dialog f
 // A toast has this many pixels of margin above it, and is given as many below.
 const margin = 8.0
 
-// Where the list of toasts begins while it has news, in pixels down the window.
-pub var top: Int? = none
+// Where the list of toasts begins while it has one of these, in pixels down the window.
+pub var top = 0
 
-pub fn announce(text: Str) {
-  toasts.show(text, kind: :success)
-  dismiss(:success, 1)
+pub fn announce(text: Str) { replace_last(text, :success, 5s) }
+
+// This is the only toast of its kind, which is how the page knows to draw the words before it.
+pub fn offer_link(link: Str) { replace_last(link, :error, 30s) }
+
+// The last summer's link is of no use now, and its news mustn't be left over the new goals.
+pub fn make_way_for_summer() {
+  dismiss(:error, 0)
+  if keep_clear.running { keep_clear() }
+}
+
+fn replace_last(text: Str, kind: toasts.Kind, duration: Duration) {
+  toasts.show(text, kind: kind, duration: duration)
+  dismiss(kind, 1)
   keep_clear()
 }
 
@@ -25,15 +36,15 @@ fn dismiss(kind: toasts.Kind, age: Int) {
 }
 
 // The bench rides up and down a narrow window as the page scrolls, so no one place is always clear.
-pub action keep_clear() {
+action keep_clear() {
   restart if running
 
   await next_draw()
-  await page.watch_rect(".toasts", list => {
-    @top = gap_for(list)
 
-    // If the whole list won't fit, the older toasts hang below the newest.
-    if @top is none { @top = gap_for(page.rect(".toast")) }
+  // If the whole list won't fit, the older toasts hang below the newest. If even that won't, as on
+  // a phone that's held sideways, it goes at the top.
+  await page.watch_rect(".toasts", list => {
+    @top = gap_for(list) else gap_for(page.rect(".toast")) else 0
   })
 }
 

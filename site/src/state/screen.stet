@@ -28,5 +28,5 @@ task open_at_top {
   window.history.scroll_restoration = :manual
   Window.scroll("html", 0, 0)
   Window.scroll("notes", 0, 0)
-  if messages.keep_clear.running { messages.keep_clear() }
+  messages.make_way_for_summer()
 }

@@ -26,7 +26,7 @@ pub action copy_link() {
   if await Copier.copy_text(link) is :copied {
     messages.announce("Link copied. Pass it over the fence.")
   } else {
-    toasts.show("Copy this link: {link}", duration: 30s)
+    messages.offer_link(link)
   }
 }
 
