@@ -1,7 +1,8 @@
 // A neighbor's help, which takes a street toward its summer's answer one piece at a time.
 import ./building { Held, Kit }
 import ./pieces {
-  Piece, Spot, comes_before, count_of, describe_removal, is_on, is_unchanged, piece_at, set_piece, spots_of,
+  Piece, Spot, comes_before, count_of, describe_removal, is_on, is_unchanged, piece_at, set_piece,
+  spots_of,
 }
 import ./street { Boundary, Edge, Grid, Street }
 import ./summer { Summer }
