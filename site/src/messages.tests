@@ -1,7 +1,7 @@
 // A message about a piece doesn't get in the way.
 import random
 import test_tabs { BrowserTab, css, open_tab, wait }
-import ./helpers { expect_clear_message, messages, nudge_button }
+import ./helpers { expect_clear_message, is_within, messages, nudge_button, window_box }
 import ./rules/almanac { summers }
 
 with test_tabs
@@ -67,4 +67,16 @@ test "in any window, the neighbor has one message at a time, and it's clear of w
 
   tab.press_in(css(".toast:first-child .toast-dismiss"), "enter")
   expect not messages(tab).any(it => it.contains("neighbor"))
+}
+
+test "on a phone, scrolling back down to the hint doesn't bring its button under the message" {
+  set_time_limit(120s)
+  (width, height) = each((320, 568), (390, 800))
+  tab = open_glut(width, height)
+  for _ in 0..13 {
+    tab.click(nudge_button)
+    tab.scroll_by(css("#spotlight"), 0.0, 2000.0)
+    expect is_within(tab.bounding_box(nudge_button), window_box(width, height))
+    expect not tab.bounding_box(css(".toast")).overlaps(tab.bounding_box(nudge_button))
+  }
 }

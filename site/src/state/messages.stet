@@ -9,6 +9,9 @@ const needed: List<Text> = [".bench", "#spotlight", ".hint", ".goals", "dialog f
 // A toast has this many pixels of margin above it, and is given as many below.
 const margin = 8.0
 
+// The hint's buttons come to this many pixels at the foot of a phone that's scrolled down to them.
+const foot = 110
+
 // Where the list of toasts begins while it has one of these, in pixels down the window.
 pub var top = 0
 
@@ -54,7 +57,7 @@ fn gap_for(box: Rect?) -> Int? {
     .filter_map(selector => page.rect(selector))
     .filter(it => it.x < message.x + message.width and message.x < it.x + it.width)
     .map(it => Band { top: pixels(it.y.floor()), bottom: pixels((it.y + it.height).ceil()) })
-  lowest_gap(pixels(message.height.ceil() + 2.0 * margin), Window.size().1, taken)
+  lowest_gap(pixels(message.height.ceil() + 2.0 * margin), Window.size().1 - foot, taken)
 }
 
 fn pixels(length: F64) -> Int { length.to_int() else panic("a box has no size") }
