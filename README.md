@@ -208,8 +208,9 @@ The mark lasts three seconds.
   includes a piece that another from the tray is dropped on, and one that's put back in mid-drag.
 - News appears as low in the window as it can while covering none of the tray, **Harvest!**, the
   marked spot, the hint, the goals or the Gazette's buttons. It doesn't move when the page is
-  scrolled afterward, so it also keeps off the window's foot, where the hint's buttons come to. If
-  there's no such place, as on a phone that's held sideways, it goes at the top.
+  scrolled afterward, so it also keeps off the window's foot, where the hint's buttons come to. Older
+  messages are dismissed if there's no room for them. If there's still none, as on a phone that's
+  held sideways, it goes at the top.
 - If the browser refuses the clipboard, **Copy link** shows the whole link, placed as news is, and
   one click on it selects it. It lasts half a minute, or until you go to another summer.
 - From 900 pixels wide, while the hint is open or there's a ledger, all messages keep off the

@@ -1,7 +1,7 @@
 import json { Json }
 import random
 import test_tabs { BrowserTab, css, open_tab, wait }
-import ./helpers { expect_clear_message, messages, place }
+import ./helpers { expect_clear_messages, messages, place }
 import ./rules/almanac { summers }
 import ./rules/pieces { all_pieces, count_of, piece_at, spots_of }
 import ./rules/street { Street }
@@ -91,7 +91,7 @@ test "a swipe that takes a house off the street says so, and Undo brings it back
   tab.finger_up()
   expect tab.is_visible("No. 15, lawn")
   expect messages(tab) == ["You took away the keen gardener at No. 15."]
-  expect_clear_message(tab, 390, 800)
+  expect_clear_messages(tab, 390, 800)
   tab.tap("Undo")
   expect tab.is_visible("No. 15, keen gardener") and tab.is_disabled("Undo")
 }
@@ -197,7 +197,7 @@ test "whatever is dragged wherever, the player is told of just the pieces that l
     if is_finger { tab.finger_up() } else { tab.pointer_up() }
     expected = losses(was, saved_street(tab))
     expect messages(tab).filter(it => it.starts_with("You took")) == expected
-    if not expected.is_empty() { expect_clear_message(tab, width, height) }
+    if not expected.is_empty() { expect_clear_messages(tab, width, height) }
     told += expected.size
     wait(6s)
   }

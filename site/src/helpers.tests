@@ -22,12 +22,12 @@ pub fn messages(tab: BrowserTab) -> List<Text> {
   tab.texts(css(".toast")).map(it => it.strip_suffix(" ×") else panic("the message has no button"))
 }
 
-// The newest message is in the window, and covers neither the tray, Harvest! nor the marked spot.
-pub fn expect_clear_message(tab: BrowserTab, width: Int, height: Int) {
-  message = tab.bounding_boxes(css(".toast"))[0]
-  expect is_within(message, window_box(width, height))
-  for needed in tab.bounding_boxes(css(".tray, .main-action, #spotlight")) {
-    expect not message.overlaps(needed)
+// Every message is in the window, and covers neither the tray, Harvest! nor the marked spot.
+pub fn expect_clear_messages(tab: BrowserTab, width: Int, height: Int) {
+  needed = tab.bounding_boxes(css(".tray, .main-action, #spotlight"))
+  for message in tab.bounding_boxes(css(".toast")) {
+    expect is_within(message, window_box(width, height))
+    expect not needed.any(it => it.overlaps(message))
   }
 }
 

@@ -1,7 +1,7 @@
 // A message about a piece doesn't get in the way.
 import random
 import test_tabs { BrowserTab, css, open_tab, wait }
-import ./helpers { expect_clear_message, is_within, messages, nudge_button, window_box }
+import ./helpers { expect_clear_messages, is_within, messages, nudge_button, window_box }
 import ./rules/almanac { summers }
 
 with test_tabs
@@ -33,7 +33,7 @@ test "on a phone, The Great Glut's thirteen messages are clear of the tray, Harv
   for _ in 0..13 {
     tab.press_in(nudge_button, "enter")
     expect tab.count(css("#spotlight")) == 1
-    expect_clear_message(tab, width, height)
+    expect_clear_messages(tab, width, height)
   }
 
   expect messages(tab) == ["A neighbor put a hedge between No. 11 and No. 12."]
@@ -61,7 +61,7 @@ test "in any window, the neighbor has one message at a time, and it's clear of w
   loop {
     tab.press_in(nudge_button, "enter")
     expect tab.count(css(".toast[data-kind=success]")) == 1
-    expect_clear_message(tab, width, height)
+    expect_clear_messages(tab, width, height)
     if messages(tab)[0] == "This is already the neighbor's answer." { break }
   }
 
@@ -78,5 +78,19 @@ test "on a phone, scrolling back down to the hint doesn't bring its button under
     tab.scroll_by(css("#spotlight"), 0.0, 2000.0)
     expect is_within(tab.bounding_box(nudge_button), window_box(width, height))
     expect not tab.bounding_box(css(".toast")).overlaps(tab.bounding_box(nudge_button))
+  }
+}
+
+test "older messages make way if there's no room for them beside the neighbor's" {
+  set_time_limit(120s)
+  tab = open_glut(320, 568)
+  for _ in 0..13 {
+    if tab.count(css(".tray .piece:enabled")) > 2 {
+      for _ in 0..5 { tab.press_in("Harvest!", "enter") }
+    }
+
+    tab.press_in(nudge_button, "enter")
+    expect messages(tab)[0].starts_with("A neighbor put")
+    expect_clear_messages(tab, 320, 568)
   }
 }

@@ -43,16 +43,16 @@ action keep_clear() {
   restart if running
 
   await next_draw()
+  await page.watch_rect(".toasts:has([data-kind=success], [data-kind=error])", list => {
+    gap = gap_for(list else return)
+    @top = gap else 0
 
-  // If the whole list won't fit, the older toasts hang below the newest. If even that won't, as on
-  // a phone that's held sideways, it goes at the top.
-  await page.watch_rect(".toasts", list => {
-    @top = gap_for(list) else gap_for(page.rect(".toast")) else 0
+    // The oldest toast makes way, and the shorter list is tried. The newest always stays.
+    if gap is none { Window.click_match(".toast ~ .toast:last-child .toast-dismiss", 0) }
   })
 }
 
-fn gap_for(box: Rect?) -> Int? {
-  message = try box
+fn gap_for(message: Rect) -> Int? {
   taken = needed
     .filter_map(selector => page.rect(selector))
     .filter(it => it.x < message.x + message.width and message.x < it.x + it.width)
