@@ -27,8 +27,8 @@ h1, h2, h3 { font-family: var(--font-heading) }
 .shadow { fill: #2c4a1e; opacity: 0.16 }
 .crop-icon { display: inline-block; flex: none; width: 1.7em; vertical-align: middle }
 
-/* With news or a link in it, the list goes where state/messages.stet has found room. */
-.toasts:has([data-kind="success"], [data-kind="error"]) { top: var(--top) !important; bottom: auto !important }
+/* The list goes where state/messages.stet has found room. */
+.toasts.placed { top: var(--top) !important; bottom: auto !important }
 .toast { overflow-wrap: anywhere }
 
 /* A link to copy is below its words and the ×, and one press selects all of it. */

@@ -24,7 +24,7 @@ view Page() {
     if review.ledger is some(ledger) { <LedgerPanel ledger={ledger}/> }
     if playback.shows_gazette { <Gazette/> }
     <DraggedPiece/>
-    <toasts.ToastList style.--top="{messages.top}px">
+    <toasts.ToastList class.placed={messages.top is not none} style.--top="{messages.top else 0}px">
       // These words aren't part of the toast's text, so that the link can be selected alone.
       view icon(kind) {
         if kind == :error { <b>"Copy this link: "</b> }

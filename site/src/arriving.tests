@@ -86,3 +86,14 @@ test "every way to another puzzle opens it as a new visit does, with nothing ove
   visitor.click(next.title)
   expect goals == visitor.bounding_box(css(".goals"))
 }
+
+test "the last puzzle's warnings aren't left over the next one's goals" {
+  set_time_limit(120s)
+  (width, height) = each((320, 568), (900, 568))
+  tab = open_tab("/")
+  tab.resize(width, height)
+  for _ in 0..3 { tab.press_in("Harvest!", "enter") }
+  tab.click("Across the Lane")
+  goals = tab.bounding_box(css(".goals"))
+  expect not tab.bounding_boxes(css(".toast")).any(message => message.overlaps(goals))
+}

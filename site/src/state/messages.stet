@@ -12,18 +12,18 @@ const margin = 8.0
 // The hint's buttons come to this many pixels at the foot of a phone that's scrolled down to them.
 const foot = 110
 
-// Where the list of toasts begins while it has one of these, in pixels down the window.
-pub var top = 0
+// Where the list of toasts begins, in pixels down the window. With none, the style sheet places it.
+pub var top: Int? = none
 
 pub fn announce(text: Str) { replace_last(text, :success, 5s) }
 
 // This is the only toast of its kind, which is how the page knows to draw the words before it.
 pub fn offer_link(link: Str) { replace_last(link, :error, 30s) }
 
-// The last summer's link is of no use now, and its news mustn't be left over the new goals.
+// The last summer's link is of no use now, and its messages mustn't be left over the new goals.
 pub fn make_way_for_summer() {
   dismiss(:error, 0)
-  if keep_clear.running { keep_clear() }
+  if page.exists(".toast") { keep_clear() }
 }
 
 fn replace_last(text: Str, kind: toasts.Kind, duration: Duration) {
@@ -39,16 +39,24 @@ fn dismiss(kind: toasts.Kind, age: Int) {
 }
 
 // The bench rides up and down a narrow window as the page scrolls, so no one place is always clear.
+// This finds one for the list of toasts whenever that changes, until it's empty.
 action keep_clear() {
   restart if running
 
   await next_draw()
-  await page.watch_rect(".toasts:has([data-kind=success], [data-kind=error])", list => {
-    gap = gap_for(list else return)
+  await page.watch_rect(".toasts:has(.toast)", box => {
+    list = box else {
+      @top = none
+      return keep_clear.stop()
+    }
+
+    gap = gap_for(list)
     @top = gap else 0
 
     // The oldest toast makes way, and the shorter list is tried. The newest always stays.
-    if gap is none { Window.click_match(".toast ~ .toast:last-child .toast-dismiss", 0) }
+    if gap is none {
+      Window.click_match(".toast ~ .toast:last-child .toast-dismiss", 0)
+    }
   })
 }
 
