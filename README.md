@@ -115,10 +115,19 @@ The claims are in `site/src/rules`, where `laws.stet` words the rules of giving,
   wins its ribbons is only tested.
 - A press that changes the street makes it yours and keeps your others, as your own move would.
 
+**Proved of messages:**
+
+- When a dropped piece is accepted, or dragged off, the piece that's named is just the one that the
+  street has fewer of. That the page then says so, and in which words, is only tested.
+- Given the strips of the window to keep clear of, the place that's chosen for a message is in the
+  window and touches none of them. It's the lowest such place, and is found whenever there is one.
+  Measuring the page, and that there's room, are only tested. These claims are in `scene/gaps.stet`.
+
 **Where the proofs stop.**
 
-- They cover what `rules/` works out, and not the page around it. So it's only tested that a control
-  calls the right rule, that the result is drawn, saved and loaded, and that Undo and Redo work.
+- They cover what the rules work out, and not the page around them. So it's only tested that a
+  control calls the right rule, that the result is drawn, saved and loaded, and that Undo and Redo
+  work.
 - Only the harvest is proved never to panic. The other rules hold as long as their code doesn't.
 - They take the figures above as given, and a test holds those fixed.
 
@@ -140,9 +149,17 @@ a plot or a home, and that a summer's answer or a shared street could have been 
 - That every summer's whole tray is in view, at ten widths from 320 pixels up.
 - That each puzzle's first screen has its goals and the start of its street, in five windows from
   320 by 568 up. A phone that's held sideways is too short for both.
-- That one Undo takes back a neighbor's press, that it ends a harvest, and that a household or a plot
-  is never just taken away. The neighbor's message and mark, and that the mark is in view and the
-  button keeps the keyboard, in three windows under 900 pixels.
+- That one Undo takes back a neighbor's press, that it ends a harvest, and that a household or a
+  plot is never just taken away. The neighbor's message and mark, and that the mark is in view and
+  the button keeps the keyboard, in three windows under 900 pixels.
+- That from 900 pixels wide, clicks in one place only ask for pieces, on your street or a friend's,
+  before, during and after a harvest, in 24 drawn windows.
+- That each of four ways to another puzzle opens on its goals, under no message, in five windows
+  from 320 by 568 up.
+- That there's one message about a piece, clear of the tray, **Harvest!** and the mark, in drawn
+  windows from 320 by 568 up. That drawn drags tell of just the pieces that leave the street.
+- That a link which can't be copied is whole and in the window, apart from the words before it. That
+  one click selects it was only tried by hand.
 - That a link or an answer is only shown, and that the streets set aside come back after a reload.
 - That a street reads back from its saved text or its link, and that old saves and links still open.
 - That all 24 ribbons can be won, and how each goal and refusal is worded.
@@ -181,8 +198,8 @@ In each puzzle, the opened hint has **Place one piece for me**. Your Own Street 
   the lower of their lot numbers, and then by the higher.
 - Once all the answer's pieces are in place, a press takes away the first gate or hedge that the
   answer doesn't have, in the same order.
-- A brief message says what was done. The spot is marked for a moment, and brought into view. The
-  hint stays open, and the keyboard stays on the button.
+- A brief message says what was done. The spot is marked for a moment, and brought into view,
+  except by a click from 900 pixels wide. The hint stays open, and the keyboard stays on the button.
 - From 900 pixels wide, the hint is at the foot of the notebook, and opens upward. A click never
   moves its button or scrolls the page, so another in the same place asks for the next piece.
 - The change is a move of the player's own. It's saved, it makes a shown street yours, and the
@@ -203,16 +220,18 @@ The mark lasts three seconds.
 
 - What became of a piece is *news*, and so is a link that's copied or opened. There's one piece of
   news at a time, so one × leaves none. A press on it reaches whatever is under it.
-- A swipe that starts on a movable piece drags it, so scroll from anywhere else. Whenever a drag takes
-  a piece off the street, the news says so, as in "You took away the keen gardener at No. 15." That
-  includes a piece that another from the tray is dropped on, and one that's put back in mid-drag.
+- A swipe that starts on a movable piece drags it, so scroll from anywhere else. Whenever a drag
+  takes a piece off the street, the news says so, as in "You took away the keen gardener at No. 15."
+  That includes a piece that another from the tray is dropped on, and one that's put back in
+  mid-drag.
 - News appears as low in the window as it can while covering none of the tray, **Harvest!**, the
   marked spot, the hint, the goals or the Gazette's buttons. It doesn't move when the page is
-  scrolled afterward, so it also keeps off the window's foot, where the hint's buttons come to. Older
-  messages are dismissed if there's no room for them. If there's still none, as on a phone that's
-  held sideways, it goes at the top.
+  scrolled afterward, so it also keeps off the window's foot, where the hint's buttons come to.
+  Older messages are dismissed if there's no room for them. If there's still none, as on a phone
+  that's held sideways, it goes at the top.
 - If the browser refuses the clipboard, **Copy link** shows the whole link, placed as news is, and
   one click on it selects it. It lasts half a minute, or until you go to another summer.
+- Messages that are still up when another summer opens are placed as news is, clear of its goals.
 - From 900 pixels wide, while the hint is open or there's a ledger, all messages keep off the
   notebook.
 
