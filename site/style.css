@@ -27,7 +27,8 @@ h1, h2, h3 { font-family: var(--font-heading) }
 .shadow { fill: #2c4a1e; opacity: 0.16 }
 .crop-icon { display: inline-block; flex: none; width: 1.7em; vertical-align: middle }
 
-/* The list goes where state/messages.stet has found room. */
+/* Messages are above the shut hint, unless state/messages.stet has found room for them. */
+.toasts { --toasts-inset: auto 1rem 11rem auto }
 .toasts.placed { top: var(--top) !important; bottom: auto !important }
 .toast { overflow-wrap: anywhere }
 

@@ -1,4 +1,5 @@
 main {
+  --notebook-width: 330px;
   display: grid;
   grid-template:
     "masthead masthead" auto
@@ -18,7 +19,7 @@ main {
 
 @media (min-width: 900px) {
   /* In a short window, the browser would otherwise scroll the page when the ledger's rows move. */
-  main { --notebook-width: 330px; overflow-anchor: none }
+  main { overflow-anchor: none }
 
   .with-ledger {
     --notebook-width: clamp(210px, 22vw, 330px);
@@ -34,10 +35,8 @@ main {
 
   .with-ledger :global(.advice p) { font-size: 0.82rem }
 
-  /* A message stays above the shut hint. Once that's open, or there's a ledger, it keeps off the
-     notebook, which is centered with the page in a very wide window. */
-  main :global(.toasts) { --toasts-inset: auto 1rem 11rem auto }
-
+  /* While the hint is open, or there's a ledger, a message keeps off the notebook. That's centered
+     with the page in a very wide window. */
   main:is(.with-ledger, :has(:global(details[open]))) :global(.toasts) {
     --toasts-inset: auto calc(max(0px, 50vw - 820px) + 30px + var(--notebook-width)) 8.5rem auto;
   }
