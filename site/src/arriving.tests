@@ -1,7 +1,6 @@
 // However the player gets to another puzzle, it opens on its goals.
 import test_tabs { BoundingBox, BrowserTab, css, open_tab }
-import ./helpers { harvest_first_summer, is_within, nudge_button, show_answer, window_box }
-import ./rules/almanac { summers }
+import ./helpers { harvest_first_summer, is_within, nudge_button, puzzles, show_answer, window_box }
 import ./rules/share_code
 
 with test_tabs
@@ -51,7 +50,7 @@ test "every way to another puzzle opens it as a new visit does, with nothing ove
   windows = [(320, 568), (390, 664), (899, 568), (900, 568), (1280, 620)]
   round = each(0..20)
   (way, (width, height)) = (Way.all[round % 4], windows[round % 5])
-  (last, next) = (summers[round % 7], summers[round % 7 + 1])
+  (last, next) = (puzzles[round % 7], puzzles[round % 7 + 1])
 
   // The last puzzle is left scrolled, with a message on show.
   tab = open_tab("/")

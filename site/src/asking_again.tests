@@ -2,8 +2,8 @@
 import json
 import random
 import test_tabs { BrowserTab, css, open_blank_tab, open_tab, wait }
-import ./helpers { is_within, messages, nudge_button, place, window_box }
-import ./rules/almanac { summers }
+import ./helpers { is_within, messages, nudge_button, place, puzzles, window_box }
+import ./rules/almanac { good_hedges }
 import ./rules/nudge { describe_nudge, nudge, spot_to_nudge }
 import ./rules/pieces { piece_at, set_piece, spots_of }
 import ./rules/share_code
@@ -76,9 +76,9 @@ test "on a friend's street, two clicks place two hedges, and set your own street
   tab = open_summer("Good Hedges", 1440, 900)
   tab.click("Ask a neighbor for a hint")
   tab.click(nudge_button)
-  var friends = copy summers[3].kit.bare
+  var friends = copy good_hedges.kit.bare
   friends.add_hedge(Edge(0, 1))
-  tab.visit("/#{share_code.write(summers[3], friends)}")
+  tab.visit("/#{share_code.write(good_hedges, friends)}")
   if not tab.is_visible(nudge_button) { tab.click("Ask a neighbor for a hint") }
   click_twice(tab)
   expect tab.is_visible("No. 4 to No. 5, hedge") and tab.is_visible("No. 4 to No. 9, hedge")
@@ -112,7 +112,7 @@ test "whatever a click changes, the button stays put, and the next click asks fo
   round = each(0..24)
   (builder, stage) = (Builder.all[round % 3], Stage.all[round % 4])
   var dice = random.new(u64(round))
-  summer = summers[dice.below(8)]
+  summer = puzzles[dice.below(puzzles.size)]
   width = 900 + dice.below(1100)
   height = if round < 12 { 340 + dice.below(320) } else { 660 + dice.below(540) }
   var street = muddled(summer)

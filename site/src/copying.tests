@@ -2,7 +2,7 @@
 import random
 import test_tabs { BrowserTab, css, open_tab }
 import ./helpers { is_within, messages, window_box }
-import ./rules/almanac { summers }
+import ./rules/almanac { own_street, summers }
 import ./rules/share_code
 import ./state/sharing { Copier }
 
@@ -34,16 +34,16 @@ test "the whole link and the × are in the message and the window, and the link 
 
   link = tab.texts(css(".toast > span"))[0]
   expect messages(tab) == ["Copy this link: {link}"]
-  expect link.ends_with("/#{share_code.write(summers[8], summers[8].answer)}")
+  expect link.ends_with("/#{share_code.write(own_street, own_street.answer)}")
   friend = open_tab("/#{link.cut('#').1 else ""}", browser: "friend")
   expect friend.is_visible("No. 15, keen gardener")
 }
 
 test "any summer's link can be read and picked out in any window, however often it's asked for" {
   set_time_limit(120s)
-  round = each(0..9)
+  round = each(0..summers.size)
   var dice = random.new(u64(round))
-  summer = summers[8 - round]
+  summer = summers.reversed()[round]
   (width, height) = (320 + dice.below(1 + 20 * round * round), 568 + dice.below(1 + 50 * round))
   code = share_code.write(summer, summer.answer)
   tab = open_tab("/#{code}")

@@ -2,7 +2,7 @@ import json { Json }
 import random
 import test_tabs { BrowserTab, css, open_tab, wait }
 import ./helpers { expect_clear_messages, messages, place }
-import ./rules/almanac { summers }
+import ./rules/almanac { own_street }
 import ./rules/pieces { all_pieces, count_of, piece_at, spots_of }
 import ./rules/street { Street }
 import ./views/descriptions { spot_name }
@@ -133,15 +133,13 @@ test "your message replaces the neighbor's, and the next replaces yours" {
   expect messages(tab) == ["You took away the hedge between No. 4 and No. 9."]
 }
 
-const free = summers[8]
-
 data Saved { sketches: Map<Text, Text> }
 
 Saved is Json
 
 fn saved_street(tab: BrowserTab) -> Street {
   saved = json.decode<Saved>(tab.stored(:local, "too-many-zucchini") else panic("nothing is saved"))
-  free.read_street(saved.sketches.get(free.id) else "") else free.opening()
+  own_street.read_street(saved.sketches.get(own_street.id) else "") else own_street.opening()
 }
 
 // A message for each piece that the street has fewer of than it had.
@@ -165,7 +163,7 @@ test "whatever is dragged wherever, the player is told of just the pieces that l
   var dice = random.new(u64(width))
   tab = open_tab("/")
   tab.resize(width, height)
-  tab.click(free.title)
+  tab.click(own_street.title)
   var told = 0
   for _ in 0..16 {
     was = saved_street(tab)

@@ -1,7 +1,9 @@
 // What a player needs has to be on the screen, whatever its size.
 import test_tabs { BoundingBox, BrowserTab, css, open_tab, wait }
-import ./helpers { is_within, ledger_rows, nudge_button, read_ledger, show_answer, window_box }
-import ./rules/almanac { summers }
+import ./helpers {
+  is_within, ledger_rows, nudge_button, puzzles, read_ledger, show_answer, window_box,
+}
+import ./rules/almanac { across_the_lane, great_glut, grumps_row, own_street, summers }
 import ./rules/share_code
 import ./rules/sketch { street_of }
 import ./rules/street { Edge }
@@ -81,7 +83,7 @@ test "under 900 pixels, every puzzle opens on its goals, and then the start of i
   (width, height) = each((320, 568), (360, 640), (390, 664), (640, 720), (899, 700))
   tab = open_tab("/")
   tab.resize(width, height)
-  for summer in summers.filter(it => not it.is_free()) {
+  for summer in puzzles {
     tab.click(summer.title)
     (street, bench) = (tab.bounding_box(css("#board")), tab.bounding_box(css(".bench")))
     above_street = BoundingBox { ..window_box(width, height), height: street.y }
@@ -112,7 +114,7 @@ test "the ledger is beside the street or below it, and the goals and the tray st
   tab.resize(width, height)
 
   // These have the longest story, the longest goals and the fullest tray.
-  for summer in summers.filter(it => it.id is "lane" | "glut" | "free") {
+  for summer in [across_the_lane, great_glut, own_street] {
     tab.visit("/#{share_code.write(summer, summer.answer)}")
     wait(1m)  // The link's message has gone by then.
     read_ledger(tab)
@@ -189,7 +191,7 @@ test "the fullest street's ledger can be read with a finger and by the keyboard"
     - - - - - -
     ~|G#G|G#G|G
     """)
-  tab = open_tab("/#{share_code.write(summers[8], street)}")
+  tab = open_tab("/#{share_code.write(own_street, street)}")
   tab.resize(width, height)
   wait(1m)  // The link's message has gone by then.
   read_ledger(tab)
@@ -294,9 +296,9 @@ test "a lot can be pressed while the neighbor's message lies over it" {
 
 test "the place of a hedge that's taken away during a harvest is marked and in view" {
   (width, height) = each((320, 568), (1280, 720))
-  var street = copy summers[6].answer
+  var street = copy grumps_row.answer
   street.add_hedge(Edge(0, 1))
-  tab = open_tab("/#{share_code.write(summers[6], street)}")
+  tab = open_tab("/#{share_code.write(grumps_row, street)}")
   tab.resize(width, height)
   wait(1m)  // The link's message has gone by then.
   read_ledger(tab)

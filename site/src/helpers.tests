@@ -1,10 +1,13 @@
 // Steps that several page tests share.
 import test_tabs { BoundingBox, BrowserTab, css, open_tab }
-import ./rules/almanac { summer_with_id }
+import ./rules/almanac { own_street, summers }
 import ./rules/share_code
 import ./rules/sketch { street_of }
+import ./rules/summer { Summer }
 
 pub const nudge_button = "Place one piece for me"
+
+pub const puzzles: List<Summer> = summers.filter(it => not it.is_free())
 
 pub fn is_within(inner: BoundingBox, outer: BoundingBox) -> Bool {
   outer.x <= inner.x
@@ -59,7 +62,7 @@ pub fn corner_address() -> Text {
     - - - - - -
     ~|.|.|.|.|.
     """)
-  "/#{share_code.write(summer_with_id("free") else panic("there's no free street"), street)}"
+  "/#{share_code.write(own_street, street)}"
 }
 
 // Harvests the street on show, and goes from the Gazette to the ledger.

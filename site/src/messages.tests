@@ -1,8 +1,7 @@
 // A message about a piece doesn't get in the way.
 import random
 import test_tabs { BrowserTab, css, open_tab, wait }
-import ./helpers { expect_clear_messages, is_within, messages, nudge_button, window_box }
-import ./rules/almanac { summers }
+import ./helpers { expect_clear_messages, is_within, messages, nudge_button, puzzles, window_box }
 
 with test_tabs
 
@@ -45,7 +44,7 @@ test "in any window, the neighbor has one message at a time, and it's clear of w
   // Each puzzle is tried on a phone and in a larger window. The rest is drawn.
   round = each(0..16)
   var dice = random.new(u64(round))
-  summer = summers[round % 8]
+  summer = puzzles[round % puzzles.size]
   width = if round < 8 { 320 + dice.below(110) } else { 430 + dice.below(1200) }
   height = 568 + dice.below(if round % 2 == 0 { 40 } else { 600 })
   tab = open_tab("/")

@@ -1,6 +1,6 @@
 import test_tabs { css, open_tab }
 import ./helpers { harvest_first_summer, place }
-import ./rules/almanac { summers }
+import ./rules/almanac { good_hedges, over_the_fence }
 import ./rules/share_code
 
 with test_tabs
@@ -39,8 +39,8 @@ test "a broken link says so, and the game goes on" {
 test "stepping back to a shared street doesn't save it over your own" {
   tab = open_tab("/")
   place(tab, "Pickler", 1)
-  tab.visit("/#{share_code.write(summers[0], summers[0].answer)}")
-  tab.visit("/#{share_code.write(summers[0], summers[0].kit.bare)}")
+  tab.visit("/#{share_code.write(over_the_fence, over_the_fence.answer)}")
+  tab.visit("/#{share_code.write(over_the_fence, over_the_fence.kit.bare)}")
   tab.click("Undo")
   expect tab.is_visible("No. 5, pickler")
   tab.reload()
@@ -50,7 +50,7 @@ test "stepping back to a shared street doesn't save it over your own" {
 test "stepping forward to a shared street doesn't save it over your own" {
   tab = open_tab("/")
   place(tab, "Pickler", 1)
-  tab.visit("/#{share_code.write(summers[0], summers[0].answer)}")
+  tab.visit("/#{share_code.write(over_the_fence, over_the_fence.answer)}")
   tab.click("Undo")
   tab.click("Redo")
   expect tab.is_visible("No. 5, pickler")
@@ -61,7 +61,7 @@ test "stepping forward to a shared street doesn't save it over your own" {
 test "a shared street is saved once it's changed, until that change is undone" {
   tab = open_tab("/")
   place(tab, "Pickler", 1)
-  tab.visit("/#{share_code.write(summers[0], summers[0].answer)}")
+  tab.visit("/#{share_code.write(over_the_fence, over_the_fence.answer)}")
   place(tab, "No. 5, pickler", 9)
   expect open_tab("/").is_visible("No. 9, pickler")
   tab.click("Undo")
@@ -71,7 +71,7 @@ test "a shared street is saved once it's changed, until that change is undone" {
 test "one change to a friend's street doesn't erase your own" {
   tab = open_tab("/")
   place(tab, "Pickler", 1)
-  tab.visit("/#{share_code.write(summers[0], summers[0].answer)}")
+  tab.visit("/#{share_code.write(over_the_fence, over_the_fence.answer)}")
   place(tab, "No. 5, pickler", 9)
   tab.click("Good Hedges")
   tab.click("Over the Fence")
@@ -86,7 +86,7 @@ test "one change to a friend's street doesn't erase your own" {
 test "clearing a friend's street keeps your own, and an empty street isn't set aside" {
   tab = open_tab("/")
   place(tab, "Pickler", 1)
-  tab.visit("/#{share_code.write(summers[0], summers[0].answer)}")
+  tab.visit("/#{share_code.write(over_the_fence, over_the_fence.answer)}")
   expect not tab.is_visible("Switch to my other street")
   tab.click("Clear")
   tab.reload()
@@ -95,7 +95,7 @@ test "clearing a friend's street keeps your own, and an empty street isn't set a
 }
 
 test "a link still opens after an app has escaped it, and added a query" {
-  code = share_code.write(summers[3], summers[3].answer).replace(".", "%2E")
+  code = share_code.write(good_hedges, good_hedges.answer).replace(".", "%2E")
   tab = open_tab("/?from=chat#{code}")
   expect tab.is_visible("No. 4 to No. 5, hedge") and tab.address() == "/"
 }

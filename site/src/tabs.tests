@@ -2,12 +2,14 @@
 import random
 import test_tabs { BrowserTab, open_tab }
 import ./helpers { harvest_first_summer, place }
-import ./rules/almanac { summers }
+import ./rules/almanac { over_the_fence }
 import ./rules/share_code
 
 with test_tabs
 
-fn answer_address() -> Text { "/#{share_code.write(summers[0], summers[0].answer)}" }
+fn answer_address() -> Text {
+  "/#{share_code.write(over_the_fence, over_the_fence.answer)}"
+}
 
 test "a move in an older tab keeps what was built in another" {
   (older, newer) = (open_tab("/"), open_tab("/"))

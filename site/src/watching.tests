@@ -1,6 +1,6 @@
 import test_tabs { becomes_true, css, open_tab, wait }
 import ./helpers { corner_address, harvest_first_summer, place }
-import ./rules/almanac { summer_with_id }
+import ./rules/almanac { over_the_fence }
 import ./rules/harvest { Neighborhood, harvest_of, unmet }
 import ./rules/households { Crop, appetite }
 import ./rules/schedule { last_beat, over_by, schedule }
@@ -120,7 +120,7 @@ test "on every beat, the signs are those of the schedule that's proved to agree 
   set_time_limit(120s)
 
   // On this street, a trip has to wait because of a neighbor that the player placed.
-  street = summer_with_id("fence")?.answer else panic("there's no such summer")
+  street = over_the_fence.answer
   area = Neighborhood(street)
   showings = schedule(area, harvest_of(street))
   tab = open_tab("/")

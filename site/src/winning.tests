@@ -1,7 +1,7 @@
 // Ribbons are for your own street. These tests all play Over the Fence.
 import test_tabs { BrowserTab, becomes_true, css, open_blank_tab, open_tab }
 import ./helpers { place, show_answer }
-import ./rules/almanac { summers }
+import ./rules/almanac { over_the_fence }
 import ./rules/share_code
 import ./rules/sketch { street_of }
 
@@ -11,7 +11,7 @@ const perfect: List<Text> = ["10 eaten", "8 preserved", "0 composted"]
 
 // `top_row` is the sketch of No. 1 to No. 5.
 fn link_to(top_row: Str) -> Text {
-  "/#{share_code.write(summers[0], street_of("{top_row}\n=========\n*|S|B|.|~"))}"
+  "/#{share_code.write(over_the_fence, street_of("{top_row}\n=========\n*|S|B|.|~"))}"
 }
 
 // Returns the tally, and leaves the Gazette open.

@@ -4,7 +4,17 @@ import ./pieces { all_pieces }
 import ./sketch { street_of }
 import ./summer { Summer }
 
-pub const summers: List<Summer> = [fence, plot, lane, hedges, shortcut, fair, grumps, glut, free]
+pub const summers: List<Summer> = [
+  over_the_fence,
+  plot_thickens,
+  across_the_lane,
+  good_hedges,
+  shortcut,
+  county_fair,
+  grumps_row,
+  great_glut,
+  own_street,
+]
 
 pub fn summer_with_id(id: Str) -> Summer? { summers.first_where(summer => summer.id == id) }
 
@@ -15,7 +25,7 @@ pub fn summer_after(summer: Summer) -> Summer? {
 // This is more of each piece than any street has room for.
 const plenty = 99
 
-const fence = Summer {
+pub const over_the_fence = Summer {
   id: "fence",
   title: "Over the Fence",
   story: "The gardener has too many zucchini, and the grump next door wants none of them. Move "
@@ -38,7 +48,7 @@ const fence = Summer {
     """),
 }
 
-const plot = Summer {
+pub const plot_thickens = Summer {
   id: "plot",
   title: "The Plot Thickens",
   story: "Somebody bought three packets of zucchini seed. Each plot is picked by the nearest "
@@ -68,7 +78,7 @@ const plot = Summer {
     """),
 }
 
-const lane = Summer {
+pub const across_the_lane = Summer {
   id: "lane",
   title: "Across the Lane",
   story: "Nobody can throw a zucchini across the lane, though several have tried. A gate on the "
@@ -91,7 +101,7 @@ const lane = Summer {
     """),
 }
 
-const hedges = Summer {
+pub const good_hedges = Summer {
   id: "hedges",
   title: "Good Hedges",
   story: "There are kitchens enough here, but the gifts keep wandering into dead ends. Watch one"
@@ -118,7 +128,7 @@ const hedges = Summer {
     """),
 }
 
-const shortcut = Summer {
+pub const shortcut = Summer {
   id: "shortcut",
   title: "The Shortcut",
   story: "Four households have settled as far from each other as they could. People will walk "
@@ -145,7 +155,7 @@ const shortcut = Summer {
     """),
 }
 
-const fair = Summer {
+pub const county_fair = Summer {
   id: "fair",
   title: "The County Fair",
   story: "A zucchini grows each time it's regifted, and the fair has a prize for the biggest one"
@@ -175,7 +185,7 @@ const fair = Summer {
     """),
 }
 
-const grumps = Summer {
+pub const grumps_row = Summer {
   id: "grumps",
   title: "Grumps' Row",
   story: "Four grumps, all growing zucchini out of spite. This summer, you're going to make them"
@@ -205,7 +215,7 @@ const grumps = Summer {
     """),
 }
 
-const glut = Summer {
+pub const great_glut = Summer {
   id: "glut",
   title: "The Great Glut",
   story: "It rained all June and shone all July. Twenty-eight zucchini are coming, and the "
@@ -240,7 +250,7 @@ const glut = Summer {
     """),
 }
 
-const free = Summer {
+pub const own_street = Summer {
   id: "free",
   title: "Your Own Street",
   story: "There are no goals here, and no end of pieces. Build the friendliest street in the "

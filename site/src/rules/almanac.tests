@@ -14,10 +14,10 @@ test "no ribbon is won by doing nothing" {
 }
 
 test "the largest puzzle adds up as it did in a separate prototype" {
-  expect tally(harvest_of(glut.answer)) == Tally { eaten: 34, preserved: 18 }
+  expect tally(harvest_of(great_glut.answer)) == Tally { eaten: 34, preserved: 18 }
 }
 
 test "a plot can't be left out of reach" {
   street = street_of("*|.|P|K|z\n- - - - -\nz|.|F|.|~\n=========\nz|B|S|.|*")
-  expect plot.chore(street) == "Nobody can reach the plot at No. 6."
+  expect plot_thickens.chore(street) == "Nobody can reach the plot at No. 6."
 }

@@ -1,8 +1,8 @@
-import ./almanac { summers }
+import ./almanac { good_hedges, over_the_fence }
 import ./street { Edge }
 
 test "the streets that were set aside come round in turn, the latest first" {
-  summer = summers[0]
+  summer = over_the_fence
   first = Draft(summer, "", []).put(Held { piece: :house(:pickler) }, :lot(0))
   second = first.showing(summer.answer).remove(:lot(3))
   third = second.showing(summer.answer).remove(:lot(4))
@@ -14,7 +14,7 @@ test "the streets that were set aside come round in turn, the latest first" {
 }
 
 test "a street is yours whatever order its hedges were planted in" {
-  summer = summers[3]
+  summer = good_hedges
   edges: List<Spot> = [:edge(Edge(3, 4)), :edge(Edge(3, 8))]
   var draft = Draft(summer, "", [])
   for edge in each(edges, edges.reversed()) {

@@ -1,4 +1,4 @@
-import ./almanac { summers }
+import ./almanac { county_fair, grumps_row, over_the_fence, plot_thickens, summers }
 import ./building { Kit }
 import ./sketch { street_of, write }
 import ./street { Edge }
@@ -9,26 +9,29 @@ fn pressed(summer: Summer, sketch: Str) -> Text {
 }
 
 test "a piece comes from the tray, and the one in its way goes back there" {
-  expect pressed(summers[0], ".|G|U|P|.\n=========\n*|S|B|.|~") == ".|G|U|F|.\n=========\n*|S|B|.|~"
+  expect pressed(over_the_fence, ".|G|U|P|.\n=========\n*|S|B|.|~")
+    == ".|G|U|F|.\n=========\n*|S|B|.|~"
 }
 
 test "a piece that's on the wrong lot is moved, and trades places with the one in its way" {
-  expect pressed(summers[0], "F|G|U|.|.\n=========\n*|S|B|.|~") == ".|G|U|F|.\n=========\n*|S|B|.|~"
-  expect pressed(summers[0], "F|G|U|P|.\n=========\n*|S|B|.|~") == "P|G|U|F|.\n=========\n*|S|B|.|~"
+  expect pressed(over_the_fence, "F|G|U|.|.\n=========\n*|S|B|.|~")
+    == ".|G|U|F|.\n=========\n*|S|B|.|~"
+  expect pressed(over_the_fence, "F|G|U|P|.\n=========\n*|S|B|.|~")
+    == "P|G|U|F|.\n=========\n*|S|B|.|~"
 }
 
 test "of several like it, the first that's out of place is moved" {
-  expect pressed(summers[1], "*|.|P|K|z\n- - - - -\n.|.|F|.|~\n=========\n.|B|z|z|*")
+  expect pressed(plot_thickens, "*|.|P|K|z\n- - - - -\n.|.|F|.|~\n=========\n.|B|z|z|*")
     == "*|.|P|K|z\n- - - - -\n.|.|F|z|~\n=========\n.|B|.|z|*"
 }
 
 test "a hedge that's in the way of a gate from the lane goes to the tray" {
-  expect pressed(summers[6], "U|P|U|B|U\n- # - - -\nS|G|~|F#t\n==+===+==\n*|K|U|.|*")
+  expect pressed(grumps_row, "U|P|U|B|U\n- # - - -\nS|G|~|F#t\n==+===+==\n*|K|U|.|*")
     == "U|P|U|B|U\n- # - - -\nS|G|~|F+t\n======+==\n*|K|U|.|*"
 }
 
 test "spare gates and hedges are taken away together, by their lower lot and then their higher" {
-  summer = summers[5]
+  summer = county_fair
   kit = Kit { ..summer.kit, tray: summer.kit.tray + [Piece.gate, Piece.hedge] }
   roomy = Summer { ..summer, kit }
   var street = copy summer.answer

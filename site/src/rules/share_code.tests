@@ -1,4 +1,4 @@
-import ./almanac { summers }
+import ./almanac { across_the_lane, over_the_fence, own_street, summers }
 import ./building { Held }
 import ./pieces { all_pieces, spots_of }
 
@@ -8,9 +8,9 @@ test "each summer's answer reads back from its code" {
 }
 
 test "a code is refused if it's cut short, or its street is from another summer" {
-  whole = write(summers[0], summers[0].answer)
+  whole = write(over_the_fence, over_the_fence.answer)
   expect parse(whole.first_bytes(20)) is none
-    and parse(write(summers[0], summers[2].answer)) is none
+    and parse(write(over_the_fence, across_the_lane.answer)) is none
   expect parse(each("", "fence", "fence.", "fence.!")) is none
 }
 
@@ -40,13 +40,13 @@ test "a link that has already been sent still opens, for every summer" {
 }
 
 test "the free street can be filled with any one piece, and still reads back" {
-  free = summer_with_id("free") else panic("there's no free street")
   piece = all_pieces[each(0..all_pieces.size)]
-  var street = copy free.kit.bare
+  var street = copy own_street.kit.bare
   for spot in spots_of(street.grid) {
-    free.kit.check_fit(piece, spot) catch _ { continue }
-    street = free.kit.put(street, Held { piece }, spot)
+    own_street.kit.check_fit(piece, spot) catch _ { continue }
+    street = own_street.kit.put(street, Held { piece }, spot)
   }
 
-  expect street != free.kit.bare and parse(write(free, street)) == some((free, street))
+  expect street != own_street.kit.bare
+    and parse(write(own_street, street)) == some((own_street, street))
 }
