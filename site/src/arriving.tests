@@ -1,7 +1,8 @@
 // However the player gets to another puzzle, it opens on its goals.
 import test_tabs { BoundingBox, BrowserTab, css, open_tab }
-import ./helpers { harvest_first_summer, is_within, nudge_button, puzzles, show_answer, window_box }
-import ./rules/share_code
+import ./helpers {
+  harvest_first_summer, is_within, link_to_answer, nudge_button, puzzles, show_answer, window_box,
+}
 
 with test_tabs
 
@@ -66,7 +67,7 @@ test "every way to another puzzle opens it as a new visit does, with nothing ove
       tab.click("Next summer")
     }
     :row_of_summers => tab.click(next.title)
-    :link => tab.visit("/#{share_code.write(next, next.answer)}")
+    :link => tab.visit(link_to_answer(next))
     :reload_after_another_tab => {
       open_tab("/").click(next.title)
       tab.reload()

@@ -2,11 +2,10 @@
 import json
 import random
 import test_tabs { BrowserTab, css, open_blank_tab, open_tab, wait }
-import ./helpers { is_within, messages, nudge_button, place, puzzles, window_box }
+import ./helpers { is_within, link_to, messages, nudge_button, place, puzzles, window_box }
 import ./rules/almanac { good_hedges }
 import ./rules/nudge { describe_nudge, nudge, spot_to_nudge }
 import ./rules/pieces { piece_at, set_piece, spots_of }
-import ./rules/share_code
 import ./rules/sketch
 import ./rules/street { Edge, Street }
 import ./rules/summer { Summer }
@@ -78,7 +77,7 @@ test "on a friend's street, two clicks place two hedges, and set your own street
   tab.click(nudge_button)
   var friends = copy good_hedges.kit.bare
   friends.add_hedge(Edge(0, 1))
-  tab.visit("/#{share_code.write(good_hedges, friends)}")
+  tab.visit(link_to(good_hedges, friends))
   if not tab.is_visible(nudge_button) { tab.click("Ask a neighbor for a hint") }
   click_twice(tab)
   expect tab.is_visible("No. 4 to No. 5, hedge") and tab.is_visible("No. 4 to No. 9, hedge")
@@ -126,7 +125,7 @@ test "whatever a click changes, the button stays put, and the next click asks fo
   tab.resize(width, height)
   sketches = json.encode(Map.of([summer], it => (it.id, sketch.write(saved))))
   tab.store(:local, "too-many-zucchini", "\{\"sketches\":{sketches}}")
-  tab.visit("/#{share_code.write(summer, street)}")
+  tab.visit(link_to(summer, street))
   match stage {
     :unharvested => {}
     :harvesting => tab.click("Harvest!")

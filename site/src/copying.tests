@@ -1,9 +1,8 @@
 // A browser that refuses the clipboard is given the link to copy by hand.
 import random
 import test_tabs { BrowserTab, css, open_tab }
-import ./helpers { is_within, messages, window_box }
+import ./helpers { address_in, is_within, link_to_answer, messages, window_box }
 import ./rules/almanac { own_street, summers }
-import ./rules/share_code
 import ./state/sharing { Copier }
 
 shared type RefusingCopier {}
@@ -34,8 +33,8 @@ test "the whole link and the × are in the message and the window, and the link 
 
   link = tab.texts(css(".toast > span"))[0]
   expect messages(tab) == ["Copy this link: {link}"]
-  expect link.ends_with("/#{share_code.write(own_street, own_street.answer)}")
-  friend = open_tab("/#{link.cut('#').1 else ""}", browser: "friend")
+  expect link.ends_with(link_to_answer(own_street))
+  friend = open_tab(address_in(link), browser: "friend")
   expect friend.is_visible("No. 15, keen gardener")
 }
 
@@ -45,8 +44,8 @@ test "any summer's link can be read and picked out in any window, however often 
   var dice = random.new(u64(round))
   summer = summers.reversed()[round]
   (width, height) = (320 + dice.below(1 + 20 * round * round), 568 + dice.below(1 + 50 * round))
-  code = share_code.write(summer, summer.answer)
-  tab = open_tab("/#{code}")
+  address = link_to_answer(summer)
+  tab = open_tab(address)
   tab.resize(width, height)
   tab.click("Harvest!")
   tab.click("Results")
@@ -58,11 +57,11 @@ test "any summer's link can be read and picked out in any window, however often 
 
   // A test can't see a selection, but the link is an element of its own, without the words.
   link = tab.texts(css(".toast:first-child > span"))[0]
-  expect link.starts_with("http") and link.ends_with("/#{code}")
-  expect messages(tab).filter(it => it.contains(code)) == ["Copy this link: {link}"]
+  expect link.starts_with("http") and link.ends_with(address)
+  expect messages(tab).filter(it => it.contains(address)) == ["Copy this link: {link}"]
 
   // It would otherwise lie over the next puzzle's story or goals for half a minute.
   if summer.is_free() { return }
   tab.click("Next summer")
-  expect not messages(tab).any(it => it.contains(code))
+  expect not messages(tab).any(it => it.contains(address))
 }

@@ -1,8 +1,9 @@
 // What the ledger says about one vegetable.
 import test_tabs { BrowserTab, css, open_tab }
 import ./helpers {
-  corner_address, harvest_good_hedges, harvest_own_street, ledger_rows, read_ledger,
+  corner_street, harvest_good_hedges, harvest_own_street, ledger_rows, link_to, read_ledger,
 }
+import ./rules/almanac { own_street }
 
 with test_tabs
 
@@ -119,7 +120,7 @@ test "a chosen row's route is drawn with its arrows, and stays while the street 
 }
 
 test "the route goes the way that the gift did, even once the street has been cleared" {
-  tab = open_tab(corner_address())
+  tab = open_tab(link_to(own_street, corner_street))
   read_ledger(tab)
   tab.click("2 zucchini from No. 1 (1, 8, preserved)")
   tab.click("Clear")

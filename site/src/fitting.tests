@@ -1,10 +1,10 @@
 // What a player needs has to be on the screen, whatever its size.
 import test_tabs { BoundingBox, BrowserTab, css, open_tab, wait }
 import ./helpers {
-  is_within, ledger_rows, nudge_button, puzzles, read_ledger, show_answer, window_box,
+  is_within, ledger_rows, link_to, link_to_answer, nudge_button, puzzles, read_ledger, show_answer,
+  window_box,
 }
 import ./rules/almanac { across_the_lane, great_glut, grumps_row, own_street, summers }
-import ./rules/share_code
 import ./rules/sketch { street_of }
 import ./rules/street { Edge }
 
@@ -115,7 +115,7 @@ test "the ledger is beside the street or below it, and the goals and the tray st
 
   // These have the longest story, the longest goals and the fullest tray.
   for summer in [across_the_lane, great_glut, own_street] {
-    tab.visit("/#{share_code.write(summer, summer.answer)}")
+    tab.visit(link_to_answer(summer))
     wait(1m)  // The link's message has gone by then.
     read_ledger(tab)
     expect is_within(tab.bounding_box(css("#ledger h2")), window)
@@ -191,7 +191,7 @@ test "the fullest street's ledger can be read with a finger and by the keyboard"
     - - - - - -
     ~|G#G|G#G|G
     """)
-  tab = open_tab("/#{share_code.write(own_street, street)}")
+  tab = open_tab(link_to(own_street, street))
   tab.resize(width, height)
   wait(1m)  // The link's message has gone by then.
   read_ledger(tab)
@@ -298,7 +298,7 @@ test "the place of a hedge that's taken away during a harvest is marked and in v
   (width, height) = each((320, 568), (1280, 720))
   var street = copy grumps_row.answer
   street.add_hedge(Edge(0, 1))
-  tab = open_tab("/#{share_code.write(grumps_row, street)}")
+  tab = open_tab(link_to(grumps_row, street))
   tab.resize(width, height)
   wait(1m)  // The link's message has gone by then.
   read_ledger(tab)

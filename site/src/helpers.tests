@@ -1,13 +1,33 @@
 // Steps that several page tests share.
 import test_tabs { BoundingBox, BrowserTab, css, open_tab }
-import ./rules/almanac { own_street, summers }
+import ./rules/almanac { summers }
 import ./rules/share_code
 import ./rules/sketch { street_of }
+import ./rules/street { Street }
 import ./rules/summer { Summer }
 
 pub const nudge_button = "Place one piece for me"
 
 pub const puzzles: List<Summer> = summers.filter(it => not it.is_free())
+
+// In Your Own Street, a grump at No. 1 reaches the pickler at No. 8 round a corner of lawn.
+pub const corner_street = street_of("""
+  U+.|.|.|.|*
+  - - - - - -
+  .|P|.|.|.|.
+  ===========
+  .|.|.|.|.|.
+  - - - - - -
+  ~|.|.|.|.|.
+  """)
+
+// The address that a friend would send.
+pub fn link_to(summer: Summer, street: Street) -> Text { "/#{share_code.write(summer, street)}" }
+
+pub fn link_to_answer(summer: Summer) -> Text { link_to(summer, summer.answer) }
+
+// The address in a whole link that the page has made, which begins with the site's name.
+pub fn address_in(link: Str) -> Text { "/#{link.cut('#').1 else panic("the link has no code")}" }
 
 pub fn is_within(inner: BoundingBox, outer: BoundingBox) -> Bool {
   outer.x <= inner.x
@@ -49,20 +69,6 @@ pub fn harvest_first_summer(tab: BrowserTab) {
   place(tab, "Large family", 4)
   place(tab, "Pickler", 5)
   tab.click("Harvest!")
-}
-
-// A link to a street whose grump, at No. 1, reaches the pickler at No. 8 round a corner of lawn.
-pub fn corner_address() -> Text {
-  street = street_of("""
-    U+.|.|.|.|*
-    - - - - - -
-    .|P|.|.|.|.
-    ===========
-    .|.|.|.|.|.
-    - - - - - -
-    ~|.|.|.|.|.
-    """)
-  "/#{share_code.write(own_street, street)}"
 }
 
 // Harvests the street on show, and goes from the Gazette to the ledger.

@@ -1,8 +1,7 @@
 // Nothing that refers to a street may outlast a change to it.
 import test_tabs { BrowserTab, css, open_tab, wait }
-import ./helpers { place }
+import ./helpers { link_to_answer, place }
 import ./rules/almanac { over_the_fence }
-import ./rules/share_code
 
 with test_tabs
 
@@ -43,7 +42,7 @@ fn interrupt(tab: BrowserTab, interruption: Interruption) {
       tab.click("Ask a neighbor for a hint")
       tab.click("Place one piece for me")
     }
-    :link => tab.visit("/#{share_code.write(over_the_fence, over_the_fence.answer)}")
+    :link => tab.visit(link_to_answer(over_the_fence))
     :other_summer => tab.click("Good Hedges")
     :other_tab => place(open_tab("/"), "No. 4, pickler", 5)
     :other_street => tab.click("Switch to my other street")

@@ -1,8 +1,7 @@
 // A neighbor places one piece at a time.
 import test_tabs { BrowserTab, css, open_tab, wait }
-import ./helpers { messages, place }
+import ./helpers { link_to, messages, place }
 import ./rules/almanac { grumps_row, over_the_fence, summers }
-import ./rules/share_code
 import ./rules/sketch { street_of }
 
 with test_tabs
@@ -116,7 +115,7 @@ test "each puzzle offers a piece before its answer, and the free street offers o
 
 test "one Undo takes back a press that moved a gate and sent a hedge to the tray" {
   street = street_of("U|P|U|B|U\n- # - - -\nS|G|~|F#t\n==+===+==\n*|K|U|.|*")
-  tab = open_tab("/#{share_code.write(grumps_row, street)}")
+  tab = open_tab(link_to(grumps_row, street))
   tab.click("Ask a neighbor for a hint")
   expect ask(tab) == "A neighbor put a gate between No. 9 and No. 10."
   expect tab.is_enabled("Hedge") and not tab.is_visible("No. 7 to No. 12, gate")
@@ -127,7 +126,7 @@ test "one Undo takes back a press that moved a gate and sent a hedge to the tray
 test "a press builds on a friend's street, and sets yours aside" {
   tab = open_hint("Over the Fence")
   place(tab, "Large family", 4)
-  tab.visit("/#{share_code.write(over_the_fence, street_of("F|G|U|.|P\n=========\n*|S|B|.|~"))}")
+  tab.visit(link_to(over_the_fence, street_of("F|G|U|.|P\n=========\n*|S|B|.|~")))
   expect ask(tab) == "A neighbor put the large family at No. 4."
   tab.reload()
   expect tab.is_visible("No. 1, lawn") and tab.is_visible("No. 5, pickler")

@@ -1,5 +1,6 @@
 import test_tabs { css, open_tab }
-import ./helpers { corner_address, harvest_first_summer, place, show_answer }
+import ./helpers { corner_street, harvest_first_summer, link_to, place, show_answer }
+import ./rules/almanac { own_street }
 
 with test_tabs
 
@@ -28,7 +29,7 @@ test "the Gazette traces the most regifted vegetable" {
 }
 
 test "the map follows the way that the gift went, and cuts no corner" {
-  tab = open_tab(corner_address())
+  tab = open_tab(link_to(own_street, corner_street))
   tab.click("Harvest!")
   tab.click("Results")
   expect tab.attribute(css(".leg"), "d") == "M152.0 108.0 L332.0 108.0 L332.0 288.0"

@@ -1,7 +1,6 @@
 import test_tabs { css, open_tab }
-import ./helpers { harvest_first_summer, place }
+import ./helpers { address_in, harvest_first_summer, link_to, link_to_answer, place }
 import ./rules/almanac { good_hedges, over_the_fence }
-import ./rules/share_code
 
 with test_tabs
 
@@ -10,8 +9,7 @@ fn shared_address() -> Text {
   harvest_first_summer(tab)
   tab.click("Results")
   tab.click("Copy link")
-  link = tab.copied() else panic("nothing was copied")
-  "/#{link.cut('#').1 else panic("the link has no code")}"
+  address_in(tab.copied() else panic("nothing was copied"))
 }
 
 test "a friend sees the shared street, and doesn't lose their own" {
@@ -39,8 +37,8 @@ test "a broken link says so, and the game goes on" {
 test "stepping back to a shared street doesn't save it over your own" {
   tab = open_tab("/")
   place(tab, "Pickler", 1)
-  tab.visit("/#{share_code.write(over_the_fence, over_the_fence.answer)}")
-  tab.visit("/#{share_code.write(over_the_fence, over_the_fence.kit.bare)}")
+  tab.visit(link_to_answer(over_the_fence))
+  tab.visit(link_to(over_the_fence, over_the_fence.kit.bare))
   tab.click("Undo")
   expect tab.is_visible("No. 5, pickler")
   tab.reload()
@@ -50,7 +48,7 @@ test "stepping back to a shared street doesn't save it over your own" {
 test "stepping forward to a shared street doesn't save it over your own" {
   tab = open_tab("/")
   place(tab, "Pickler", 1)
-  tab.visit("/#{share_code.write(over_the_fence, over_the_fence.answer)}")
+  tab.visit(link_to_answer(over_the_fence))
   tab.click("Undo")
   tab.click("Redo")
   expect tab.is_visible("No. 5, pickler")
@@ -61,7 +59,7 @@ test "stepping forward to a shared street doesn't save it over your own" {
 test "a shared street is saved once it's changed, until that change is undone" {
   tab = open_tab("/")
   place(tab, "Pickler", 1)
-  tab.visit("/#{share_code.write(over_the_fence, over_the_fence.answer)}")
+  tab.visit(link_to_answer(over_the_fence))
   place(tab, "No. 5, pickler", 9)
   expect open_tab("/").is_visible("No. 9, pickler")
   tab.click("Undo")
@@ -71,7 +69,7 @@ test "a shared street is saved once it's changed, until that change is undone" {
 test "one change to a friend's street doesn't erase your own" {
   tab = open_tab("/")
   place(tab, "Pickler", 1)
-  tab.visit("/#{share_code.write(over_the_fence, over_the_fence.answer)}")
+  tab.visit(link_to_answer(over_the_fence))
   place(tab, "No. 5, pickler", 9)
   tab.click("Good Hedges")
   tab.click("Over the Fence")
@@ -86,7 +84,7 @@ test "one change to a friend's street doesn't erase your own" {
 test "clearing a friend's street keeps your own, and an empty street isn't set aside" {
   tab = open_tab("/")
   place(tab, "Pickler", 1)
-  tab.visit("/#{share_code.write(over_the_fence, over_the_fence.answer)}")
+  tab.visit(link_to_answer(over_the_fence))
   expect not tab.is_visible("Switch to my other street")
   tab.click("Clear")
   tab.reload()
@@ -95,7 +93,6 @@ test "clearing a friend's street keeps your own, and an empty street isn't set a
 }
 
 test "a link still opens after an app has escaped it, and added a query" {
-  code = share_code.write(good_hedges, good_hedges.answer).replace(".", "%2E")
-  tab = open_tab("/?from=chat#{code}")
+  tab = open_tab(link_to_answer(good_hedges).replace(".", "%2E").replace("/#", "/?from=chat#"))
   expect tab.is_visible("No. 4 to No. 5, hedge") and tab.address() == "/"
 }

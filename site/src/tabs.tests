@@ -1,15 +1,10 @@
 // Two tabs share one saved game, and a friend's link usually opens a second tab.
 import random
 import test_tabs { BrowserTab, open_tab }
-import ./helpers { harvest_first_summer, place }
+import ./helpers { harvest_first_summer, link_to_answer, place }
 import ./rules/almanac { over_the_fence }
-import ./rules/share_code
 
 with test_tabs
-
-fn answer_address() -> Text {
-  "/#{share_code.write(over_the_fence, over_the_fence.answer)}"
-}
 
 test "a move in an older tab keeps what was built in another" {
   (older, newer) = (open_tab("/"), open_tab("/"))
@@ -21,7 +16,7 @@ test "a move in an older tab keeps what was built in another" {
 }
 
 test "leaving a friend's street by Undo keeps what was built in another tab" {
-  (home, visitor) = (open_tab("/"), open_tab(answer_address()))
+  (home, visitor) = (open_tab("/"), open_tab(link_to_answer(over_the_fence)))
   place(home, "Pickler", 1)
   expect visitor.is_visible("No. 5, pickler")
   visitor.click("Undo")

@@ -1,6 +1,6 @@
 import test_tabs { becomes_true, css, open_tab, wait }
-import ./helpers { corner_address, harvest_first_summer, place }
-import ./rules/almanac { over_the_fence }
+import ./helpers { corner_street, harvest_first_summer, link_to, place }
+import ./rules/almanac { over_the_fence, own_street }
 import ./rules/harvest { Neighborhood, harvest_of, unmet }
 import ./rules/households { Crop, appetite }
 import ./rules/schedule { last_beat, over_by, schedule }
@@ -110,7 +110,7 @@ test "a vegetable leaves its bed when it's picked, and is counted when it lands"
 }
 
 test "a friendly path is worn the way that the gifts went, and cuts no corner" {
-  tab = open_tab(corner_address())
+  tab = open_tab(link_to(own_street, corner_street))
   tab.click("Harvest!")
   tab.click("Results")
   expect tab.attribute(css("#board .friendly"), "d") == "M134.0 134.0 L314.0 134.0 L314.0 314.0"

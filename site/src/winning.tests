@@ -1,24 +1,23 @@
 // Ribbons are for your own street. These tests all play Over the Fence.
 import test_tabs { BrowserTab, becomes_true, css, open_blank_tab, open_tab }
-import ./helpers { place, show_answer }
+import ./helpers { link_to, place, show_answer }
 import ./rules/almanac { over_the_fence }
-import ./rules/share_code
 import ./rules/sketch { street_of }
 
 with test_tabs
 
 const perfect: List<Text> = ["10 eaten", "8 preserved", "0 composted"]
 
-// `top_row` is the sketch of No. 1 to No. 5.
-fn link_to(top_row: Str) -> Text {
-  "/#{share_code.write(over_the_fence, street_of("{top_row}\n=========\n*|S|B|.|~"))}"
-}
-
 // Returns the tally, and leaves the Gazette open.
 fn harvest(tab: BrowserTab) -> List<Text> {
   tab.click("Harvest!")
   tab.click("Results")
   tab.texts(css("dialog .tally li"))
+}
+
+// A link to Over the Fence, where `top_row` is the sketch of No. 1 to No. 5.
+fn friends_link(top_row: Str) -> Text {
+  link_to(over_the_fence, street_of("{top_row}\n=========\n*|S|B|.|~"))
 }
 
 fn ribbons(tab: BrowserTab) -> Int { tab.count(css(".earned")) }
@@ -44,7 +43,7 @@ test "a shown answer is harvested, and wins nothing" {
 }
 
 test "the goals and the Gazette say what somebody else's street met, and why it won nothing" {
-  tab = open_tab(link_to("P|G|U|F|."))
+  tab = open_tab(friends_link("P|G|U|F|."))
   expect tab.count(css(".no-ribbon")) == 0
   _ = harvest(tab)
   for part in ["aside", "dialog"] {
@@ -61,7 +60,7 @@ test "a friend's better street leaves you the ribbon that you had" {
   place(tab, "Pickler", 1)
   place(tab, "Large family", 4)
   expect harvest(tab) == ["9 eaten", "8 preserved", "1 composted"] and ribbons(tab) == 1
-  tab.visit(link_to(".|G|U|P|F"))
+  tab.visit(friends_link(".|G|U|P|F"))
   expect harvest(tab) == perfect and ribbons(tab) == 1
 }
 
@@ -82,7 +81,7 @@ test "an answer that's the same as your street wins" {
 test "an answer that's the same as a street that you've set aside wins" {
   tab = open_tab("/")
   build_answer(tab)
-  tab.visit(link_to("P|G|U|F|."))
+  tab.visit(friends_link("P|G|U|F|."))
   tab.click("Clear")
   tab.reload()
   show_answer(tab)
@@ -112,7 +111,7 @@ test "no way of getting to somebody else's street wins its ribbons" {
   set_time_limit(120s)
   tab = open_tab("/")
   place(tab, "Pickler", 1)
-  tab.visit(link_to(".|G|U|F|P"))
+  tab.visit(friends_link(".|G|U|F|P"))
   match Detour.all[each(0..Detour.all.size)] {
     :redone => {
       tab.click("Undo")
@@ -178,7 +177,7 @@ test "a harvested answer wins once another tab has built it, and the ribbons out
 test "a street that stops being yours during its harvest wins nothing" {
   tab = open_tab("/")
   build_answer(tab)
-  tab.visit(link_to("P|G|U|F|."))
+  tab.visit(friends_link("P|G|U|F|."))
   tab.click("Clear")
   show_answer(tab)
   tab.click("Harvest!")
