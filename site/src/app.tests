@@ -1,6 +1,6 @@
 import json
 import test_tabs { css, open_blank_tab, open_tab }
-import ./helpers { show_answer }
+import ./helpers { run_harvest, show_answer }
 import ./rules/almanac { summers }
 import ./rules/sketch
 
@@ -80,8 +80,7 @@ test "the answers that are offered win the whole game, but only as your own stre
   tab.visit("/")
   for _ in 0..8 {
     show_answer(tab)
-    tab.click("Harvest!")
-    tab.click("Results")
+    run_harvest(tab)
     expect tab.count(css("dialog .met")) == 3
     tab.click("Next summer")
   }

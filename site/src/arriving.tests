@@ -1,7 +1,8 @@
 // However the player gets to another puzzle, it opens on its goals.
 import test_tabs { BoundingBox, BrowserTab, css, open_tab }
 import ./helpers {
-  harvest_first_summer, is_within, link_to_answer, nudge_button, puzzles, show_answer, window_box,
+  build_first_answer, is_within, link_to_answer, nudge_button, puzzles, run_harvest, show_answer,
+  window_box,
 }
 
 with test_tabs
@@ -24,8 +25,8 @@ test "on a phone, Next summer opens The Plot Thickens on its title, story and go
   set_time_limit(120s)
   tab = open_tab("/")
   tab.resize(390, 664)
-  harvest_first_summer(tab)
-  tab.click("Results")
+  build_first_answer(tab)
+  run_harvest(tab)
   tab.click("Next summer")
   expect_story_and_goals(tab, "The Plot Thickens", first_screen(tab, 390, 664))
 }
@@ -36,8 +37,7 @@ test "after a shown answer, Next summer opens The Great Glut down to the start o
   tab.resize(320, 568)
   tab.click("Grumps' Row")
   show_answer(tab)
-  tab.click("Harvest!")
-  tab.click("Results")
+  run_harvest(tab)
   tab.click("Next summer")
   screen = first_screen(tab, 320, 568)
   expect_story_and_goals(tab, "The Great Glut", screen)

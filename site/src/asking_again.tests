@@ -2,7 +2,10 @@
 import json
 import random
 import test_tabs { BrowserTab, css, open_blank_tab, open_tab, wait }
-import ./helpers { is_within, link_to, messages, nudge_button, place, puzzles, window_box }
+import ./helpers {
+  gazette_tally, is_within, link_to, messages, nudge_button, place, puzzles, run_harvest,
+  window_box,
+}
 import ./rules/almanac { good_hedges }
 import ./rules/nudge { describe_nudge, nudge, spot_to_nudge }
 import ./rules/pieces { piece_at, set_piece, spots_of }
@@ -17,12 +20,6 @@ fn open_summer(title: Str, width: Int, height: Int) -> BrowserTab {
   tab.resize(width, height)
   tab.click(title)
   tab
-}
-
-fn harvest_and_close_gazette(tab: BrowserTab) {
-  tab.click("Harvest!")
-  tab.click("Results")
-  tab.click("Close")
 }
 
 fn click_in_place(tab: BrowserTab) {
@@ -47,13 +44,13 @@ test "after a harvest, a second click places the second hedge, and the street wi
   set_time_limit(120s)
   (width, height) = each((1440, 900), (1280, 720), (1920, 1080))
   tab = open_summer("Good Hedges", width, height)
-  harvest_and_close_gazette(tab)
+  run_harvest(tab)
+  tab.click("Close")
   tab.click("Ask a neighbor for a hint")
   click_twice(tab)
   expect messages(tab) == ["A neighbor put a hedge between No. 4 and No. 9."]
-  tab.click("Harvest!")
-  tab.click("Results")
-  expect tab.texts(css("dialog .tally li")) == ["18 eaten", "7 preserved", "0 composted"]
+  run_harvest(tab)
+  expect gazette_tally(tab) == ["18 eaten", "7 preserved", "0 composted"]
   expect tab.attribute("Good Hedges", "data-tip") == "Good Hedges: 3 of 3 ribbons"
 }
 
@@ -63,7 +60,8 @@ test "after a harvest, two clicks move two households, and give no gate away" {
   place(tab, "Large family", 4)
   place(tab, "Baker", 7)
   place(tab, "Grump", 8)
-  harvest_and_close_gazette(tab)
+  run_harvest(tab)
+  tab.click("Close")
   tab.click("Ask a neighbor for a hint")
   click_twice(tab)
   expect ["No. 4, baker", "No. 7, grump", "No. 8, large family"].all(lot => tab.is_visible(lot))
@@ -129,7 +127,10 @@ test "whatever a click changes, the button stays put, and the next click asks fo
   match stage {
     :unharvested => {}
     :harvesting => tab.click("Harvest!")
-    :harvested | :rearranging => harvest_and_close_gazette(tab)
+    :harvested | :rearranging => {
+      run_harvest(tab)
+      tab.click("Close")
+    }
   }
 
   if stage == :rearranging { tab.click("Rearrange") }

@@ -1,7 +1,7 @@
 // A browser that refuses the clipboard is given the link to copy by hand.
 import random
 import test_tabs { BrowserTab, css, open_tab }
-import ./helpers { address_in, is_within, link_to_answer, messages, window_box }
+import ./helpers { address_in, is_within, link_to_answer, messages, run_harvest, window_box }
 import ./rules/almanac { own_street, summers }
 import ./state/sharing { Copier }
 
@@ -26,8 +26,7 @@ test "the whole link and the × are in the message and the window, and the link 
   tab = open_tab("/")
   tab.resize(width, height)
   tab.click("Your Own Street")
-  tab.click("Harvest!")
-  tab.click("Results")
+  run_harvest(tab)
   tab.click("Copy link")
   expect_readable_link(tab, width, height)
 
@@ -47,8 +46,7 @@ test "any summer's link can be read and picked out in any window, however often 
   address = link_to_answer(summer)
   tab = open_tab(address)
   tab.resize(width, height)
-  tab.click("Harvest!")
-  tab.click("Results")
+  run_harvest(tab)
   for _ in 0..3 {
     tab.click("Copy link")
     expect_readable_link(tab, width, height)

@@ -1,8 +1,8 @@
 // What a player needs has to be on the screen, whatever its size.
 import test_tabs { BoundingBox, BrowserTab, css, open_tab, wait }
 import ./helpers {
-  is_within, ledger_rows, link_to, link_to_answer, nudge_button, puzzles, read_ledger, show_answer,
-  window_box,
+  is_within, ledger_rows, link_to, link_to_answer, nudge_button, puzzles, read_ledger, run_harvest,
+  show_answer, window_box,
 }
 import ./rules/almanac { across_the_lane, great_glut, grumps_row, own_street, summers }
 import ./rules/sketch { street_of }
@@ -161,8 +161,7 @@ test "on a phone, the keyboard alone reads The Great Glut's longest trip, and wi
   tab.resize(390, 800)
   tab.click("The Great Glut")
   show_answer(tab)
-  tab.click("Harvest!")
-  tab.click("Results")
+  run_harvest(tab)
   tab.press_in("Read the ledger", "enter")
   expect tab.texts(css(".totals li")) == ["34 eaten", "18 preserved", "0 composted"]
   expect tab.is_visible("52 vegetables in 32 rows.") and ledger_rows(tab).size == 32

@@ -64,17 +64,30 @@ pub fn show_answer(tab: BrowserTab) {
   tab.click("Show me an answer")
 }
 
-// Makes the first summer's row of gardener, grump, family and pickler, and starts its harvest.
-pub fn harvest_first_summer(tab: BrowserTab) {
+// Makes Over the Fence's winning row of gardener, grump, family and pickler.
+pub fn build_first_answer(tab: BrowserTab) {
   place(tab, "Large family", 4)
   place(tab, "Pickler", 5)
-  tab.click("Harvest!")
 }
+
+// Harvests the street on show, and skips to the end, which opens the Gazette.
+pub fn run_harvest(tab: BrowserTab) {
+  tab.click("Harvest!")
+  tab.click("Results")
+}
+
+pub fn gazette_tally(tab: BrowserTab) -> List<Text> { tab.texts(css("dialog .tally li")) }
+
+// The beat on which the harvest that's being watched ends.
+pub fn harvest_length(tab: BrowserTab) -> Int {
+  tab.attribute("Time of summer", "max")?.to_int() else panic("the slider has no end")
+}
+
+pub fn wind_to(tab: BrowserTab, beat: Int) { tab.type("Time of summer", "{beat}") }
 
 // Harvests the street on show, and goes from the Gazette to the ledger.
 pub fn read_ledger(tab: BrowserTab) {
-  tab.click("Harvest!")
-  tab.click("Results")
+  run_harvest(tab)
   tab.click("Read the ledger")
 }
 

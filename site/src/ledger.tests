@@ -1,8 +1,8 @@
 // What the ledger lists, and how long it lasts.
 import test_tabs { BrowserTab, becomes_true, css, open_tab }
 import ./helpers {
-  harvest_first_summer, harvest_good_hedges, harvest_own_street, ledger_rows, place, read_ledger,
-  show_answer,
+  build_first_answer, harvest_good_hedges, harvest_length, harvest_own_street, ledger_rows, place,
+  read_ledger, run_harvest, show_answer, wind_to,
 }
 
 with test_tabs
@@ -26,14 +26,15 @@ test "Good Hedges has 25 vegetables in 16 rows, with the composted ones first" {
 test "the ledger comes when a harvest ends, whether it's watched or wound to its end" {
   tab = open_tab("/")
   tab.set_frame_rate(5)
-  harvest_first_summer(tab)
+  build_first_answer(tab)
+  tab.click("Harvest!")
   expect tab.count(css("#ledger")) == 0
   if each(true, false) {
     tab.click("Hurry")
     expect becomes_true(20s, () => tab.is_visible("Close"))
     tab.click("Close")
   } else {
-    tab.type("Time of summer", tab.attribute("Time of summer", "max") else "")
+    wind_to(tab, harvest_length(tab))
   }
 
   expect totals(tab) == "10 eaten, 8 preserved, 0 composted"
@@ -64,8 +65,8 @@ test "Rearrange keeps the ledger, which says whenever the street differs" {
 
 test "it outlasts an answer, another tab's move and a harvest that's refused" {
   tab = open_tab("/")
-  harvest_first_summer(tab)
-  tab.click("Results")
+  build_first_answer(tab)
+  run_harvest(tab)
   tab.click("Try another way")
   rows = ledger_rows(tab)
   place(open_tab("/"), "No. 5, pickler", 9)
@@ -148,8 +149,8 @@ test "a plot's vegetables belong to the plot, and to the home that picked them" 
 
 test "reading the ledger changes no street and no ribbon" {
   tab = open_tab("/")
-  harvest_first_summer(tab)
-  tab.click("Results")
+  build_first_answer(tab)
+  run_harvest(tab)
   saved = tab.stored(:local, "too-many-zucchini")
   tab.click("Read the ledger")
   for row in ledger_rows(tab) { tab.click(row) }

@@ -1,6 +1,6 @@
 // A neighbor places one piece at a time.
 import test_tabs { BrowserTab, css, open_tab, wait }
-import ./helpers { link_to, messages, place }
+import ./helpers { gazette_tally, link_to, messages, place, run_harvest }
 import ./rules/almanac { grumps_row, over_the_fence, summers }
 import ./rules/sketch { street_of }
 
@@ -22,20 +22,14 @@ fn ask(tab: BrowserTab) -> Text {
   messages(tab)[0]
 }
 
-// Returns the tally, and leaves the Gazette open.
-fn harvest(tab: BrowserTab) -> List<Text> {
-  tab.click("Harvest!")
-  tab.click("Results")
-  tab.texts(css("dialog .tally li"))
-}
-
 test "two presses build Over the Fence, a third changes nothing, and the street wins" {
   tab = open_hint("Over the Fence")
   expect ask(tab) == "A neighbor put the large family at No. 4."
   expect tab.is_visible("No. 4, large family") and tab.is_visible("No. 5, lawn")
   expect ask(tab) == "A neighbor put the pickler at No. 5." and tab.is_visible("No. 5, pickler")
   expect ask(tab) == already
-  expect harvest(tab) == ["10 eaten", "8 preserved", "0 composted"]
+  run_harvest(tab)
+  expect gazette_tally(tab) == ["10 eaten", "8 preserved", "0 composted"]
   expect tab.attribute("Over the Fence", "data-tip") == "Over the Fence: 3 of 3 ribbons"
 }
 
@@ -58,12 +52,13 @@ test "a piece that you've placed rightly is passed over, and gates follow the lo
   expect ask(tab) == "A neighbor put the grump at No. 10."
   expect ask(tab) == "A neighbor put a gate between No. 2 and No. 7."
   expect ask(tab) == "A neighbor put a gate between No. 5 and No. 10."
-  expect harvest(tab) == ["11 eaten", "9 preserved", "0 composted"]
+  run_harvest(tab)
+  expect gazette_tally(tab) == ["11 eaten", "9 preserved", "0 composted"]
 }
 
 test "a press ends a finished harvest, and keeps its ledger" {
   tab = open_hint("Good Hedges")
-  _ = harvest(tab)
+  run_harvest(tab)
   tab.press("escape")
   expect ask(tab) == "A neighbor put a hedge between No. 4 and No. 5."
   expect tab.is_visible("Hedge") and tab.is_visible("No. 4 to No. 5, hedge")
@@ -71,7 +66,8 @@ test "a press ends a finished harvest, and keeps its ledger" {
   expect tab.texts(css(".totals li")) == ["18 eaten", "1 preserved", "6 composted"]
   expect tab.is_visible("The street has changed since this harvest.")
   expect ask(tab) == "A neighbor put a hedge between No. 4 and No. 9."
-  expect harvest(tab) == ["18 eaten", "7 preserved", "0 composted"]
+  run_harvest(tab)
+  expect gazette_tally(tab) == ["18 eaten", "7 preserved", "0 composted"]
 }
 
 test "a spare hedge is taken away last" {
@@ -95,7 +91,8 @@ test "a spare hedge is taken away last" {
   }
 
   expect not tab.is_visible("No. 1 to No. 2, hedge")
-  expect harvest(tab) == ["19 eaten", "12 preserved", "0 composted"]
+  run_harvest(tab)
+  expect gazette_tally(tab) == ["19 eaten", "12 preserved", "0 composted"]
 }
 
 test "each puzzle offers a piece before its answer, and the free street offers only an example" {

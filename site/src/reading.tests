@@ -1,13 +1,15 @@
 import test_tabs { css, open_tab }
-import ./helpers { corner_street, harvest_first_summer, link_to, place, show_answer }
+import ./helpers {
+  build_first_answer, corner_street, gazette_tally, link_to, place, run_harvest, show_answer,
+}
 import ./rules/almanac { own_street }
 
 with test_tabs
 
 test "the Gazette traces the most regifted vegetable" {
   tab = open_tab("/")
-  harvest_first_summer(tab)
-  tab.click("Results")
+  build_first_answer(tab)
+  run_harvest(tab)
   expect tab.texts(css("dialog h2")) == ["Mildred the Zucchini Changes Hands 3 Times"]
   expect tab.has_text(css("hgroup"), "Finds a kitchen at No. 5, weighing 10 pounds.")
   expect tab.texts(css(".diary b"))
@@ -21,7 +23,7 @@ test "the Gazette traces the most regifted vegetable" {
   expect tab.attribute(css("[data-stop='D']"), "transform") == "translate(828 170) scale(3.15)"
   expect tab.texts(css(".diary li")).map(entry => entry.contains("“")) == [true, true, true, false]
   expect tab.has_text(css(".diary li:last-child"), "Pickled it")
-  expect tab.texts(css("dialog .tally li")) == ["10 eaten", "8 preserved", "0 composted"]
+  expect gazette_tally(tab) == ["10 eaten", "8 preserved", "0 composted"]
   expect tab.count(css(".obituaries")) == 0
 
   tab.click("Next summer")
@@ -30,8 +32,7 @@ test "the Gazette traces the most regifted vegetable" {
 
 test "the map follows the way that the gift went, and cuts no corner" {
   tab = open_tab(link_to(own_street, corner_street))
-  tab.click("Harvest!")
-  tab.click("Results")
+  run_harvest(tab)
   expect tab.attribute(css(".leg"), "d") == "M152.0 108.0 L332.0 108.0 L332.0 288.0"
 }
 
@@ -42,8 +43,7 @@ test "the map numbers its lots, and its giant zucchini leaves the house that kep
   tab.resize(width, height)
   tab.click("The Great Glut")
   show_answer(tab)
-  tab.click("Harvest!")
-  tab.click("Results")
+  run_harvest(tab)
 
   // As on the street, the trees and the pond have no numbers.
   numbers = List.filled_by(24, lot => lot + 1).filter(number => number is not (4 | 19 | 24))
@@ -64,8 +64,7 @@ test "it reports a sad end too, and offers another try" {
   tab = open_tab("/")
   place(tab, "Large family", 9)
   place(tab, "Pickler", 5)
-  tab.click("Harvest!")
-  tab.click("Results")
+  run_harvest(tab)
 
   // Neither the baker nor the sauce maker wants the family's cucumbers.
   expect tab.texts(css("hgroup h2")) == ["Bertha the Cucumber Changes Hands Twice"]
@@ -81,8 +80,8 @@ test "it reports a sad end too, and offers another try" {
 
 test "it can be closed and opened again" {
   tab = open_tab("/")
-  harvest_first_summer(tab)
-  tab.click("Results")
+  build_first_answer(tab)
+  run_harvest(tab)
   tab.press("escape")
   expect tab.count(css("dialog")) == 0
   tab.click("Results")
@@ -96,10 +95,9 @@ test "an empty street has no harvest, and a hermit's has no map" {
   tab.click("Harvest!")
   expect tab.has_text(css(".toast"), "Somebody has to live here first.")
   place(tab, "Grump", 1)
-  tab.click("Harvest!")
-  tab.click("Results")
+  run_harvest(tab)
   expect tab.texts(css("dialog h2")) == ["Nothing Crosses a Single Fence"]
-  expect tab.texts(css("dialog .tally li")) == ["0 eaten", "0 preserved", "2 composted"]
+  expect gazette_tally(tab) == ["0 eaten", "0 preserved", "2 composted"]
 }
 
 test "the most crowded street there can be is still all accounted for" {
@@ -114,9 +112,8 @@ test "the most crowded street there can be is still all accounted for" {
 
   tab.click("Gate")
   for number in 7..=12 { tab.click("No. {number} to No. {number + 6}, lane") }
-  tab.click("Harvest!")
-  tab.click("Results")
-  expect tab.texts(css("dialog .tally li")) == ["22 eaten", "0 preserved", "110 composted"]
+  run_harvest(tab)
+  expect gazette_tally(tab) == ["22 eaten", "0 preserved", "110 composted"]
 }
 
 test "a goat keeper eats two of a plot's four tomatoes" {
@@ -125,8 +122,7 @@ test "a goat keeper eats two of a plot's four tomatoes" {
   tab.click("Clear")
   place(tab, "Goat keeper", 1)
   place(tab, "Tomato plot", 2)
-  tab.click("Harvest!")
-  tab.click("Results")
-  expect tab.texts(css("dialog .tally li")) == ["4 eaten", "0 preserved", "3 composted"]
+  run_harvest(tab)
+  expect gazette_tally(tab) == ["4 eaten", "0 preserved", "3 composted"]
   expect tab.texts(css(".obituaries")) == ["Obituaries: 1 pumpkin at No. 1, 2 tomatoes at No. 1."]
 }

@@ -1,16 +1,15 @@
 import test_tabs { css, open_blank_tab, open_tab, wait }
-import ./helpers { harvest_first_summer, place }
+import ./helpers { build_first_answer, harvest_length, place, run_harvest, wind_to }
 
 with test_tabs
 
 test "a reload keeps the summer, each street and the best ribbons" {
   tab = open_tab("/")
-  harvest_first_summer(tab)
-  tab.click("Results")
+  build_first_answer(tab)
+  run_harvest(tab)
   tab.click("Try another way")
   place(tab, "No. 5, pickler", 9)
-  tab.click("Harvest!")
-  tab.click("Results")
+  run_harvest(tab)
   tab.click("Next summer")
   tab.reload()
   expect tab.texts(css("h2")) == ["The Plot Thickens"]
@@ -27,10 +26,10 @@ test "a ribbon is kept for each goal that's met, and only once the harvest is ov
   place(tab, "Large family", 1)
   place(tab, "Pickler", 4)
   tab.click("Harvest!")
-  length = tab.attribute("Time of summer", "max")?.to_int() else panic("the slider has no end")
-  tab.type("Time of summer", "{length - 1}")
+  length = harvest_length(tab)
+  wind_to(tab, length - 1)
   expect tab.count(css(".earned")) == 0
-  tab.type("Time of summer", "{length}")
+  wind_to(tab, length)
   expect tab.texts(css("aside .goals b")) == ["Won, with 2", "Missed, with 2", "Missed, with 1"]
   tab.reload()
   expect tab.count(css(".earned")) == 1
@@ -85,8 +84,8 @@ test "a saved street that doesn't fit its summer is ignored" {
 test "the game can be played when nothing can be saved" {
   tab = open_tab("/")
   tab.set_storage_full(true)
-  harvest_first_summer(tab)
-  tab.click("Results")
+  build_first_answer(tab)
+  run_harvest(tab)
   expect tab.count(css("dialog .won")) == 3
 }
 

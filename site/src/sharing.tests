@@ -1,13 +1,13 @@
 import test_tabs { css, open_tab }
-import ./helpers { address_in, harvest_first_summer, link_to, link_to_answer, place }
+import ./helpers { address_in, build_first_answer, link_to, link_to_answer, place, run_harvest }
 import ./rules/almanac { good_hedges, over_the_fence }
 
 with test_tabs
 
 fn shared_address() -> Text {
   tab = open_tab("/")
-  harvest_first_summer(tab)
-  tab.click("Results")
+  build_first_answer(tab)
+  run_harvest(tab)
   tab.click("Copy link")
   address_in(tab.copied() else panic("nothing was copied"))
 }

@@ -1,7 +1,7 @@
 // Two tabs share one saved game, and a friend's link usually opens a second tab.
 import random
 import test_tabs { BrowserTab, open_tab }
-import ./helpers { harvest_first_summer, link_to_answer, place }
+import ./helpers { build_first_answer, link_to_answer, place }
 import ./rules/almanac { over_the_fence }
 
 with test_tabs
@@ -34,7 +34,8 @@ test "a tab that was hidden has caught up when it comes back" {
 
 test "play in another summer leaves this tab's harvest and its Undo alone" {
   (watcher, other) = (open_tab("/"), open_tab("/"))
-  harvest_first_summer(watcher)
+  build_first_answer(watcher)
+  watcher.click("Harvest!")
   other.click("Across the Lane")
   place(other, "Baker", 4)
   expect watcher.is_visible("Pause") and watcher.is_enabled("Undo")

@@ -1,5 +1,7 @@
 import test_tabs { becomes_true, css, open_tab, wait }
-import ./helpers { corner_street, harvest_first_summer, link_to, place }
+import ./helpers {
+  build_first_answer, corner_street, harvest_length, link_to, place, run_harvest, wind_to,
+}
 import ./rules/almanac { over_the_fence, own_street }
 import ./rules/harvest { Neighborhood, harvest_of, unmet }
 import ./rules/households { Crop, appetite }
@@ -17,7 +19,8 @@ test "there's no harvest until everyone has moved in" {
 test "the harvest plays, pauses, and ends with the beds bare and the signs counted down" {
   tab = open_tab("/")
   tab.set_frame_rate(5)
-  harvest_first_summer(tab)
+  build_first_answer(tab)
+  tab.click("Harvest!")
   wait(2s)
   tab.click("Pause")
   wait(5s)
@@ -33,9 +36,9 @@ test "the harvest plays, pauses, and ends with the beds bare and the signs count
 
 test "the last zucchini has grown three sizes when it reaches the pickler" {
   tab = open_tab("/")
-  harvest_first_summer(tab)
-  length = tab.attribute("Time of summer", "max")?.to_int() else panic("the slider has no end")
-  tab.type("Time of summer", "{length - 1}")
+  build_first_answer(tab)
+  tab.click("Harvest!")
+  wind_to(tab, harvest_length(tab) - 1)
   expect tab.attribute(css(".traveler"), "transform") == "translate(854.0 134.0)"
   expect tab.attribute(css(".gift"), "transform") == "scale(2.86)"
   expect tab.texts(css(".traveler text")) == ["Jarred!"]
@@ -43,7 +46,8 @@ test "the last zucchini has grown three sizes when it reaches the pickler" {
 
 test "a harvest can be left partway, to rearrange or for another summer" {
   tab = open_tab("/")
-  harvest_first_summer(tab)
+  build_first_answer(tab)
+  tab.click("Harvest!")
   wait(1s)
   tab.click("Rearrange")
   expect tab.count(css("#board .ripening")) == 18 and tab.is_visible("No. 5, pickler")
@@ -63,7 +67,8 @@ test "a double click on Harvest doesn't stop it again" {
 
 test "a perfect summer wins three ribbons, and wears each path by its gifts" {
   tab = open_tab("/")
-  harvest_first_summer(tab)
+  build_first_answer(tab)
+  tab.click("Harvest!")
   expect tab.texts(css("aside h3")) == ["0 of 18 vegetables accounted for"]
   expect tab.count(css(".friendly")) == 0 and tab.count(css(".won")) == 0
   tab.click("Results")
@@ -82,8 +87,7 @@ test "a poor summer leaves compost heaps at the dead ends" {
   tab = open_tab("/")
   place(tab, "Large family", 5)
   place(tab, "Pickler", 9)
-  tab.click("Harvest!")
-  tab.click("Results")
+  run_harvest(tab)
 
   // The gardener and the grump compost each other's zucchini, and the family its own cucumbers.
   expect tab.texts(css("#board .pile.fate-composted")) == ["2", "5", "2"]
@@ -96,7 +100,8 @@ test "a poor summer leaves compost heaps at the dead ends" {
 
 test "a vegetable leaves its bed when it's picked, and is counted when it lands" {
   tab = open_tab("/")
-  harvest_first_summer(tab)
+  build_first_answer(tab)
+  tab.click("Harvest!")
 
   // Everyone picks at once but the baker, whose tomato waits behind the pickler's.
   expect tab.count(css("#board .ripening")) == 13 and tab.count(css(".traveler")) == 5
@@ -104,15 +109,14 @@ test "a vegetable leaves its bed when it's picked, and is counted when it lands"
   expect tab.texts(css("[data-lot='2'] .appetite")) == ["1", "1"]
 
   // The gardener and the family each keep the first of their own.
-  tab.type("Time of summer", "1")
+  wind_to(tab, 1)
   expect tab.texts(css("[data-lot='2'] .appetite")) == ["✓", "1"]
   expect tab.texts(css("aside .tally li")) == ["2 eaten", "0 preserved", "0 composted"]
 }
 
 test "a friendly path is worn the way that the gifts went, and cuts no corner" {
   tab = open_tab(link_to(own_street, corner_street))
-  tab.click("Harvest!")
-  tab.click("Results")
+  run_harvest(tab)
   expect tab.attribute(css("#board .friendly"), "d") == "M134.0 134.0 L314.0 134.0 L314.0 314.0"
 }
 
@@ -124,9 +128,10 @@ test "on every beat, the signs are those of the schedule that's proved to agree 
   area = Neighborhood(street)
   showings = schedule(area, harvest_of(street))
   tab = open_tab("/")
-  harvest_first_summer(tab)
+  build_first_answer(tab)
+  tab.click("Harvest!")
   for beat in 0..=last_beat(showings) {
-    tab.type("Time of summer", "{beat}")
+    wind_to(tab, beat)
     over = over_by(showings, beat)
     for home, household in area.households {
       wanted = Crop.all

@@ -1,6 +1,9 @@
 // Ribbons are for your own street. These tests all play Over the Fence.
 import test_tabs { BrowserTab, becomes_true, css, open_blank_tab, open_tab }
-import ./helpers { link_to, place, show_answer }
+import ./helpers {
+  build_first_answer, gazette_tally, harvest_length, link_to, place, run_harvest, show_answer,
+  wind_to,
+}
 import ./rules/almanac { over_the_fence }
 import ./rules/sketch { street_of }
 
@@ -8,24 +11,12 @@ with test_tabs
 
 const perfect: List<Text> = ["10 eaten", "8 preserved", "0 composted"]
 
-// Returns the tally, and leaves the Gazette open.
-fn harvest(tab: BrowserTab) -> List<Text> {
-  tab.click("Harvest!")
-  tab.click("Results")
-  tab.texts(css("dialog .tally li"))
-}
-
 // A link to Over the Fence, where `top_row` is the sketch of No. 1 to No. 5.
 fn friends_link(top_row: Str) -> Text {
   link_to(over_the_fence, street_of("{top_row}\n=========\n*|S|B|.|~"))
 }
 
 fn ribbons(tab: BrowserTab) -> Int { tab.count(css(".earned")) }
-
-fn build_answer(tab: BrowserTab) {
-  place(tab, "Large family", 4)
-  place(tab, "Pickler", 5)
-}
 
 fn swap_family_and_pickler(tab: BrowserTab) {
   tab.click("No. 4, large family")
@@ -35,7 +26,8 @@ fn swap_family_and_pickler(tab: BrowserTab) {
 test "a shown answer is harvested, and wins nothing" {
   tab = open_tab("/")
   show_answer(tab)
-  expect harvest(tab) == perfect and ribbons(tab) == 0
+  run_harvest(tab)
+  expect gazette_tally(tab) == perfect and ribbons(tab) == 0
   expect tab.texts(css("dialog .goals b")) == ["Met, with 0", "Met, with 0", "Met, with 3"]
   expect tab.has_text(css("dialog"), "No ribbon was kept")
   tab.reload()
@@ -45,7 +37,7 @@ test "a shown answer is harvested, and wins nothing" {
 test "the goals and the Gazette say what somebody else's street met, and why it won nothing" {
   tab = open_tab(friends_link("P|G|U|F|."))
   expect tab.count(css(".no-ribbon")) == 0
-  _ = harvest(tab)
+  run_harvest(tab)
   for part in ["aside", "dialog"] {
     expect tab.texts(css("{part} .goals b")) == ["Met, with 1", "Missed, with 1", "Missed, with 1"]
     expect tab.texts(css("{part} .no-ribbon"))
@@ -59,33 +51,38 @@ test "a friend's better street leaves you the ribbon that you had" {
   tab = open_tab("/")
   place(tab, "Pickler", 1)
   place(tab, "Large family", 4)
-  expect harvest(tab) == ["9 eaten", "8 preserved", "1 composted"] and ribbons(tab) == 1
+  run_harvest(tab)
+  expect gazette_tally(tab) == ["9 eaten", "8 preserved", "1 composted"] and ribbons(tab) == 1
   tab.visit(friends_link(".|G|U|P|F"))
-  expect harvest(tab) == perfect and ribbons(tab) == 1
+  run_harvest(tab)
+  expect gazette_tally(tab) == perfect and ribbons(tab) == 1
 }
 
 test "an answer that you change is yours, and can win" {
   tab = open_tab("/")
   show_answer(tab)
   swap_family_and_pickler(tab)
-  expect harvest(tab) == perfect and ribbons(tab) == 3
+  run_harvest(tab)
+  expect gazette_tally(tab) == perfect and ribbons(tab) == 3
 }
 
 test "an answer that's the same as your street wins" {
   tab = open_tab("/")
-  build_answer(tab)
+  build_first_answer(tab)
   show_answer(tab)
-  expect harvest(tab) == perfect and ribbons(tab) == 3
+  run_harvest(tab)
+  expect gazette_tally(tab) == perfect and ribbons(tab) == 3
 }
 
 test "an answer that's the same as a street that you've set aside wins" {
   tab = open_tab("/")
-  build_answer(tab)
+  build_first_answer(tab)
   tab.visit(friends_link("P|G|U|F|."))
   tab.click("Clear")
   tab.reload()
   show_answer(tab)
-  expect harvest(tab) == perfect and ribbons(tab) == 3
+  run_harvest(tab)
+  expect gazette_tally(tab) == perfect and ribbons(tab) == 3
   expect tab.texts(css("dialog .won b")) == ["Won, with 0", "Won, with 0", "Won, with 3"]
   expect tab.count(css(".no-ribbon")) == 0 and tab.texts(css("dialog .primary")) == ["Next summer"]
 }
@@ -95,7 +92,8 @@ test "ribbons that an answer won in an earlier version stay" {
   tab.store(:local, "too-many-zucchini", `{"ribbons":{"fence":2,"glut":3}}`)
   tab.visit("/")
   show_answer(tab)
-  expect harvest(tab) == perfect and ribbons(tab) == 5
+  run_harvest(tab)
+  expect gazette_tally(tab) == perfect and ribbons(tab) == 5
 }
 
 // Things to do with a shown street that leave it on show, and still somebody else's.
@@ -133,7 +131,8 @@ test "no way of getting to somebody else's street wins its ribbons" {
     :other_tab => place(open_tab("/"), "Large family", 9)
   }
 
-  expect harvest(tab) == perfect and ribbons(tab) == 0
+  run_harvest(tab)
+  expect gazette_tally(tab) == perfect and ribbons(tab) == 0
 }
 
 type Viewing = played_out | wound_to_end | skipped | watched_again
@@ -143,16 +142,15 @@ test "however a harvest is watched, it wins just when the street is yours" {
   is_yours = each(true, false)
   tab = open_tab("/")
   tab.set_frame_rate(4)
-  if is_yours { build_answer(tab) } else { show_answer(tab) }
+  if is_yours { build_first_answer(tab) } else { show_answer(tab) }
   tab.click("Harvest!")
   tab.click("Hurry")
-  length = tab.attribute("Time of summer", "max") else panic("the slider has no end")
   match Viewing.all[each(0..Viewing.all.size)] {
     :played_out => expect becomes_true(20s, () => tab.is_visible("Close"))
-    :wound_to_end => tab.type("Time of summer", length)
+    :wound_to_end => wind_to(tab, harvest_length(tab))
     :skipped => tab.click("Results")
     :watched_again => {
-      tab.type("Time of summer", length)
+      wind_to(tab, harvest_length(tab))
       tab.click("Watch again")
       expect becomes_true(20s, () => tab.is_visible("Close"))
     }
@@ -166,8 +164,9 @@ test "however a harvest is watched, it wins just when the street is yours" {
 test "a harvested answer wins once another tab has built it, and the ribbons outlast that street" {
   (watcher, builder) = (open_tab("/"), open_tab("/"))
   show_answer(watcher)
-  expect harvest(watcher) == perfect and ribbons(watcher) == 0
-  build_answer(builder)
+  run_harvest(watcher)
+  expect gazette_tally(watcher) == perfect and ribbons(watcher) == 0
+  build_first_answer(builder)
   expect ribbons(watcher) == 3 and watcher.count(css("dialog .won")) == 3
   builder.click("Clear")
   builder.reload()
@@ -176,7 +175,7 @@ test "a harvested answer wins once another tab has built it, and the ribbons out
 
 test "a street that stops being yours during its harvest wins nothing" {
   tab = open_tab("/")
-  build_answer(tab)
+  build_first_answer(tab)
   tab.visit(friends_link("P|G|U|F|."))
   tab.click("Clear")
   show_answer(tab)
@@ -185,5 +184,5 @@ test "a street that stops being yours during its harvest wins nothing" {
   // Another tab gets rid of the street that was set aside.
   tab.store(:local, "too-many-zucchini", `{}`)
   tab.click("Results")
-  expect tab.texts(css("dialog .tally li")) == perfect and ribbons(tab) == 0
+  expect gazette_tally(tab) == perfect and ribbons(tab) == 0
 }
