@@ -1,6 +1,6 @@
 import json
 import test_tabs { css, open_blank_tab, open_tab }
-import ./helpers { run_harvest, show_answer }
+import ./helpers { open_summer, run_harvest, show_answer }
 import ./rules/almanac { summers }
 import ./rules/sketch
 
@@ -48,9 +48,7 @@ test "stepping stones join neighbors, and a hose joins a plot to its home" {
 }
 
 test "on a phone, the street runs down the page and fits it" {
-  tab = open_tab("/")
-  tab.resize(360, 740)
-  tab.click("Your Own Street")
+  tab = open_summer("Your Own Street", window: (360, 740))
   expect tab.attribute(css("#board > svg"), "viewBox") == "0 0 828.0 1116.0"
   expect not tab.overflows_horizontally(css("html"))
 

@@ -1,19 +1,11 @@
 // However the player gets to another puzzle, it opens on its goals.
 import test_tabs { BoundingBox, BrowserTab, css, open_tab }
 import ./helpers {
-  build_first_answer, is_within, link_to_answer, nudge_button, puzzles, run_harvest, show_answer,
-  window_box,
+  build_first_answer, first_screen, is_within, link_to_answer, nudge_button, open_summer, puzzles,
+  run_harvest, show_answer,
 }
 
 with test_tabs
-
-// The part of the window that's above the tray.
-fn first_screen(tab: BrowserTab, width: Int, height: Int) -> BoundingBox {
-  BoundingBox {
-    ..window_box(width, 0),
-    height: min(F64(height), tab.bounding_box(css(".bench")).y),
-  }
-}
 
 fn expect_story_and_goals(tab: BrowserTab, title: Str, screen: BoundingBox) {
   boxes = tab.bounding_boxes(css(".story h2, .story p, .goals li"))
@@ -33,9 +25,7 @@ test "on a phone, Next summer opens The Plot Thickens on its title, story and go
 
 test "after a shown answer, Next summer opens The Great Glut down to the start of its street" {
   set_time_limit(120s)
-  tab = open_tab("/")
-  tab.resize(320, 568)
-  tab.click("Grumps' Row")
+  tab = open_summer("Grumps' Row", window: (320, 568))
   show_answer(tab)
   run_harvest(tab)
   tab.click("Next summer")
@@ -54,9 +44,7 @@ test "every way to another puzzle opens it as a new visit does, with nothing ove
   (last, next) = (puzzles[round % 7], puzzles[round % 7 + 1])
 
   // The last puzzle is left scrolled, with a message on show.
-  tab = open_tab("/")
-  tab.resize(width, height)
-  tab.click(last.title)
+  tab = open_summer(last.title, window: (width, height))
   show_answer(tab)
   tab.click("Harvest!")
   tab.scroll_by(css(".figures"), 0.0, 2000.0)

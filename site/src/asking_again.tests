@@ -1,10 +1,10 @@
 // From 900 pixels wide, a mouse that stays where it is can ask for one piece after another.
 import json
 import random
-import test_tabs { BrowserTab, css, open_blank_tab, open_tab, wait }
+import test_tabs { BrowserTab, css, open_blank_tab, wait }
 import ./helpers {
-  gazette_tally, is_within, link_to, messages, nudge_button, place, puzzles, run_harvest,
-  window_box,
+  click_in_place, gazette_tally, hint_title, is_within, link_to, messages, nudge_button, open_hint,
+  open_summer, place, puzzles, run_harvest, window_box,
 }
 import ./rules/almanac { good_hedges }
 import ./rules/nudge { describe_nudge, nudge, spot_to_nudge }
@@ -14,18 +14,6 @@ import ./rules/street { Edge, Street }
 import ./rules/summer { Summer }
 
 with test_tabs
-
-fn open_summer(title: Str, width: Int, height: Int) -> BrowserTab {
-  tab = open_tab("/")
-  tab.resize(width, height)
-  tab.click(title)
-  tab
-}
-
-fn click_in_place(tab: BrowserTab) {
-  tab.pointer_down()
-  tab.pointer_up()
-}
 
 // Aiming by pixels moves a test to a browser that has a layout, where a button can move away.
 fn aim(tab: BrowserTab) {
@@ -43,10 +31,10 @@ fn click_twice(tab: BrowserTab) {
 test "after a harvest, a second click places the second hedge, and the street wins" {
   set_time_limit(120s)
   (width, height) = each((1440, 900), (1280, 720), (1920, 1080))
-  tab = open_summer("Good Hedges", width, height)
+  tab = open_summer("Good Hedges", window: (width, height))
   run_harvest(tab)
   tab.click("Close")
-  tab.click("Ask a neighbor for a hint")
+  open_hint(tab)
   click_twice(tab)
   expect messages(tab) == ["A neighbor put a hedge between No. 4 and No. 9."]
   run_harvest(tab)
@@ -56,13 +44,13 @@ test "after a harvest, a second click places the second hedge, and the street wi
 
 test "after a harvest, two clicks move two households, and give no gate away" {
   set_time_limit(120s)
-  tab = open_summer("Across the Lane", 1280, 720)
+  tab = open_summer("Across the Lane", window: (1280, 720))
   place(tab, "Large family", 4)
   place(tab, "Baker", 7)
   place(tab, "Grump", 8)
   run_harvest(tab)
   tab.click("Close")
-  tab.click("Ask a neighbor for a hint")
+  open_hint(tab)
   click_twice(tab)
   expect ["No. 4, baker", "No. 7, grump", "No. 8, large family"].all(lot => tab.is_visible(lot))
   expect tab.texts(css(".tray .left")) == ["0", "0", "0", "2"]
@@ -70,13 +58,13 @@ test "after a harvest, two clicks move two households, and give no gate away" {
 
 test "on a friend's street, two clicks place two hedges, and set your own street aside" {
   set_time_limit(120s)
-  tab = open_summer("Good Hedges", 1440, 900)
-  tab.click("Ask a neighbor for a hint")
+  tab = open_summer("Good Hedges", window: (1440, 900))
+  open_hint(tab)
   tab.click(nudge_button)
   var friends = copy good_hedges.kit.bare
   friends.add_hedge(Edge(0, 1))
   tab.visit(link_to(good_hedges, friends))
-  if not tab.is_visible(nudge_button) { tab.click("Ask a neighbor for a hint") }
+  if not tab.is_visible(nudge_button) { open_hint(tab) }
   click_twice(tab)
   expect tab.is_visible("No. 4 to No. 5, hedge") and tab.is_visible("No. 4 to No. 9, hedge")
   expect tab.count(css(".boundary-hedge")) == 2 and tab.is_visible("Switch to my other street")
@@ -134,7 +122,7 @@ test "whatever a click changes, the button stays put, and the next click asks fo
   }
 
   if stage == :rearranging { tab.click("Rearrange") }
-  tab.click("Ask a neighbor for a hint")
+  open_hint(tab)
   tab.scroll_by(css(".story"), 0.0, F64(dice.below(250)))
   aim(tab)
   button = tab.bounding_box(nudge_button)
@@ -150,17 +138,17 @@ test "whatever a click changes, the button stays put, and the next click asks fo
 }
 
 test "a second click on the hint's title shuts it again" {
-  tab = open_summer("Good Hedges", 1280, 720)
-  title = tab.bounding_box("Ask a neighbor for a hint")
-  tab.click("Ask a neighbor for a hint")
-  expect tab.is_visible(nudge_button) and tab.bounding_box("Ask a neighbor for a hint") == title
+  tab = open_summer("Good Hedges", window: (1280, 720))
+  title = tab.bounding_box(hint_title)
+  open_hint(tab)
+  expect tab.is_visible(nudge_button) and tab.bounding_box(hint_title) == title
   click_in_place(tab)
   expect not tab.is_visible(nudge_button)
 }
 
 test "in a wide window that's too short for the page, the keyboard still scrolls to the spot" {
-  tab = open_summer("The Great Glut", 1000, 340)
-  tab.press_in("Ask a neighbor for a hint", "enter")
+  tab = open_summer("The Great Glut", window: (1000, 340))
+  tab.press_in(hint_title, "enter")
   tab.press_in(nudge_button, "enter")
   expect is_within(tab.bounding_box(css("#spotlight")), window_box(1000, 340))
 }

@@ -1,5 +1,5 @@
 import test_tabs { css, open_tab }
-import ./helpers { place }
+import ./helpers { open_summer, place }
 
 with test_tabs
 
@@ -32,8 +32,7 @@ test "whoever was here first is described, and can't be moved or built over" {
 }
 
 test "gates stay in hand until they run out, and make new neighbors" {
-  tab = open_tab("/")
-  tab.click("The Shortcut")
+  tab = open_summer("The Shortcut")
   expect tab.count(css(".stones")) == 0
   tab.click("Gate")
   for number in 1..=3 { tab.click("No. {number} to No. {number + 1}, fence") }
@@ -43,8 +42,7 @@ test "gates stay in hand until they run out, and make new neighbors" {
 }
 
 test "pressing a new hedge again picks it up, and it can't go on the lane" {
-  tab = open_tab("/")
-  tab.click("Good Hedges")
+  tab = open_summer("Good Hedges")
   tab.click("Hedge")
   tab.click("No. 2 to No. 3, fence")
   tab.click("No. 2 to No. 3, hedge")
@@ -55,8 +53,7 @@ test "pressing a new hedge again picks it up, and it can't go on the lane" {
 }
 
 test "a piece isn't carried into another summer" {
-  tab = open_tab("/")
-  tab.click("Your Own Street")
+  tab = open_summer("Your Own Street")
   tab.click("No. 21, large family")
   tab.click("Over the Fence")
   tab.click("No. 1, lawn")

@@ -1,7 +1,9 @@
 // A browser that refuses the clipboard is given the link to copy by hand.
 import random
 import test_tabs { BrowserTab, css, open_tab }
-import ./helpers { address_in, is_within, link_to_answer, messages, run_harvest, window_box }
+import ./helpers {
+  address_in, is_within, link_to_answer, messages, open_summer, run_harvest, window_box,
+}
 import ./rules/almanac { own_street, summers }
 import ./state/sharing { Copier }
 
@@ -23,9 +25,7 @@ fn expect_readable_link(tab: BrowserTab, width: Int, height: Int) {
 test "the whole link and the × are in the message and the window, and the link shows the street" {
   set_time_limit(120s)
   (width, height) = each((320, 568), (390, 800), (1440, 900))
-  tab = open_tab("/")
-  tab.resize(width, height)
-  tab.click("Your Own Street")
+  tab = open_summer("Your Own Street", window: (width, height))
   run_harvest(tab)
   tab.click("Copy link")
   expect_readable_link(tab, width, height)

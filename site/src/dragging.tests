@@ -1,7 +1,7 @@
 import json { Json }
 import random
 import test_tabs { BrowserTab, css, open_tab, wait }
-import ./helpers { expect_clear_messages, messages, place }
+import ./helpers { expect_clear_messages, messages, nudge_button, open_hint, open_summer, place }
 import ./rules/almanac { own_street }
 import ./rules/pieces { all_pieces, count_of, piece_at, spots_of }
 import ./rules/street { Street }
@@ -23,8 +23,7 @@ test "a piece is dragged from the tray, along the street, and off it again" {
 }
 
 test "a dragged gate snaps to the nearest boundary" {
-  tab = open_tab("/")
-  tab.click("Across the Lane")
+  tab = open_summer("Across the Lane")
   tab.hover("Gate")
   tab.pointer_down()
   tab.point_at(css("#board > svg"), 300.0, 215.0)
@@ -69,8 +68,7 @@ test "a piece that's dropped on the tray doesn't land on the street beneath it" 
 }
 
 test "a press doesn't drag a piece that the keyboard has since moved" {
-  tab = open_tab("/")
-  tab.click("Your Own Street")
+  tab = open_summer("Your Own Street")
   tab.click("No. 8, sauce maker")
   tab.hover("No. 9, baker")
   tab.pointer_down()
@@ -83,9 +81,7 @@ test "a press doesn't drag a piece that the keyboard has since moved" {
 
 test "a swipe that takes a house off the street says so, and Undo brings it back" {
   set_time_limit(120s)
-  tab = open_tab("/")
-  tab.resize(390, 800)
-  tab.click("Your Own Street")
+  tab = open_summer("Your Own Street", window: (390, 800))
   tab.finger_down("No. 15, keen gardener", 30.0, 10.0)
   tab.finger_move("No. 15, keen gardener", 30.0, -240.0)
   tab.finger_up()
@@ -98,8 +94,7 @@ test "a swipe that takes a house off the street says so, and Undo brings it back
 
 test "a hedge that's dragged off the street gets a message, and one from the tray doesn't" {
   set_time_limit(120s)
-  tab = open_tab("/")
-  tab.click("Good Hedges")
+  tab = open_summer("Good Hedges")
   tab.click("Hedge")
   tab.click("No. 4 to No. 5, fence")
   tab.press("escape")
@@ -120,10 +115,9 @@ test "a piece from the tray that's dropped on another says that it took that one
 
 test "your message replaces the neighbor's, and the next replaces yours" {
   set_time_limit(120s)
-  tab = open_tab("/")
-  tab.click("Good Hedges")
-  tab.click("Ask a neighbor for a hint")
-  for _ in 0..2 { tab.click("Place one piece for me") }
+  tab = open_summer("Good Hedges")
+  open_hint(tab)
+  for _ in 0..2 { tab.click(nudge_button) }
   tab.drag("No. 4 to No. 5, hedge", css("h1"))
   tab.hover("No. 4 to No. 9, hedge")
   tab.pointer_down()
@@ -161,9 +155,7 @@ test "whatever is dragged wherever, the player is told of just the pieces that l
   (width, height, is_finger) =
     each((320, 568, true), (390, 800, true), (700, 600, false), (1280, 720, false))
   var dice = random.new(u64(width))
-  tab = open_tab("/")
-  tab.resize(width, height)
-  tab.click(own_street.title)
+  tab = open_summer(own_street.title, window: (width, height))
   var told = 0
   for _ in 0..16 {
     was = saved_street(tab)

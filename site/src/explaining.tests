@@ -1,7 +1,8 @@
 // What the ledger says about one vegetable.
 import test_tabs { BrowserTab, css, open_tab }
 import ./helpers {
-  corner_street, harvest_good_hedges, harvest_own_street, ledger_rows, link_to, read_ledger,
+  click_in_place, corner_street, harvest_good_hedges, harvest_own_street, ledger_rows, link_to,
+  read_ledger,
 }
 import ./rules/almanac { own_street }
 
@@ -189,7 +190,6 @@ test "a row can be pressed anywhere along it, and not only on its name" {
   tab = harvest_good_hedges()
   row = css("#ledger tbody tr:nth-child(2)")
   tab.point_at(row, tab.bounding_box(row).width - 30.0, 20.0)
-  tab.pointer_down()
-  tab.pointer_up()
+  click_in_place(tab)
   expect which(tab).starts_with("Zucchini 1 of 4")
 }

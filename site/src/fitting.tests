@@ -1,7 +1,8 @@
 // What a player needs has to be on the screen, whatever its size.
 import test_tabs { BoundingBox, BrowserTab, css, open_tab, wait }
 import ./helpers {
-  is_within, ledger_rows, link_to, link_to_answer, nudge_button, puzzles, read_ledger, run_harvest,
+  click_in_place, first_screen, hint_title, is_clear_of_messages, is_within, ledger_rows, link_to,
+  link_to_answer, nudge_button, open_hint, open_summer, puzzles, read_ledger, run_harvest,
   show_answer, window_box,
 }
 import ./rules/almanac { across_the_lane, great_glut, grumps_row, own_street, summers }
@@ -12,9 +13,7 @@ with test_tabs
 
 test "Gate and Hedge are in view in a narrow window, and a gate can be placed" {
   (summer, width, height) = each(("Your Own Street", 800, 700), ("The Great Glut", 390, 800))
-  tab = open_tab("/")
-  tab.resize(width, height)
-  tab.click(summer)
+  tab = open_summer(summer, window: (width, height))
   for piece in ["Gate", "Hedge"] {
     expect is_within(tab.bounding_box(piece), tab.bounding_box(css(".tray")))
     expect is_within(tab.bounding_box(piece), window_box(width, height))
@@ -43,9 +42,7 @@ test "every summer's whole tray is in view, from 320 pixels up" {
 }
 
 test "the tray's last piece can be placed by a finger, a mouse or the keyboard" {
-  tab = open_tab("/")
-  tab.resize(320, 800)
-  tab.click("Your Own Street")
+  tab = open_summer("Your Own Street", window: (320, 800))
   tab.press_in("Gate", "tab")
   tab.press("enter")
   tab.press_in("No. 1 to No. 2, fence", "enter")
@@ -69,13 +66,11 @@ test "the tray's last piece can be placed by a finger, a mouse or the keyboard" 
 }
 
 test "a phone's first screen shows The Great Glut's goals and its first lot" {
-  tab = open_tab("/")
-  tab.resize(390, 800)
-  tab.click("The Great Glut")
-  above_tray = BoundingBox { ..window_box(390, 800), height: tab.bounding_box(css(".bench")).y }
+  tab = open_summer("The Great Glut", window: (390, 800))
+  screen = first_screen(tab, 390, 800)
   goals = tab.bounding_boxes(css(".goals li"))
-  expect goals.size == 3 and goals.all(goal => is_within(goal, above_tray))
-  expect is_within(tab.bounding_box("No. 1, keen gardener"), above_tray)
+  expect goals.size == 3 and goals.all(goal => is_within(goal, screen))
+  expect is_within(tab.bounding_box("No. 1, keen gardener"), screen)
 }
 
 test "under 900 pixels, every puzzle opens on its goals, and then the start of its street" {
@@ -85,21 +80,19 @@ test "under 900 pixels, every puzzle opens on its goals, and then the start of i
   tab.resize(width, height)
   for summer in puzzles {
     tab.click(summer.title)
-    (street, bench) = (tab.bounding_box(css("#board")), tab.bounding_box(css(".bench")))
+    street = tab.bounding_box(css("#board"))
     above_street = BoundingBox { ..window_box(width, height), height: street.y }
     goals = tab.bounding_boxes(css(".goals li"))
     expect goals.size == summer.goals.size and goals.all(goal => is_within(goal, above_street))
 
     // That's far enough down the street to read the first house numbers.
-    expect street.y + 30.0 <= min(bench.y, F64(height))
+    expect street.y + 30.0 <= first_screen(tab, width, height).height
   }
 }
 
 test "the message after Clear doesn't cover the tray" {
   (width, height) = each((320, 568), (640, 720), (900, 700))
-  tab = open_tab("/")
-  tab.resize(width, height)
-  tab.click("Your Own Street")
+  tab = open_summer("Your Own Street", window: (width, height))
   tab.click("Clear")
   message = tab.bounding_box(css(".toast"))
   expect is_within(message, window_box(width, height))
@@ -157,9 +150,7 @@ fn tab_through_stops(tab: BrowserTab, count: Int, window: BoundingBox) {
 
 test "on a phone, the keyboard alone reads The Great Glut's longest trip, and wins nothing" {
   set_time_limit(120s)
-  tab = open_tab("/")
-  tab.resize(390, 800)
-  tab.click("The Great Glut")
+  tab = open_summer("The Great Glut", window: (390, 800))
   show_answer(tab)
   run_harvest(tab)
   tab.press_in("Read the ledger", "enter")
@@ -215,22 +206,14 @@ fn expect_marked_in_view(tab: BrowserTab, target: Str, window: BoundingBox) {
   expect not mark.overlaps(tab.bounding_box(css(".bench")))
 }
 
-fn is_clear_of_messages(tab: BrowserTab, target: Str) -> Bool {
-  messages = tab.bounding_boxes(css(".toast"))
-  not messages.is_empty() and not messages.any(it => it.overlaps(tab.bounding_box(target)))
-}
-
 test "a mouse that stays where it is can press again and again" {
   set_time_limit(120s)
   (width, height) = each((900, 600), (1280, 660))
-  tab = open_tab("/")
-  tab.resize(width, height)
-  tab.click("Grumps' Row")
-  tab.click("Ask a neighbor for a hint")
+  tab = open_summer("Grumps' Row", window: (width, height))
+  open_hint(tab)
   tab.hover(nudge_button)
   for _ in 0..9 {
-    tab.pointer_down()
-    tab.pointer_up()
+    click_in_place(tab)
     expect is_clear_of_messages(tab, nudge_button)
   }
 
@@ -238,11 +221,9 @@ test "a mouse that stays where it is can press again and again" {
 }
 
 test "beside the ledger, the neighbor's message doesn't cover their button" {
-  tab = open_tab("/")
-  tab.resize(900, 600)
-  tab.click("Good Hedges")
+  tab = open_summer("Good Hedges", window: (900, 600))
   read_ledger(tab)
-  tab.click("Ask a neighbor for a hint")
+  open_hint(tab)
   tab.click(nudge_button)
   expect is_clear_of_messages(tab, nudge_button) and is_clear_of_messages(tab, css("#spotlight"))
 }
@@ -250,10 +231,8 @@ test "beside the ledger, the neighbor's message doesn't cover their button" {
 test "on a phone, Enter alone builds The Great Glut, and each piece is marked and in view" {
   set_time_limit(120s)
   (width, height) = each((390, 800), (320, 568), (800, 400))
-  tab = open_tab("/")
-  tab.resize(width, height)
-  tab.click("The Great Glut")
-  tab.press_in("Ask a neighbor for a hint", "enter")
+  tab = open_summer("The Great Glut", window: (width, height))
+  tab.press_in(hint_title, "enter")
   tab.press("tab")
   for target in [
     "No. 3, large family", "No. 5, baker", "No. 9, baker", "No. 10, sauce maker", "No. 11, pickler",
@@ -273,10 +252,8 @@ test "on a phone, Enter alone builds The Great Glut, and each piece is marked an
 }
 
 test "a lot can be pressed while the neighbor's message lies over it" {
-  tab = open_tab("/")
-  tab.resize(1200, 720)
-  tab.click("The Great Glut")
-  tab.click("Ask a neighbor for a hint")
+  tab = open_summer("The Great Glut", window: (1200, 720))
+  open_hint(tab)
 
   // The warning that this leaves lifts the message onto the street.
   tab.click("Harvest!")
@@ -287,8 +264,7 @@ test "a lot can be pressed while the neighbor's message lies over it" {
   (message, lot) = (tab.bounding_boxes(css(".toast"))[0], tab.bounding_box("No. 22, lawn"))
   expect message.overlaps(lot)
   tab.point_at("No. 22, lawn", message.x + 10.0 - lot.x, message.y + 5.0 - lot.y)
-  tab.pointer_down()
-  tab.pointer_up()
+  click_in_place(tab)
   expect tab.is_visible("No. 22, pickler")
   expect tab.is_visible("A neighbor put the large family at No. 3.")
 }
@@ -301,7 +277,7 @@ test "the place of a hedge that's taken away during a harvest is marked and in v
   tab.resize(width, height)
   wait(1m)  // The link's message has gone by then.
   read_ledger(tab)
-  tab.press_in("Ask a neighbor for a hint", "enter")
+  tab.press_in(hint_title, "enter")
   tab.press_in(nudge_button, "enter")
   mark = tab.bounding_box(css("#spotlight"))
   expect is_within(mark, window_box(width, height))

@@ -1,6 +1,6 @@
 // Nothing that refers to a street may outlast a change to it.
 import test_tabs { BrowserTab, css, open_tab, wait }
-import ./helpers { link_to_answer, place }
+import ./helpers { link_to_answer, nudge_button, open_hint, place, show_answer }
 import ./rules/almanac { over_the_fence }
 
 with test_tabs
@@ -34,13 +34,10 @@ fn interrupt(tab: BrowserTab, interruption: Interruption) {
     :undo => tab.click("Undo")
     :redo => tab.click("Redo")
     :clear => tab.click("Clear")
-    :answer => {
-      tab.click("Ask a neighbor for a hint")
-      tab.click("Show me an answer")
-    }
+    :answer => show_answer(tab)
     :nudge => {
-      tab.click("Ask a neighbor for a hint")
-      tab.click("Place one piece for me")
+      open_hint(tab)
+      tab.click(nudge_button)
     }
     :link => tab.visit(link_to_answer(over_the_fence))
     :other_summer => tab.click("Good Hedges")

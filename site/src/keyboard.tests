@@ -1,22 +1,18 @@
 // What a mouse can find out, a keyboard can too.
 import test_tabs { css, open_tab, role, wait }
-import ./helpers { ledger_rows, place, read_ledger }
+import ./helpers { ledger_rows, open_summer, place, read_ledger }
 
 with test_tabs
 
 test "the shovel says what it does when it has the focus" {
-  tab = open_tab("/")
-  tab.resize(1200, 720)
-  tab.click("Your Own Street")
+  tab = open_summer("Your Own Street", window: (1200, 720))
   tab.press_in("How to play", "shift+tab")
   wait(1s)
   expect tab.is_focused(role(:button, "Clear")) and tab.texts(role(:tooltip)) == ["Clear"]
 }
 
 test "a lot at the foot of a narrow window isn't focused behind the tray" {
-  tab = open_tab("/")
-  tab.resize(640, 720)
-  tab.click("Your Own Street")
+  tab = open_summer("Your Own Street", window: (640, 720))
   tab.press_in("No. 10, lawn", "tab")
   lot = tab.bounding_box("No. 11, lawn")
   expect tab.is_focused("No. 11, lawn") and lot.y + lot.height <= tab.bounding_box(css(".bench")).y
@@ -44,9 +40,7 @@ test "each button above the street shows its name when it has the focus" {
 test "wherever Tab goes in a narrow window, the tray doesn't hide it" {
   set_time_limit(120s)
   (width, height) = each((320, 568), (640, 720), (800, 400))
-  tab = open_tab("/")
-  tab.resize(width, height)
-  tab.click("Your Own Street")
+  tab = open_summer("Your Own Street", window: (width, height))
   for _ in 0..tab.count(css("summary, .bench button, .target")) {
     tab.press("tab")
     if tab.count(css(".bench :focus")) == 1 { continue }
@@ -59,9 +53,7 @@ test "wherever Tab goes in a narrow window, the tray doesn't hide it" {
 test "wherever Tab goes in the last harvest's ledger, the tray doesn't hide it" {
   set_time_limit(120s)
   (width, height) = each((320, 568), (390, 800))
-  tab = open_tab("/")
-  tab.resize(width, height)
-  tab.click("Your Own Street")
+  tab = open_summer("Your Own Street", window: (width, height))
   read_ledger(tab)
   tab.click("Rearrange")
   rows = ledger_rows(tab)

@@ -1,20 +1,16 @@
 // A message about a piece doesn't get in the way.
 import random
-import test_tabs { BrowserTab, css, open_tab, wait }
-import ./helpers { expect_clear_messages, is_within, messages, nudge_button, puzzles, window_box }
+import test_tabs { css, wait }
+import ./helpers {
+  expect_clear_messages, hint_title, is_within, messages, nudge_button, open_hint, open_summer,
+  puzzles, window_box,
+}
 
 with test_tabs
 
-fn open_glut(width: Int, height: Int) -> BrowserTab {
-  tab = open_tab("/")
-  tab.resize(width, height)
-  tab.click("The Great Glut")
-  tab.click("Ask a neighbor for a hint")
-  tab
-}
-
 test "one × leaves none of the neighbor's messages" {
-  tab = open_glut(1280, 800)
+  tab = open_summer("The Great Glut")
+  open_hint(tab)
   for _ in 0..3 {
     tab.click(nudge_button)
     wait(500ms)
@@ -28,7 +24,8 @@ test "one × leaves none of the neighbor's messages" {
 test "on a phone, The Great Glut's thirteen messages are clear of the tray, Harvest! and the mark" {
   set_time_limit(120s)
   (width, height) = each((320, 568), (390, 800))
-  tab = open_glut(width, height)
+  tab = open_summer("The Great Glut", window: (width, height))
+  open_hint(tab)
   for _ in 0..13 {
     tab.press_in(nudge_button, "enter")
     expect tab.count(css("#spotlight")) == 1
@@ -47,16 +44,14 @@ test "in any window, the neighbor has one message at a time, and it's clear of w
   summer = puzzles[round % puzzles.size]
   width = if round < 8 { 320 + dice.below(110) } else { 430 + dice.below(1200) }
   height = 568 + dice.below(if round % 2 == 0 { 40 } else { 600 })
-  tab = open_tab("/")
-  tab.resize(width, height)
-  tab.click(summer.title)
+  tab = open_summer(summer.title, window: (width, height))
 
   // Each of these leaves a warning that the neighbor's messages are stacked on.
   if summer.chore(summer.kit.bare) is not none {
     for _ in 0..dice.below(3) { tab.press_in("Harvest!", "enter") }
   }
 
-  tab.press_in("Ask a neighbor for a hint", "enter")
+  tab.press_in(hint_title, "enter")
   loop {
     tab.press_in(nudge_button, "enter")
     expect tab.count(css(".toast[data-kind=success]")) == 1
@@ -71,7 +66,8 @@ test "in any window, the neighbor has one message at a time, and it's clear of w
 test "on a phone, scrolling back down to the hint doesn't bring its button under the message" {
   set_time_limit(120s)
   (width, height) = each((320, 568), (390, 800))
-  tab = open_glut(width, height)
+  tab = open_summer("The Great Glut", window: (width, height))
+  open_hint(tab)
   for _ in 0..13 {
     tab.click(nudge_button)
     tab.scroll_by(css("#spotlight"), 0.0, 2000.0)
@@ -82,7 +78,8 @@ test "on a phone, scrolling back down to the hint doesn't bring its button under
 
 test "older messages make way if there's no room for them beside the neighbor's" {
   set_time_limit(120s)
-  tab = open_glut(320, 568)
+  tab = open_summer("The Great Glut", window: (320, 568))
+  open_hint(tab)
   for _ in 0..13 {
     if tab.count(css(".tray .piece:enabled")) > 2 {
       for _ in 0..5 { tab.press_in("Harvest!", "enter") }

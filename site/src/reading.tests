@@ -1,6 +1,7 @@
 import test_tabs { css, open_tab }
 import ./helpers {
-  build_first_answer, corner_street, gazette_tally, link_to, place, run_harvest, show_answer,
+  build_first_answer, corner_street, gazette_tally, link_to, open_summer, place, run_harvest,
+  show_answer,
 }
 import ./rules/almanac { own_street }
 
@@ -39,9 +40,7 @@ test "the map follows the way that the gift went, and cuts no corner" {
 test "the map numbers its lots, and its giant zucchini leaves the house that kept it in view" {
   set_time_limit(120s)
   (width, height) = each((390, 800), (1280, 720))
-  tab = open_tab("/")
-  tab.resize(width, height)
-  tab.click("The Great Glut")
+  tab = open_summer("The Great Glut", window: (width, height))
   show_answer(tab)
   run_harvest(tab)
 
@@ -89,8 +88,7 @@ test "it can be closed and opened again" {
 }
 
 test "an empty street has no harvest, and a hermit's has no map" {
-  tab = open_tab("/")
-  tab.click("Your Own Street")
+  tab = open_summer("Your Own Street")
   tab.click("Clear")
   tab.click("Harvest!")
   expect tab.has_text(css(".toast"), "Somebody has to live here first.")
@@ -102,8 +100,7 @@ test "an empty street has no harvest, and a hermit's has no map" {
 
 test "the most crowded street there can be is still all accounted for" {
   set_time_limit(120s)
-  tab = open_tab("/")
-  tab.click("Your Own Street")
+  tab = open_summer("Your Own Street")
   tab.click("Clear")
   tab.click("Keen gardener")
   for number in 1..=24 {
@@ -117,8 +114,7 @@ test "the most crowded street there can be is still all accounted for" {
 }
 
 test "a goat keeper eats two of a plot's four tomatoes" {
-  tab = open_tab("/")
-  tab.click("Your Own Street")
+  tab = open_summer("Your Own Street")
   tab.click("Clear")
   place(tab, "Goat keeper", 1)
   place(tab, "Tomato plot", 2)

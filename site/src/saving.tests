@@ -1,5 +1,7 @@
 import test_tabs { css, open_blank_tab, open_tab, wait }
-import ./helpers { build_first_answer, harvest_length, place, run_harvest, wind_to }
+import ./helpers {
+  build_first_answer, harvest_length, open_hint, open_summer, place, run_harvest, wind_to,
+}
 
 with test_tabs
 
@@ -47,10 +49,9 @@ test "two tabs that play different summers keep each other's streets" {
 }
 
 test "looking at the example doesn't cost you your own street" {
-  tab = open_tab("/")
-  tab.click("Your Own Street")
+  tab = open_summer("Your Own Street")
   place(tab, "Baker", 1)
-  tab.click("Ask a neighbor for a hint")
+  open_hint(tab)
   tab.click("Show me an example")
   expect tab.is_visible("No. 1, lawn")
   tab.click("Over the Fence")

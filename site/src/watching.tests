@@ -1,6 +1,7 @@
 import test_tabs { becomes_true, css, open_tab, wait }
 import ./helpers {
-  build_first_answer, corner_street, harvest_length, link_to, place, run_harvest, wind_to,
+  build_first_answer, corner_street, harvest_length, link_to, open_summer, place, run_harvest,
+  wind_to,
 }
 import ./rules/almanac { over_the_fence, own_street }
 import ./rules/harvest { Neighborhood, harvest_of, unmet }
@@ -59,8 +60,7 @@ test "a harvest can be left partway, to rearrange or for another summer" {
 }
 
 test "a double click on Harvest doesn't stop it again" {
-  tab = open_tab("/")
-  tab.click("Good Hedges")
+  tab = open_summer("Good Hedges")
   tab.double_click("Harvest!")
   expect tab.is_visible("Pause")
 }
