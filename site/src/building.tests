@@ -1,3 +1,4 @@
+// Placing, moving and putting back a piece, by choosing it and then its place.
 import test_tabs { css, open_tab }
 import ./helpers { open_summer, place }
 

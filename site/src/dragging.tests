@@ -1,3 +1,4 @@
+// Dragging a piece with a mouse or a finger, and what the page says of one that's taken away.
 import json { Json }
 import random
 import test_tabs { BrowserTab, css, open_tab, wait }

@@ -1,3 +1,4 @@
+// What the browser keeps between visits.
 import test_tabs { css, open_blank_tab, open_tab, wait }
 import ./helpers {
   build_first_answer, harvest_length, open_hint, open_summer, place, run_harvest, wind_to,

@@ -1,3 +1,4 @@
+// Passing a street to a friend by a link, without costing them their own.
 import test_tabs { css, open_tab }
 import ./helpers { address_in, build_first_answer, link_to, link_to_answer, place, run_harvest }
 import ./rules/almanac { good_hedges, over_the_fence }

@@ -1,3 +1,4 @@
+// What the Gazette reports when a harvest ends, and its map.
 import test_tabs { css, open_tab }
 import ./helpers {
   build_first_answer, corner_street, gazette_tally, link_to, open_summer, place, run_harvest,

@@ -1,3 +1,4 @@
+// Starting a harvest, watching it, and what it leaves on the street.
 import test_tabs { becomes_true, css, open_tab, wait }
 import ./helpers {
   build_first_answer, corner_street, harvest_length, link_to, open_summer, place, run_harvest,
