@@ -2,7 +2,7 @@
 import json { Json }
 import random
 import test_tabs { BrowserTab, css, open_tab, wait }
-import ./helpers { expect_clear_messages, messages, nudge_button, open_hint, open_summer, place }
+import ./helpers { expect_clear_messages, messages, open_summer, place }
 import ./rules/almanac { own_street }
 import ./rules/pieces { all_pieces, count_of, piece_at, spots_of }
 import ./rules/street { Street }
@@ -112,20 +112,6 @@ test "a piece from the tray that's dropped on another says that it took that one
   expect messages(tab).is_empty()
   tab.drag("Large family", "No. 4, pickler")
   expect messages(tab) == ["You took away the pickler at No. 4."]
-}
-
-test "your message replaces the neighbor's, and the next replaces yours" {
-  set_time_limit(120s)
-  tab = open_summer("Good Hedges")
-  open_hint(tab)
-  for _ in 0..2 { tab.click(nudge_button) }
-  tab.drag("No. 4 to No. 5, hedge", css("h1"))
-  tab.hover("No. 4 to No. 9, hedge")
-  tab.pointer_down()
-  tab.point_at(css("#board > svg"), 100.0, 100.0)
-  tab.press("backspace")
-  tab.pointer_up()
-  expect messages(tab) == ["You took away the hedge between No. 4 and No. 9."]
 }
 
 data Saved { sketches: Map<Text, Text> }

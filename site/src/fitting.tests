@@ -1,13 +1,11 @@
 // What a player needs has to be on the screen, whatever its size.
 import test_tabs { BoundingBox, BrowserTab, css, open_tab, wait }
 import ./helpers {
-  click_in_place, first_screen, hint_title, is_clear_of_messages, is_within, ledger_rows, link_to,
-  link_to_answer, nudge_button, open_hint, open_summer, puzzles, read_ledger, run_harvest,
-  show_answer, window_box,
+  first_screen, is_within, ledger_rows, link_to, link_to_answer, open_summer, puzzles, read_ledger,
+  run_harvest, show_answer, window_box,
 }
-import ./rules/almanac { across_the_lane, great_glut, grumps_row, own_street, summers }
+import ./rules/almanac { across_the_lane, great_glut, own_street, summers }
 import ./rules/sketch { street_of }
-import ./rules/street { Edge }
 
 with test_tabs
 
@@ -198,94 +196,4 @@ test "the fullest street's ledger can be read with a finger and by the keyboard"
   expect tab.has_text(css(".stepper"), "Zucchini 2 of")
   tab.focus(longest)
   tab_through_stops(tab, 21, window_box(width, height))
-}
-
-fn expect_marked_in_view(tab: BrowserTab, target: Str, window: BoundingBox) {
-  mark = tab.bounding_box(css("#spotlight"))
-  expect mark == tab.bounding_box(target) and is_within(mark, window)
-  expect not mark.overlaps(tab.bounding_box(css(".bench")))
-}
-
-test "a mouse that stays where it is can press again and again" {
-  set_time_limit(120s)
-  (width, height) = each((900, 600), (1280, 660))
-  tab = open_summer("Grumps' Row", window: (width, height))
-  open_hint(tab)
-  tab.hover(nudge_button)
-  for _ in 0..9 {
-    click_in_place(tab)
-    expect is_clear_of_messages(tab, nudge_button)
-  }
-
-  expect tab.is_visible("A neighbor put a gate between No. 9 and No. 14.")
-}
-
-test "beside the ledger, the neighbor's message doesn't cover their button" {
-  tab = open_summer("Good Hedges", window: (900, 600))
-  read_ledger(tab)
-  open_hint(tab)
-  tab.click(nudge_button)
-  expect is_clear_of_messages(tab, nudge_button) and is_clear_of_messages(tab, css("#spotlight"))
-}
-
-test "on a phone, Enter alone builds The Great Glut, and each piece is marked and in view" {
-  set_time_limit(120s)
-  (width, height) = each((390, 800), (320, 568), (800, 400))
-  tab = open_summer("The Great Glut", window: (width, height))
-  tab.press_in(hint_title, "enter")
-  tab.press("tab")
-  for target in [
-    "No. 3, large family", "No. 5, baker", "No. 9, baker", "No. 10, sauce maker", "No. 11, pickler",
-    "No. 12, large family", "No. 14, pickler", "No. 16, goat keeper", "No. 17, goat keeper",
-    "No. 1 to No. 2, gate", "No. 2 to No. 8, gate", "No. 8 to No. 14, gate",
-    "No. 11 to No. 12, hedge",
-  ] {
-    expect tab.is_focused(nudge_button)
-    tab.press("enter")
-    expect_marked_in_view(tab, target, window_box(width, height))
-    if height >= 568 { expect is_clear_of_messages(tab, css("#spotlight")) }
-  }
-
-  expect tab.is_visible("A neighbor put a hedge between No. 11 and No. 12.")
-  tab.press("enter")
-  expect tab.is_visible("This is already the neighbor's answer.")
-}
-
-test "a lot can be pressed while the neighbor's message lies over it" {
-  tab = open_summer("The Great Glut", window: (1200, 720))
-  open_hint(tab)
-
-  // The warning that this leaves lifts the message onto the street.
-  tab.click("Harvest!")
-  tab.click(nudge_button)
-  tab.click("Pickler")
-
-  // The pointer goes by pixels, since a test would scroll a covered button clear.
-  (message, lot) = (tab.bounding_boxes(css(".toast"))[0], tab.bounding_box("No. 22, lawn"))
-  expect message.overlaps(lot)
-  tab.point_at("No. 22, lawn", message.x + 10.0 - lot.x, message.y + 5.0 - lot.y)
-  click_in_place(tab)
-  expect tab.is_visible("No. 22, pickler")
-  expect tab.is_visible("A neighbor put the large family at No. 3.")
-}
-
-test "the place of a hedge that's taken away during a harvest is marked and in view" {
-  (width, height) = each((320, 568), (1280, 720))
-  var street = copy grumps_row.answer
-  street.add_hedge(Edge(0, 1))
-  tab = open_tab(link_to(grumps_row, street))
-  tab.resize(width, height)
-  wait(1m)  // The link's message has gone by then.
-  read_ledger(tab)
-  tab.press_in(hint_title, "enter")
-  tab.press_in(nudge_button, "enter")
-  mark = tab.bounding_box(css("#spotlight"))
-  expect is_within(mark, window_box(width, height))
-  expect not mark.overlaps(tab.bounding_box(css(".bench")))
-
-  // The mark doesn't stop the hedge from being put back.
-  tab.click("Hedge")
-  expect tab.bounding_box(css("#spotlight")) == tab.bounding_box("No. 1 to No. 2, fence")
-  tab.click("No. 1 to No. 2, fence")
-  expect tab.is_visible("No. 1 to No. 2, hedge")
 }

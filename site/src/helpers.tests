@@ -8,6 +8,7 @@ import ./rules/summer { Summer }
 
 pub const hint_title = "Ask a neighbor for a hint"
 pub const nudge_button = "Place one piece for me"
+pub const already_the_answer = "This is already the neighbor's answer."
 
 pub const puzzles: List<Summer> = summers.filter(it => not it.is_free())
 

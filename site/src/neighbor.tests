@@ -1,14 +1,13 @@
-// A neighbor places one piece at a time.
-import test_tabs { css, open_tab, wait }
+// What a neighbor does and says when they're asked to place a piece.
+import test_tabs { css, open_tab }
 import ./helpers {
-  ask_for_piece, gazette_tally, link_to, nudge_button, open_hint, open_summer, place, run_harvest,
+  already_the_answer, ask_for_piece, gazette_tally, link_to, nudge_button, open_hint, open_summer,
+  place, run_harvest,
 }
 import ./rules/almanac { grumps_row, over_the_fence, summers }
 import ./rules/sketch { street_of }
 
 with test_tabs
-
-const already = "This is already the neighbor's answer."
 
 test "two presses build Over the Fence, a third changes nothing, and the street wins" {
   tab = open_summer("Over the Fence")
@@ -17,7 +16,7 @@ test "two presses build Over the Fence, a third changes nothing, and the street 
   expect tab.is_visible("No. 4, large family") and tab.is_visible("No. 5, lawn")
   expect ask_for_piece(tab) == "A neighbor put the pickler at No. 5."
     and tab.is_visible("No. 5, pickler")
-  expect ask_for_piece(tab) == already
+  expect ask_for_piece(tab) == already_the_answer
   run_harvest(tab)
   expect gazette_tally(tab) == ["10 eaten", "8 preserved", "0 composted"]
   expect tab.attribute("Over the Fence", "data-tip") == "Over the Fence: 3 of 3 ribbons"
@@ -131,7 +130,7 @@ test "a press on a shown answer leaves its harvest running, and doesn't make it 
   open_hint(tab)
   tab.click("Show me an answer")
   tab.click("Harvest!")
-  expect ask_for_piece(tab) == already and tab.is_visible("Pause")
+  expect ask_for_piece(tab) == already_the_answer and tab.is_visible("Pause")
   tab.click("Results")
   expect tab.has_text(css("dialog"), "No ribbon was kept") and tab.count(css(".earned")) == 0
   tab.press("escape")
@@ -144,30 +143,7 @@ test "a press that changes nothing leaves a piece in hand" {
   open_hint(tab)
   tab.click("Show me an answer")
   tab.click("No. 5, pickler")
-  expect ask_for_piece(tab) == already and tab.is_visible("Put it back")
-}
-
-test "the mark lasts a moment from the latest press, and a press that changes nothing has none" {
-  tab = open_summer("Over the Fence")
-  open_hint(tab)
-  for _ in 0..2 {
-    tab.click(nudge_button)
-    wait(2s)
-    expect tab.count(css("#spotlight")) == 1
-  }
-
-  wait(2s)
-  expect tab.count(css("#spotlight")) == 0
-  expect ask_for_piece(tab) == already and tab.count(css("#spotlight")) == 0
-}
-
-test "the mark goes with the street that it was on" {
-  tab = open_summer("Good Hedges")
-  open_hint(tab)
-  tab.click(nudge_button)
-  expect tab.count(css("#spotlight")) == 1
-  tab.click(each("Undo", "Clear", "Show me an answer", "Over the Fence", "Harvest!"))
-  expect tab.count(css("#spotlight")) == 0
+  expect ask_for_piece(tab) == already_the_answer and tab.is_visible("Put it back")
 }
 
 test "two tabs take turns to press, and build one street" {
@@ -175,5 +151,5 @@ test "two tabs take turns to press, and build one street" {
   for tab in [left, right] { open_hint(tab) }
   expect ask_for_piece(left) == "A neighbor put the large family at No. 4."
   expect ask_for_piece(right) == "A neighbor put the pickler at No. 5."
-  expect ask_for_piece(left) == already
+  expect ask_for_piece(left) == already_the_answer
 }

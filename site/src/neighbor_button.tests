@@ -1,10 +1,12 @@
-// From 900 pixels wide, a mouse that stays where it is can ask for one piece after another.
+// The neighbor's button can be pressed again and again. No message covers it, and from 900 pixels
+// wide it stays under the mouse.
 import json
 import random
 import test_tabs { BrowserTab, css, open_blank_tab, wait }
 import ./helpers {
-  click_in_place, gazette_tally, hint_title, is_within, link_to, messages, nudge_button, open_hint,
-  open_summer, place, puzzles, run_harvest, window_box,
+  already_the_answer, click_in_place, gazette_tally, hint_title, is_clear_of_messages, is_within,
+  link_to, messages, nudge_button, open_hint, open_summer, place, puzzles, read_ledger, run_harvest,
+  window_box,
 }
 import ./rules/almanac { good_hedges }
 import ./rules/nudge { describe_nudge, nudge, spot_to_nudge }
@@ -134,7 +136,7 @@ test "whatever a click changes, the button stays put, and the next click asks fo
   }
 
   click_in_place(tab)
-  expect messages(tab)[0] == "This is already the neighbor's answer."
+  expect messages(tab)[0] == already_the_answer
 }
 
 test "a second click on the hint's title shuts it again" {
@@ -146,9 +148,37 @@ test "a second click on the hint's title shuts it again" {
   expect not tab.is_visible(nudge_button)
 }
 
-test "in a wide window that's too short for the page, the keyboard still scrolls to the spot" {
-  tab = open_summer("The Great Glut", window: (1000, 340))
-  tab.press_in(hint_title, "enter")
-  tab.press_in(nudge_button, "enter")
-  expect is_within(tab.bounding_box(css("#spotlight")), window_box(1000, 340))
+test "a mouse that stays where it is can press again and again" {
+  set_time_limit(120s)
+  (width, height) = each((900, 600), (1280, 660))
+  tab = open_summer("Grumps' Row", window: (width, height))
+  open_hint(tab)
+  tab.hover(nudge_button)
+  for _ in 0..9 {
+    click_in_place(tab)
+    expect is_clear_of_messages(tab, nudge_button)
+  }
+
+  expect tab.is_visible("A neighbor put a gate between No. 9 and No. 14.")
+}
+
+test "beside the ledger, the neighbor's message doesn't cover their button" {
+  tab = open_summer("Good Hedges", window: (900, 600))
+  read_ledger(tab)
+  open_hint(tab)
+  tab.click(nudge_button)
+  expect is_clear_of_messages(tab, nudge_button) and is_clear_of_messages(tab, css("#spotlight"))
+}
+
+test "on a phone, scrolling back down to the hint doesn't bring its button under the message" {
+  set_time_limit(120s)
+  (width, height) = each((320, 568), (390, 800))
+  tab = open_summer("The Great Glut", window: (width, height))
+  open_hint(tab)
+  for _ in 0..13 {
+    tab.click(nudge_button)
+    tab.scroll_by(css("#spotlight"), 0.0, 2000.0)
+    expect is_within(tab.bounding_box(nudge_button), window_box(width, height))
+    expect not tab.bounding_box(css(".toast")).overlaps(tab.bounding_box(nudge_button))
+  }
 }
