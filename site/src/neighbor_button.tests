@@ -8,7 +8,7 @@ import ./helpers {
   link_to, messages, nudge_button, open_hint, open_summer, place, puzzles, read_ledger, run_harvest,
   window_box,
 }
-import ./rules/almanac { good_hedges }
+import ./rules/almanac { good_hedges, grumps_row }
 import ./rules/nudge { describe_nudge, nudge, spot_to_nudge }
 import ./rules/pieces { piece_at, set_piece, spots_of }
 import ./rules/sketch
@@ -72,6 +72,33 @@ test "on a friend's street, two clicks place two hedges, and set your own street
   expect tab.count(css(".boundary-hedge")) == 2 and tab.is_visible("Switch to my other street")
 }
 
+// Aims once, and then clicks until the street is the answer. Returns what the neighbor said of each
+// piece.
+fn click_to_the_answer(tab: BrowserTab, summer: Summer, start: Street) -> List<Text> {
+  aim(tab)
+  button = tab.bounding_box(nudge_button)
+  var street = copy start, said = List<Text>()
+  while spot_to_nudge(summer, street) is some(spot) {
+    click_in_place(tab)
+    said.push(messages(tab)[0])
+    expect said.last() == describe_nudge(summer, street, spot)
+    expect tab.bounding_box(nudge_button) == button and is_clear_of_messages(tab, nudge_button)
+    street = nudge(summer, street, spot)
+  }
+
+  click_in_place(tab)
+  expect messages(tab)[0] == already_the_answer
+  said
+}
+
+test "nine clicks in one place build Grumps' Row from its bare street" {
+  set_time_limit(120s)
+  tab = open_summer("Grumps' Row", window: each((900, 600), (1280, 660)))
+  open_hint(tab)
+  said = click_to_the_answer(tab, grumps_row, grumps_row.kit.bare)
+  expect said.size == 9 and said[8] == "A neighbor put a gate between No. 9 and No. 14."
+}
+
 // A street that can be harvested, and isn't the answer: it has no hedges, and its households are in
 // the reverse order.
 fn muddled(summer: Summer) -> Street {
@@ -102,7 +129,7 @@ test "whatever a click changes, the button stays put, and the next click asks fo
   summer = puzzles[dice.below(puzzles.size)]
   width = 900 + dice.below(1100)
   height = if round < 12 { 340 + dice.below(320) } else { 660 + dice.below(540) }
-  var street = muddled(summer)
+  street = muddled(summer)
   saved = match builder {
     :player => street
     :friend => summer.kit.bare
@@ -126,17 +153,7 @@ test "whatever a click changes, the button stays put, and the next click asks fo
   if stage == :rearranging { tab.click("Rearrange") }
   open_hint(tab)
   tab.scroll_by(css(".story"), 0.0, F64(dice.below(250)))
-  aim(tab)
-  button = tab.bounding_box(nudge_button)
-  while spot_to_nudge(summer, street) is some(spot) {
-    click_in_place(tab)
-    expect messages(tab)[0] == describe_nudge(summer, street, spot)
-    expect tab.bounding_box(nudge_button) == button
-    street = nudge(summer, street, spot)
-  }
-
-  click_in_place(tab)
-  expect messages(tab)[0] == already_the_answer
+  _ = click_to_the_answer(tab, summer, street)
 }
 
 test "a second click on the hint's title shuts it again" {
@@ -146,20 +163,6 @@ test "a second click on the hint's title shuts it again" {
   expect tab.is_visible(nudge_button) and tab.bounding_box(hint_title) == title
   click_in_place(tab)
   expect not tab.is_visible(nudge_button)
-}
-
-test "a mouse that stays where it is can press again and again" {
-  set_time_limit(120s)
-  (width, height) = each((900, 600), (1280, 660))
-  tab = open_summer("Grumps' Row", window: (width, height))
-  open_hint(tab)
-  tab.hover(nudge_button)
-  for _ in 0..9 {
-    click_in_place(tab)
-    expect is_clear_of_messages(tab, nudge_button)
-  }
-
-  expect tab.is_visible("A neighbor put a gate between No. 9 and No. 14.")
 }
 
 test "beside the ledger, the neighbor's message doesn't cover their button" {
