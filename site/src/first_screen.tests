@@ -1,8 +1,8 @@
-// However the player gets to another puzzle, it opens on its goals.
+// A puzzle opens on its goals and the start of its street, however the player gets to it.
 import test_tabs { BoundingBox, BrowserTab, css, open_tab }
 import ./helpers {
   build_first_answer, first_screen, is_within, link_to_answer, nudge_button, open_summer, puzzles,
-  run_harvest, show_answer,
+  run_harvest, show_answer, window_box,
 }
 
 with test_tabs
@@ -11,6 +11,31 @@ fn expect_story_and_goals(tab: BrowserTab, title: Str, screen: BoundingBox) {
   boxes = tab.bounding_boxes(css(".story h2, .story p, .goals li"))
   expect tab.texts(css(".story h2")) == [title]
   expect boxes.size == 5 and boxes.all(box => is_within(box, screen))
+}
+
+test "a phone's first screen shows The Great Glut's goals and its first lot" {
+  tab = open_summer("The Great Glut", window: (390, 800))
+  screen = first_screen(tab, 390, 800)
+  goals = tab.bounding_boxes(css(".goals li"))
+  expect goals.size == 3 and goals.all(goal => is_within(goal, screen))
+  expect is_within(tab.bounding_box("No. 1, keen gardener"), screen)
+}
+
+test "under 900 pixels, every puzzle opens on its goals, and then the start of its street" {
+  set_time_limit(120s)
+  (width, height) = each((320, 568), (360, 640), (390, 664), (640, 720), (899, 700))
+  tab = open_tab("/")
+  tab.resize(width, height)
+  for summer in puzzles {
+    tab.click(summer.title)
+    street = tab.bounding_box(css("#board"))
+    above_street = BoundingBox { ..window_box(width, height), height: street.y }
+    goals = tab.bounding_boxes(css(".goals li"))
+    expect goals.size == summer.goals.size and goals.all(goal => is_within(goal, above_street))
+
+    // That's far enough down the street to read the first house numbers.
+    expect street.y + 30.0 <= first_screen(tab, width, height).height
+  }
 }
 
 test "on a phone, Next summer opens The Plot Thickens on its title, story and goals" {

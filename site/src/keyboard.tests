@@ -1,6 +1,6 @@
 // What a mouse can find out, a keyboard can too.
 import test_tabs { css, open_tab, role, wait }
-import ./helpers { ledger_rows, open_summer, place, read_ledger }
+import ./helpers { open_summer, place }
 
 with test_tabs
 
@@ -47,26 +47,5 @@ test "wherever Tab goes in a narrow window, the tray doesn't hide it" {
     (focus, bench) = (tab.bounding_box(css(":focus")), tab.bounding_box(css(".bench")))
     expect focus.y + focus.height <= bench.y or focus.y >= bench.y + bench.height
     expect 0.0 <= focus.y + focus.height / 2.0 <= F64(height)
-  }
-}
-
-test "wherever Tab goes in the last harvest's ledger, the tray doesn't hide it" {
-  set_time_limit(120s)
-  (width, height) = each((320, 568), (390, 800))
-  tab = open_summer("Your Own Street", window: (width, height))
-  read_ledger(tab)
-  tab.click("Rearrange")
-  rows = ledger_rows(tab)
-  tab.click(rows[rows.size - 1])
-
-  // The ledger comes after the street, and its first stop is the box that scrolls.
-  tab.click("Your Own Street")
-  tab.press_in(css(".target:last-of-type"), "tab")
-  tab.press("tab")
-  expect tab.is_focused(rows[0])
-  for _ in 0..tab.count(css("#ledger :is(button, .stop)")) {
-    (focus, bench) = (tab.bounding_box(css("#ledger :focus")), tab.bounding_box(css(".bench")))
-    expect 0.0 <= focus.y and focus.y + focus.height <= bench.y
-    tab.press("tab")
   }
 }

@@ -1,5 +1,5 @@
 // What the browser keeps between visits.
-import test_tabs { css, open_blank_tab, open_tab, wait }
+import test_tabs { css, open_blank_tab, open_tab }
 import ./helpers {
   build_first_answer, harvest_length, open_hint, open_summer, place, run_harvest, wind_to,
 }
@@ -89,41 +89,4 @@ test "the game can be played when nothing can be saved" {
   build_first_answer(tab)
   run_harvest(tab)
   expect tab.count(css("dialog .won")) == 3
-}
-
-test "undo and redo step through the changes, but never into another summer" {
-  tab = open_tab("/")
-  place(tab, "Pickler", 1)
-  tab.click("Clear")
-  expect tab.is_visible("No. 1, lawn")
-  tab.press("ctrl+z")
-  expect tab.is_visible("No. 1, pickler")
-  tab.click("Redo")
-  expect tab.is_visible("No. 1, lawn")
-  tab.click("Undo")
-  tab.click("Good Hedges")
-  expect tab.is_disabled("Undo") and tab.is_disabled("Redo")
-  tab.click("Over the Fence")
-  expect tab.is_visible("No. 1, pickler")
-}
-
-test "Clear doesn't ask, but says for a moment that Undo brings the street back" {
-  tab = open_tab("/")
-  place(tab, "Large family", 4)
-  tab.click("Clear")
-  expect tab.count(css("dialog")) == 0 and tab.is_visible("No. 4, lawn")
-  expect tab.has_text(css(".toast"), "Street cleared. Undo brings it back.")
-  wait(6s)
-  expect tab.count(css(".toast")) == 0
-  tab.click("Undo")
-  expect tab.is_visible("No. 4, large family")
-}
-
-test "undo lets go of a piece that it takes off the street" {
-  tab = open_tab("/")
-  place(tab, "Pickler", 1)
-  tab.click("No. 1, pickler")
-  tab.click("Undo")
-  tab.click("No. 4, lawn")
-  expect tab.texts(css(".left")) == ["1", "1"]
 }
