@@ -1,6 +1,7 @@
+// The page as a whole. Each other subject has a file of its own beside this one.
 import json
 import test_tabs { css, open_blank_tab, open_tab }
-import ./helpers { open_summer, run_harvest, show_answer }
+import ./helpers { run_harvest, show_answer }
 import ./rules/almanac { summers }
 import ./rules/sketch
 
@@ -15,46 +16,6 @@ test "each summer has its own street and goals" {
   expect tab.texts(css(".goals li"))[0] == "Compost 2 or fewer"
   tab.click("Your Own Street")
   expect tab.count(css(".boundary-gate")) == 3 and tab.count(css(".boundary-hedge")) == 2
-}
-
-test "each home shows what it grows and what it wants" {
-  tab = open_tab("/")
-  expect tab.count(css("[data-lot='2'] .ripening .crop-zucchini")) == 6
-  expect tab.texts(css("[data-lot='7'] .appetite")) == ["1", "5"]
-  expect tab.texts(css("[data-lot='3'] .refusal")) == ["No, thanks"]
-}
-
-test "the forecast adds up the street, and marks a glut" {
-  tab = open_tab("/")
-  expect tab.texts(css(".forecast li")) == [
-    "8 zucchini room for 5",
-    "2 tomatoes room for 6",
-    "0 cucumbers room for 0",
-    "2 pumpkins room for 3",
-  ]
-  expect tab.texts(css(".glut")) == ["8 zucchini room for 5"]
-}
-
-test "stepping stones join neighbors, and a hose joins a plot to its home" {
-  tab = open_tab("/")
-  expect tab.count(css(".stones")) == 2
-  expect tab.count(css(".stones[d='M314.0 134.0 L494.0 134.0']")) == 1
-  tab.click("The Great Glut")
-  expect tab.attribute(css(".hose"), "d") == "M134.0 314.0 L134.0 134.0"
-
-  // Nobody can reach the other plot yet, so nothing grows there.
-  expect tab.count(css("[data-lot='7'] .ripening")) == 4
-  expect tab.count(css("[data-lot='18'] .ripening")) == 0
-}
-
-test "on a phone, the street runs down the page and fits it" {
-  tab = open_summer("Your Own Street", window: (360, 740))
-  expect tab.attribute(css("#board > svg"), "viewBox") == "0 0 828.0 1116.0"
-  expect not tab.overflows_horizontally(css("html"))
-
-  // The tray floats over the street, and has to stay on top of it.
-  tab.tap("Pickler")
-  expect tab.attribute("Pickler", "aria-pressed") == "true"
 }
 
 test "the help gives the rules and describes each piece" {

@@ -60,21 +60,3 @@ test "a piece isn't carried into another summer" {
   tab.click("No. 1, lawn")
   expect tab.is_visible("No. 1, lawn")
 }
-
-test "a street can be built from the keyboard" {
-  tab = open_tab("/")
-  tab.press_in("Pickler", "enter")
-  tab.press_in("No. 4, lawn", "space")
-  expect tab.is_focused("No. 4, pickler")
-}
-
-test "Escape lets go of a piece, and Backspace puts it back" {
-  tab = open_tab("/")
-  place(tab, "Pickler", 1)
-  tab.click("No. 1, pickler")
-  tab.press("escape")
-  tab.press("backspace")
-  tab.click("No. 1, pickler")
-  tab.press("backspace")
-  expect tab.is_visible("No. 1, lawn")
-}

@@ -1,8 +1,26 @@
-// What a mouse can find out, a keyboard can too.
+// What a mouse can do or find out, a keyboard can too.
 import test_tabs { css, open_tab, role, wait }
 import ./helpers { open_summer, place }
 
 with test_tabs
+
+test "a street can be built from the keyboard" {
+  tab = open_tab("/")
+  tab.press_in("Pickler", "enter")
+  tab.press_in("No. 4, lawn", "space")
+  expect tab.is_focused("No. 4, pickler")
+}
+
+test "Escape lets go of a piece, and Backspace puts it back" {
+  tab = open_tab("/")
+  place(tab, "Pickler", 1)
+  tab.click("No. 1, pickler")
+  tab.press("escape")
+  tab.press("backspace")
+  tab.click("No. 1, pickler")
+  tab.press("backspace")
+  expect tab.is_visible("No. 1, lawn")
+}
 
 test "the shovel says what it does when it has the focus" {
   tab = open_summer("Your Own Street", window: (1200, 720))

@@ -1,4 +1,4 @@
-// Ribbons are for your own street. These tests all play Over the Fence.
+// A ribbon is won for each goal that your own street meets. These tests all play Over the Fence.
 import test_tabs { BrowserTab, becomes_true, css, open_blank_tab, open_tab }
 import ./helpers {
   build_first_answer, gazette_tally, harvest_length, link_to, place, run_harvest, show_answer,
@@ -185,4 +185,21 @@ test "a street that stops being yours during its harvest wins nothing" {
   tab.store(:local, "too-many-zucchini", `{}`)
   tab.click("Results")
   expect gazette_tally(tab) == perfect and ribbons(tab) == 0
+}
+
+test "a ribbon is kept for each goal that's met, and only once the harvest is over" {
+  tab = open_tab("/")
+
+  // The gardener's five spare zucchini all go to the family, who compost two. The grump's go
+  // straight to the pickler.
+  place(tab, "Large family", 1)
+  place(tab, "Pickler", 4)
+  tab.click("Harvest!")
+  length = harvest_length(tab)
+  wind_to(tab, length - 1)
+  expect tab.count(css(".earned")) == 0
+  wind_to(tab, length)
+  expect tab.texts(css("aside .goals b")) == ["Won, with 2", "Missed, with 2", "Missed, with 1"]
+  tab.reload()
+  expect tab.count(css(".earned")) == 1
 }

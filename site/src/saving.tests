@@ -1,8 +1,6 @@
 // What the browser keeps between visits.
 import test_tabs { css, open_blank_tab, open_tab }
-import ./helpers {
-  build_first_answer, harvest_length, open_hint, open_summer, place, run_harvest, wind_to,
-}
+import ./helpers { build_first_answer, open_hint, open_summer, place, run_harvest }
 
 with test_tabs
 
@@ -19,34 +17,6 @@ test "a reload keeps the summer, each street and the best ribbons" {
   expect tab.count(css(".earned")) == 3 and tab.count(css("nav :first-child .earned")) == 3
   tab.click("Over the Fence")
   expect tab.is_visible("No. 9, pickler")
-}
-
-test "a ribbon is kept for each goal that's met, and only once the harvest is over" {
-  tab = open_tab("/")
-
-  // The gardener's five spare zucchini all go to the family, who compost two. The grump's go
-  // straight to the pickler.
-  place(tab, "Large family", 1)
-  place(tab, "Pickler", 4)
-  tab.click("Harvest!")
-  length = harvest_length(tab)
-  wind_to(tab, length - 1)
-  expect tab.count(css(".earned")) == 0
-  wind_to(tab, length)
-  expect tab.texts(css("aside .goals b")) == ["Won, with 2", "Missed, with 2", "Missed, with 1"]
-  tab.reload()
-  expect tab.count(css(".earned")) == 1
-}
-
-test "two tabs that play different summers keep each other's streets" {
-  (first, second) = (open_tab("/"), open_tab("/"))
-  second.click("Across the Lane")
-  place(first, "Pickler", 1)
-  place(second, "Baker", 4)
-  first.reload()
-  expect first.is_visible("No. 4, baker")
-  first.click("Over the Fence")
-  expect first.is_visible("No. 1, pickler")
 }
 
 test "looking at the example doesn't cost you your own street" {

@@ -32,6 +32,17 @@ test "a tab that was hidden has caught up when it comes back" {
   expect away.is_visible("No. 1, pickler")
 }
 
+test "two tabs that play different summers keep each other's streets" {
+  (first, second) = (open_tab("/"), open_tab("/"))
+  second.click("Across the Lane")
+  place(first, "Pickler", 1)
+  place(second, "Baker", 4)
+  first.reload()
+  expect first.is_visible("No. 4, baker")
+  first.click("Over the Fence")
+  expect first.is_visible("No. 1, pickler")
+}
+
 test "play in another summer leaves this tab's harvest and its Undo alone" {
   (watcher, other) = (open_tab("/"), open_tab("/"))
   build_first_answer(watcher)
