@@ -1,6 +1,6 @@
 // Placing, moving and putting back a piece, by choosing it and then its place.
 import test_tabs { css, open_tab }
-import ./helpers { open_summer, place }
+import ./helpers { messages, open_summer, place }
 
 with test_tabs
 
@@ -59,4 +59,20 @@ test "a piece isn't carried into another summer" {
   tab.click("Over the Fence")
   tab.click("No. 1, lawn")
   expect tab.is_visible("No. 1, lawn")
+}
+
+test "the piece in hand is described, and stays in hand if its spot is refused" {
+  tab = open_summer("Your Own Street", window: (1440, 900))
+  tab.click("Gate")
+  expect tab.texts(css(".advice")) == [
+    "Gate. Lets people cross the lane, or walk over a lawn or a plot. Choose a boundary for it.",
+  ]
+  tab.click("No. 1, lawn")
+  expect messages(tab) == ["Gates and hedges go between two lots."]
+  expect tab.attribute("Gate", "aria-pressed") == "true"
+  tab.click("Pumpkin plot")
+  expect tab.texts(css(".advice")) == [
+    "Pumpkin plot. Grows 4 pumpkins for the nearest household that can reach it. "
+      + "Choose a lawn for it.",
+  ]
 }

@@ -80,6 +80,19 @@ test "a press doesn't drag a piece that the keyboard has since moved" {
   expect tab.is_visible("No. 9, sauce maker") and tab.is_visible("No. 1, lawn")
 }
 
+test "Backspace puts back the piece in hand, and calls off a press that hasn't moved yet" {
+  set_time_limit(120s)
+  tab = open_summer("Your Own Street")
+  tab.click("No. 8, sauce maker")
+  tab.hover("No. 9, baker")
+  tab.pointer_down()
+  tab.press("backspace")
+  tab.point_at(css("#board > svg"), 100.0, 100.0)
+  tab.pointer_up()
+  expect tab.is_visible("No. 8, lawn") and tab.is_visible("No. 9, baker")
+  expect tab.is_visible("No. 1, lawn") and messages(tab).is_empty()
+}
+
 test "a swipe that takes a house off the street says so, and Undo brings it back" {
   set_time_limit(120s)
   tab = open_summer("Your Own Street", window: (390, 800))
@@ -112,6 +125,19 @@ test "a piece from the tray that's dropped on another says that it took that one
   expect messages(tab).is_empty()
   tab.drag("Large family", "No. 4, pickler")
   expect messages(tab) == ["You took away the pickler at No. 4."]
+}
+
+test "a plot or a gate that's dragged off is named, but a piece that's put back isn't" {
+  set_time_limit(120s)
+  tab = open_summer("Your Own Street", window: (1440, 900))
+  tab.drag("No. 7, tomato plot", css("h1"))
+  expect messages(tab) == ["You took away the tomato plot at No. 7."]
+  tab.drag("No. 8 to No. 14, gate", css("h1"))
+  expect messages(tab) == ["You took away the gate between No. 8 and No. 14."]
+  tab.click("Dismiss")
+  tab.click("No. 9, baker")
+  tab.click("Put it back")
+  expect tab.is_visible("No. 9, lawn") and messages(tab).is_empty()
 }
 
 data Saved { sketches: Map<Text, Text> }

@@ -32,6 +32,33 @@ test "the Gazette traces the most regifted vegetable" {
   expect tab.texts(css("h2")) == ["The Plot Thickens"] and tab.is_visible("Harvest!")
 }
 
+test "Your Own Street's example has a giant, and no goals or next summer" {
+  tab = open_summer("Your Own Street", window: (1440, 900))
+  run_harvest(tab)
+  expect gazette_tally(tab) == ["27 eaten", "18 preserved", "4 composted"]
+  expect tab.texts(css("hgroup h2")) == ["Clarence the Zucchini Changes Hands 11 Times"]
+  expect tab.has_text(css("hgroup p"), "weighing 122 pounds. “The size of a station wagon,”")
+  expect tab.texts(css(".diary b")).filter_map(who => who.cut_last(' ').1?.to_int())
+    == [8, 2, 3, 9, 15, 13, 20, 21, 22, 16, 17, 18]
+  expect tab.texts(css(".obituaries")) == ["Obituaries: 4 zucchini at No. 9."]
+  expect tab.count(css("dialog .goals")) == 0
+  expect tab.texts(css("dialog footer button"))
+    == ["Copy link", "Read the ledger", "Try another way"]
+}
+
+test "a zucchini that changes hands once is the size of a rolling pin" {
+  tab = open_summer("Your Own Street", window: (1440, 900))
+  tab.click("Clear")
+  place(tab, "Grump", 1)
+  place(tab, "Baker", 2)
+  run_harvest(tab)
+  expect gazette_tally(tab) == ["2 eaten", "0 preserved", "2 composted"]
+  expect tab.texts(css("hgroup h2")) == ["Big Lou the Zucchini Changes Hands Once"]
+  expect tab.texts(css("hgroup p"))
+    == ["Finds a kitchen at No. 2, weighing 2 pounds. “The size of a rolling pin,” say witnesses."]
+  expect tab.texts(css(".obituaries")) == ["Obituaries: 2 tomatoes at No. 1."]
+}
+
 test "the map follows the way that the gift went, and cuts no corner" {
   tab = open_tab(link_to(own_street, corner_street))
   run_harvest(tab)

@@ -1,8 +1,8 @@
 // Starting a harvest, watching it, and what it leaves on the street.
 import test_tabs { becomes_true, css, open_tab, wait }
 import ./helpers {
-  build_first_answer, corner_street, harvest_length, link_to, open_summer, place, run_harvest,
-  wind_to,
+  build_first_answer, corner_street, harvest_length, link_to, messages, open_summer, place,
+  run_harvest, wind_to,
 }
 import ./rules/almanac { over_the_fence, own_street }
 import ./rules/harvest { Neighborhood, harvest_of, unmet }
@@ -16,6 +16,12 @@ test "there's no harvest until everyone has moved in" {
   place(tab, "Large family", 4)
   tab.click("Harvest!")
   expect tab.has_text(css(".toast"), "Place the pickler first.") and tab.is_visible("Pickler")
+}
+
+test "more than two kinds of piece that are left in the tray aren't listed" {
+  tab = open_summer("The Great Glut", window: (1440, 900))
+  tab.click("Harvest!")
+  expect messages(tab) == ["Place every household and plot first."]
 }
 
 test "the harvest plays, pauses, and ends with the beds bare and the signs counted down" {

@@ -1,11 +1,56 @@
 // Which messages stack up, which replace one another, and how they're dismissed. What each one has
 // to keep clear of is tested with the subject that it's about.
-import test_tabs { css, wait }
+import test_tabs { css, open_blank_tab, wait }
 import ./helpers {
-  click_in_place, expect_clear_messages, messages, nudge_button, open_hint, open_summer,
+  click_in_place, expect_clear_messages, link_to, messages, nudge_button, open_hint, open_summer,
+  run_harvest,
 }
+import ./rules/almanac { good_hedges }
+import ./rules/street { Edge }
 
 with test_tabs
+
+test "warnings stack up, while each piece of news replaces the last" {
+  tab = open_summer("Over the Fence", window: (1440, 900))
+  open_hint(tab)
+  for _ in 0..2 {
+    tab.click("Harvest!")
+    tab.click(nudge_button)
+  }
+
+  expect messages(tab) == [
+    "A neighbor put the pickler at No. 5.",
+    "Place the pickler first.",
+    "Place the large family and the pickler first.",
+  ]
+}
+
+test "the message after Clear doesn't replace the news" {
+  tab = open_summer("Good Hedges", window: (1440, 900))
+  open_hint(tab)
+  tab.click(nudge_button)
+  expect tab.count(css(".boundary-hedge")) == 1
+  tab.click("Clear")
+  expect tab.count(css(".boundary-hedge")) == 0
+  expect messages(tab)
+    == ["Street cleared. Undo brings it back.", "A neighbor put a hedge between No. 4 and No. 5."]
+}
+
+test "a link that's opened or copied is news, like the neighbor's piece" {
+  set_time_limit(120s)
+  var friends = copy good_hedges.kit.bare
+  friends.add_hedge(Edge(0, 1))
+  tab = open_blank_tab()
+  tab.resize(1440, 900)
+  tab.visit(link_to(good_hedges, friends))
+  expect messages(tab) == ["Somebody has passed you a street. Press Harvest to see how it does."]
+  open_hint(tab)
+  tab.click(nudge_button)
+  expect messages(tab) == ["A neighbor put a hedge between No. 4 and No. 5."]
+  run_harvest(tab)
+  tab.click("Copy link")
+  expect messages(tab) == ["Link copied. Pass it over the fence."]
+}
 
 test "one × leaves none of the neighbor's messages" {
   tab = open_summer("The Great Glut")

@@ -1,8 +1,9 @@
 // A browser that refuses the clipboard is given the link to copy by hand.
 import random
-import test_tabs { BrowserTab, css, open_tab }
+import test_tabs { BrowserTab, css, open_tab, wait }
 import ./helpers {
-  address_in, is_within, link_to_answer, messages, open_summer, run_harvest, window_box,
+  address_in, is_within, link_to_answer, messages, nudge_button, open_hint, open_summer,
+  run_harvest, window_box,
 }
 import ./rules/almanac { own_street, summers }
 import ./state/sharing { Copier }
@@ -62,4 +63,20 @@ test "any summer's link can be read and picked out in any window, however often 
   if summer.is_free() { return }
   tab.click("Next summer")
   expect not messages(tab).any(it => it.contains(address))
+}
+
+test "the link outlasts other messages, and goes after half a minute" {
+  set_time_limit(120s)
+  tab = open_summer("Good Hedges")
+  run_harvest(tab)
+  tab.click("Copy link")
+  tab.click("Close")
+  link = messages(tab)[0]
+  open_hint(tab)
+  tab.click(nudge_button)
+  expect messages(tab) == ["A neighbor put a hedge between No. 4 and No. 5.", link]
+  wait(25s)
+  expect link.starts_with("Copy this link: ") and messages(tab) == [link]
+  wait(6s)
+  expect messages(tab).is_empty()
 }

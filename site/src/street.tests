@@ -43,3 +43,15 @@ test "on a phone, the street runs down the page and fits it" {
   tab.tap("Pickler")
   expect tab.attribute("Pickler", "aria-pressed") == "true"
 }
+
+test "the street runs down the page only in an upright window that's under 700 pixels wide" {
+  set_time_limit(120s)
+  (window, is_upright) = each(((699, 800), true), ((700, 800), false), ((600, 500), false))
+  tab = open_summer("Over the Fence", window: window)
+  (first, second) = (tab.bounding_box("No. 1, lawn"), tab.bounding_box("No. 2, keen gardener"))
+  if is_upright {
+    expect second.x == first.x and second.y >= first.y + first.height
+  } else {
+    expect second.y == first.y and second.x >= first.x + first.width
+  }
+}
