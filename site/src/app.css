@@ -37,7 +37,7 @@ main {
 
   /* While the hint is open, or there's a ledger, a message keeps off the notebook. That's centered
      with the page in a very wide window. */
-  main:is(.with-ledger, :has(:global(details[open]))) :global(.toasts) {
+  main:is(.with-ledger, :has(:global(details[open]))) :global(.messages) {
     --toasts-inset: auto calc(max(0px, 50vw - 820px) + 30px + var(--notebook-width)) 8.5rem auto;
   }
 }

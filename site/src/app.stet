@@ -1,15 +1,14 @@
-import widgets/toasts
 import widgets/tooltips
 import ./gazette/gazette { Gazette }
 import ./ledger/panel { LedgerPanel }
 import ./state/keys
-import ./state/messages
 import ./state/playback
 import ./state/review
 import ./state/sharing { BrowserCopier, Copier }
 import ./views/bench { Bench }
 import ./views/board { Board }
 import ./views/masthead { Masthead }
+import ./views/messages { MessageList }
 import ./views/notebook { Notebook }
 import ./views/tray { DraggedPiece }
 
@@ -24,12 +23,7 @@ view Page() {
     if review.ledger is some(ledger) { <LedgerPanel ledger={ledger}/> }
     if playback.shows_gazette { <Gazette/> }
     <DraggedPiece/>
-    <toasts.ToastList class.placed={messages.top is not none} style.--top="{messages.top else 0}px">
-      // These words aren't part of the toast's text, so that the link can be selected alone.
-      view icon(kind) {
-        if kind == :error { <b>"Copy this link: "</b> }
-      }
-    </toasts.ToastList>
+    <MessageList/>
     <tooltips.Tooltips/>
   </main>
 }

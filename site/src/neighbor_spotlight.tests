@@ -124,7 +124,7 @@ test "in any window, the neighbor has one message at a time, and it's clear of w
   tab.press_in(hint_title, "enter")
   loop {
     tab.press_in(nudge_button, "enter")
-    expect tab.count(css(".toast[data-kind=success]")) == 1
+    expect tab.count(css(".toast:has([data-sort=news])")) == 1
     expect_clear_messages(tab, width, height)
     if messages(tab)[0] == already_the_answer { break }
   }

@@ -1,9 +1,9 @@
 // The piece that the player is holding. It stays where it was until it's put down, so letting go
 // of it never loses anything.
-import widgets/toasts
 import ../rules/building { Held }
 import ../rules/pieces { Piece, Spot, piece_at }
 import ./game
+import ./messages
 
 pub var held: Held? = none
 
@@ -60,7 +60,7 @@ fn put_down(spot: Spot) {
 // Returns false, and says why, if the piece can't go there.
 pub fn place(piece: Held, spot: Spot) -> Bool {
   changed = game.current.put(piece, spot) catch refusal {
-    toasts.show(refusal.message, kind: :warning)
+    messages.warn(refusal.message)
     return false
   }
 

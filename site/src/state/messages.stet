@@ -1,8 +1,25 @@
-// The latest news, such as what became of a piece, and a link to copy by hand. These are toasts,
-// but there's only one of each at a time, and they keep clear of what the player needs next.
+// Every message that the page shows comes through here. views/messages.stet draws them as toasts.
 import page { Rect }
 import widgets/toasts
 import ../scene/gaps { Band, lowest_gap }
+
+// - News is what became of a piece, or that a link was opened or copied.
+// - A link is one to copy by hand, when the browser refuses the clipboard.
+// - A notice confirms what the player asked for, as after Clear.
+// - A warning says that something was refused or went wrong. Any error is one of these.
+//
+// `kind` is the widget's label for the sort, and gives it its color. It means nothing more.
+pub table Sort | kind: toasts.Kind | duration: Duration | caption: Str {
+  news         | :success          | 5s                 | ""
+  link         | :error            | 30s                | "Copy this link: "
+  notice       | :info             | 5s                 | ""
+  warning      | :warning          | 5s                 | ""
+}
+
+// Two sorts that shared a kind would get each other's captions, and dismiss each other.
+claim every one: Sort {
+  every other: Sort { one == other or one.kind != other.kind }
+}
 
 const needed: List<Text> = [".bench", "#spotlight", ".hint", ".goals", "dialog footer"]
 
@@ -15,27 +32,31 @@ const foot = 110
 // Where the list of toasts begins, in pixels down the window. With none, the style sheet places it.
 pub var top: Int? = none
 
-pub fn announce(text: Str) { replace_last(text, :success, 5s) }
-
-// This is the only toast of its kind, which is how the page knows to draw the words before it.
-pub fn offer_link(link: Str) { replace_last(link, :error, 30s) }
+pub fn announce(news: Str) { replace_last(:news, news) }
+pub fn offer_link(link: Str) { replace_last(:link, link) }
+pub fn notify(notice: Str) { show(:notice, notice) }
+pub fn warn(warning: Str) { show(:warning, warning) }
 
 // The last summer's link is of no use now, and its messages mustn't be left over the new goals.
 pub fn make_way_for_summer() {
-  dismiss(:error, 0)
+  dismiss(:link, 0)
   if page.exists(".toast") { keep_clear() }
 }
 
-fn replace_last(text: Str, kind: toasts.Kind, duration: Duration) {
-  toasts.show(text, kind: kind, duration: duration)
-  dismiss(kind, 1)
+// Adds a message on top of the others.
+fn show(sort: Sort, text: Str) { toasts.show(text, kind: sort.kind, duration: sort.duration) }
+
+// Shows a message in place of the last of its sort, and clear of what the player needs next.
+fn replace_last(sort: Sort, text: Str) {
+  show(sort, text)
+  dismiss(sort, 1)
   keep_clear()
 }
 
 // The widget has no call for this, so the toast's × is pressed, once the page is up to date. `age`
-// is 0 for the newest of its kind.
-fn dismiss(kind: toasts.Kind, age: Int) {
-  Window.click_match(".toast[data-kind={kind.name}] .toast-dismiss", age)
+// is 0 for the newest of its sort.
+fn dismiss(sort: Sort, age: Int) {
+  Window.click_match(".toast[data-kind={sort.kind.name}] .toast-dismiss", age)
 }
 
 // The bench rides up and down a narrow window as the page scrolls, so no one place is always clear.

@@ -1,5 +1,4 @@
 // The things that a player does which touch more than one part of the state.
-import widgets/toasts
 import ../rules/nudge { describe_nudge, spot_to_nudge }
 import ../rules/street { Street }
 import ../rules/summer { Summer }
@@ -51,7 +50,7 @@ pub fn catch_up() {
 
 pub fn toggle_harvest() {
   if playback.is_harvest { return playback.stop() }
-  if game.chore is some(chore) { return toasts.show(chore, kind: :warning) }
+  if game.chore is some(chore) { return messages.warn(chore) }
   tidy_up()
   review.discard()
   playback.start()
@@ -77,7 +76,7 @@ pub fn redo() {
 pub fn clear() {
   tidy_up()
   game.rebuild(game.current.cleared())
-  toasts.show("Street cleared. Undo brings it back.")
+  messages.notify("Street cleared. Undo brings it back.")
 }
 
 // A press that changes nothing doesn't end a harvest either.

@@ -1,6 +1,5 @@
 // Links to a street, for showing a friend.
 import browser
-import widgets/toasts
 import ../rules/share_code
 import ./game
 import ./messages
@@ -45,7 +44,7 @@ fn open_link() {
     moves.visit(summer, street)
     messages.announce("Somebody has passed you a street. Press Harvest to see how it does.")
   } else {
-    toasts.show("That link doesn't lead to a street.", kind: :warning)
+    messages.warn("That link doesn't lead to a street.")
   }
 
   // Otherwise a reload would bring the shared street back, over any changes to it.
