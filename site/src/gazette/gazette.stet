@@ -5,6 +5,7 @@ import ../rules/harvest { Trip }
 import ../rules/summary { most_regifted }
 import ../scene/trail { stop_letter }
 import ../state/game
+import ../state/messages { Needed }
 import ../state/moves
 import ../state/playback
 import ../state/screen
@@ -59,7 +60,7 @@ view LeadStory(trip: Trip) {
 view Choices() {
   live has_ribbon = game.current.is_players() and game.summer.ribbons(playback.trips) > 0
 
-  <footer>
+  <footer data-keep-clear={Needed.dialog_buttons.name}>
     <button class="ghost" on.click={sharing.copy_link()}>"Copy link"</button>
     <button on.click={moves.go_to_ledger()}>"Read the ledger"</button>
     <button class.primary={not @has_ribbon} on.click={playback.stop()}>"Try another way"</button>

@@ -21,7 +21,9 @@ claim every one: Sort {
   every other: Sort { one == other or one.kind != other.kind }
 }
 
-const needed: List<Text> = [".bench", "#spotlight", ".hint", ".goals", "dialog footer"]
+// What news and links mustn't cover. A view points one out by `data-keep-clear={Needed.hint.name}`.
+// If the page has two with one name, only the first counts.
+pub type Needed = bench | spotlight | hint | goals | dialog_buttons
 
 // A toast has this many pixels of margin above it, and is given as many below.
 const margin = 8.0
@@ -82,8 +84,8 @@ action keep_clear() {
 }
 
 fn gap_for(message: Rect) -> Int? {
-  taken = needed
-    .filter_map(selector => page.rect(selector))
+  taken = Needed.all
+    .filter_map(needed => page.rect("[data-keep-clear={needed.name}]"))
     .filter(it => it.x < message.x + message.width and message.x < it.x + it.width)
     .map(it => Band { top: pixels(it.y.floor()), bottom: pixels((it.y + it.height).ceil()) })
   lowest_gap(pixels(message.height.ceil() + 2.0 * margin), Window.size().1 - foot, taken)

@@ -1,12 +1,13 @@
 // The controls along the bottom of the page, for building or for watching the harvest.
 import icons { Icon }
 import ../state/game
+import ../state/messages { Needed }
 import ../state/moves
 import ../state/playback
 import ./tray { Advice, Tray }
 
 pub view Bench() {
-  <div class="bench">
+  <div class="bench" data-keep-clear={Needed.bench.name}>
     if playback.is_harvest { <Player/> } else { <Tray/> }
     // One button does both jobs, so that it keeps the focus.
     <button

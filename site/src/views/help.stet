@@ -5,6 +5,7 @@ import ../rules/pieces { all_pieces }
 import ../scene/piece_icon { PieceIcon }
 import ../state/game
 import ../state/keys
+import ../state/messages { Needed }
 import ../state/moves
 import ./descriptions { describe }
 
@@ -41,7 +42,9 @@ pub view Help(on.close) {
     </ul>
     <h3>"Keys"</h3>
     <shortcuts.Sheet commands={keys.commands}/>
-    <footer><button class="primary" on.click={on.close()}>"Got it"</button></footer>
+    <footer data-keep-clear={Needed.dialog_buttons.name}>
+      <button class="primary" on.click={on.close()}>"Got it"</button>
+    </footer>
   </dialog.Dialog>
 }
 

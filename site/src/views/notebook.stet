@@ -3,6 +3,7 @@ import ../rules/beds { beds_of }
 import ../rules/households { Crop, appetite }
 import ../scene/vegetables { CropIcon }
 import ../state/game
+import ../state/messages { Needed }
 import ../state/moves
 import ../state/playback
 import ../state/review
@@ -12,7 +13,7 @@ import ./scores { GoalList, TallyRow }
 pub view Notebook() {
   <aside class.beside-ledger={review.ledger is not none}>
     <Notes/>
-    <section class="hint"><Hint/></section>
+    <section class="hint" data-keep-clear={Needed.hint.name}><Hint/></section>
   </aside>
 }
 

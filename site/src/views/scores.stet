@@ -3,6 +3,7 @@ import ../rules/draft { Draft }
 import ../rules/harvest { Fate, Trip }
 import ../rules/summary { tally }
 import ../scene/fates { FateArt }
+import ../state/messages { Needed }
 
 // `trips` is none until there's a whole harvest to judge.
 pub view GoalList(draft: Draft, trips: List<Trip>?) {
@@ -10,7 +11,7 @@ pub view GoalList(draft: Draft, trips: List<Trip>?) {
 
   if draft.summer.is_free() { return }
   <div class="judging">
-    <ul class="goals">
+    <ul class="goals" data-keep-clear={Needed.goals.name}>
       for i, goal in draft.summer.goals key i {
         is_met = trips is some(all) and goal.is_met(all)
         <li class.met={is_met} class.won={is_met and @can_win}>

@@ -5,6 +5,7 @@ import ../rules/pieces { Spot, piece_at }
 import ../state/drag
 import ../state/game
 import ../state/hand
+import ../state/messages { Needed }
 import ../state/review
 import ../state/screen
 import ./descriptions { spot_name }
@@ -81,6 +82,7 @@ pub view Spotlight(spot: Spot) {
 
   <div
     id="spotlight"
+    data-keep-clear={Needed.spotlight.name}
     style.left="{area.left}%"
     style.top="{area.top}%"
     style.width="{area.width}%"
