@@ -3,7 +3,7 @@ import ./gazette/gazette { Gazette }
 import ./ledger/panel { LedgerPanel }
 import ./state/keys
 import ./state/playback
-import ./state/review
+import ./state/ledger_state
 import ./state/sharing { BrowserCopier, Copier }
 import ./views/bench { Bench }
 import ./views/board { Board }
@@ -15,12 +15,16 @@ import ./views/tray { DraggedPiece }
 with Copier = BrowserCopier {}
 
 view Page() {
-  <main class="light" class.with-ledger={review.ledger is not none} on.keydown={keys.press(event)}>
+  <main
+    class="light"
+    class.with-ledger={ledger_state.ledger is not none}
+    on.keydown={keys.press(event)}
+  >
     <Masthead/>
     <Notebook/>
     <Bench/>
     <Board/>
-    if review.ledger is some(ledger) { <LedgerPanel ledger={ledger}/> }
+    if ledger_state.ledger is some(ledger) { <LedgerPanel ledger={ledger}/> }
     if playback.shows_gazette { <Gazette/> }
     <DraggedPiece/>
     <MessageList/>

@@ -6,7 +6,7 @@ import ../rules/reasons { Deed, Reason, deed_at, neighbors_at }
 import ../rules/street { address }
 import ../rules/verdict { Verdict }
 import ../scene/trail { stop_letter }
-import ../state/review { Choice }
+import ../state/ledger_state { Choice }
 import ../views/descriptions { spot_name }
 
 pub view Explanation(ledger: Ledger, choice: Choice) {
@@ -19,15 +19,15 @@ pub view Explanation(ledger: Ledger, choice: Choice) {
         <span>"Turn {turn + 1} in the picking"</span>
       </p>
       if count > 1 {
-        <button class="icon" aria-label="Previous vegetable" on.click={review.step(-1)}>
+        <button class="icon" aria-label="Previous vegetable" on.click={ledger_state.step(-1)}>
           <Icon name={icons.chevron_left}/>
         </button>
-        <button class="icon" aria-label="Next vegetable" on.click={review.step(1)}>
+        <button class="icon" aria-label="Next vegetable" on.click={ledger_state.step(1)}>
           <Icon name={icons.chevron_right}/>
         </button>
       }
     </div>
-    if review.verdict is some(verdict) { <VerdictNote trip={trip} verdict={verdict}/> }
+    if ledger_state.verdict is some(verdict) { <VerdictNote trip={trip} verdict={verdict}/> }
     <ol aria-label="Its stops">
       for stop in 0..trip.stops.size { <Stop ledger={ledger} turn={turn} stop={stop}/> }
     </ol>

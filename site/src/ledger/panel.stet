@@ -6,7 +6,7 @@ import ../rules/ledger { Ledger, Row }
 import ../rules/street { address }
 import ../rules/summary { tally }
 import ../state/playback
-import ../state/review
+import ../state/ledger_state
 import ./explanation { Explanation }
 
 pub view LedgerPanel(ledger: Ledger) {
@@ -23,12 +23,12 @@ pub view LedgerPanel(ledger: Ledger) {
         }
       </ul>
       <div role="status">
-        if review.is_outdated {
+        if ledger_state.is_outdated {
           <p class="outdated">"The street has changed since this harvest."</p>
         }
         <p class="extent">
-          <span>{extent(ledger, review.rows, review.pressed_lot)}</span>
-          if review.pressed_lot is not none {
+          <span>{extent(ledger, ledger_state.rows, ledger_state.pressed_lot)}</span>
+          if ledger_state.pressed_lot is not none {
             <button class="small" on.click={show_all()}>"Show all"</button>
           } else if playback.is_harvest {
             <span>"Press a lot to look it up."</span>
@@ -36,15 +36,15 @@ pub view LedgerPanel(ledger: Ledger) {
         </p>
       </div>
     </div>
-    if not review.rows.is_empty() {
-      <Rows ledger={ledger} rows={review.rows} key={review.pressed_lot else -1}/>
+    if not ledger_state.rows.is_empty() {
+      <Rows ledger={ledger} rows={ledger_state.rows} key={ledger_state.pressed_lot else -1}/>
     }
   </section>
 }
 
 // The button goes once it's pressed, so the focus needs somewhere to be.
 fn show_all() {
-  review.show_all()
+  ledger_state.show_all()
   Window.focus("ledger-title")
 }
 
@@ -83,7 +83,7 @@ view Rows(ledger: Ledger, rows: List<Row>) {
 
   <data_table.Table table={@table} label="Trips" cards={false} class="rows">
     view row(index, item) {
-      is_chosen = review.choice?.row == rows[index]
+      is_chosen = ledger_state.choice?.row == rows[index]
       <data_table.TableRow table={@table} index={index} row={item}>
         view cell(line, field) {
           match field {
@@ -102,7 +102,7 @@ view Rows(ledger: Ledger, rows: List<Row>) {
           }
         }
       </data_table.TableRow>
-      if is_chosen and review.choice is some(choice) {
+      if is_chosen and ledger_state.choice is some(choice) {
         <tr class="opened"><td colspan="3"><Explanation ledger={ledger} choice={choice}/></td></tr>
       }
     }
@@ -111,6 +111,6 @@ view Rows(ledger: Ledger, rows: List<Row>) {
 
 // The row may have moved, if one above it was open.
 fn press(row: Row) {
-  review.press_row(row)
-  if review.choice is not none { Window.scroll_into_view("trip-{row.turns[0]}") }
+  ledger_state.press_row(row)
+  if ledger_state.choice is not none { Window.scroll_into_view("trip-{row.turns[0]}") }
 }

@@ -7,7 +7,7 @@ import ./game
 import ./hand
 import ./messages
 import ./playback
-import ./review
+import ./ledger_state
 import ./spotlight
 
 // Nothing that refers to the street may outlast a change to it. The ledger has its own copy.
@@ -29,7 +29,7 @@ pub fn put_back() {
 
 pub fn open(summer: Summer) {
   tidy_up()
-  if summer.id != game.summer.id { review.discard() }
+  if summer.id != game.summer.id { ledger_state.discard() }
   game.open(summer)
 }
 
@@ -52,7 +52,7 @@ pub fn toggle_harvest() {
   if playback.is_harvest { return playback.stop() }
   if game.chore is some(chore) { return messages.warn(chore) }
   tidy_up()
-  review.discard()
+  ledger_state.discard()
   playback.start()
   Window.scroll_into_view("board")
 }

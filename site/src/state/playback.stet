@@ -4,7 +4,7 @@ import ../rules/harvest { Neighborhood, harvest_of }
 import ../rules/schedule { begun_by, last_beat, over_by, schedule }
 import ./game
 import ./progress
-import ./review
+import ./ledger_state
 
 const milliseconds_per_beat = 850.0
 const hurry = 3.0
@@ -37,11 +37,11 @@ tested claim if @is_finished and game.current.is_players() {
 }
 
 // A harvest that's over has a ledger, and no harvest is shown beside another's.
-tested claim if @is_finished { review.ledger?.trips == @trips }
-tested claim if @is_harvest { not review.is_outdated }
+tested claim if @is_finished { ledger_state.ledger?.trips == @trips }
+tested claim if @is_harvest { not ledger_state.is_outdated }
 
 // While the player builds, all the rows show.
-tested claim if not @is_harvest { review.pressed_lot is none }
+tested claim if not @is_harvest { ledger_state.pressed_lot is none }
 
 pub fn start() {
   @is_harvest = true
@@ -53,7 +53,7 @@ pub fn stop() {
   @is_harvest = false
   @shows_gazette = false
   @is_playing = false
-  review.show_all()
+  ledger_state.show_all()
 }
 
 pub fn toggle_pause() {
@@ -66,7 +66,7 @@ pub fn wind_to(chosen: Int) {
   @is_playing = false
   @clock = F64(chosen)
   award_ribbons()
-  if @is_finished { review.open() }
+  if @is_finished { ledger_state.open() }
 }
 
 pub fn award_ribbons() {

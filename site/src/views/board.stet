@@ -7,7 +7,7 @@ import ../scene/paths { Connections, FriendlyPaths }
 import ../scene/trail { Mark, Trail }
 import ../state/game
 import ../state/playback
-import ../state/review
+import ../state/ledger_state
 import ../state/screen
 import ../state/spotlight
 import ./targets { LedgerTargets, Spotlight, Targets }
@@ -19,7 +19,7 @@ pub view Board() {
       <Picture/>
       if not playback.is_harvest {
         <Targets/>
-      } else if review.ledger is not none {
+      } else if ledger_state.ledger is not none {
         <LedgerTargets/>
       }
       if spotlight.spot is some(spot) { <Spotlight spot={spot} key={spot}/> }
@@ -42,9 +42,9 @@ view Picture() {
         <LotArt lot={lot} content={content} garden={@gardens[lot]}/>
       </g>
     }
-    if review.ledger is some(ledger) and review.choice is some(choice) {
+    if ledger_state.ledger is some(ledger) and ledger_state.choice is some(choice) {
       <Trail layout={screen.layout} street={ledger.street} trip={choice.row.trip}/>
-      if review.verdict is some(:last_chance(stop, rescue)) {
+      if ledger_state.verdict is some(:last_chance(stop, rescue)) {
         <Mark layout={screen.layout} lot={choice.row.trip.stops[stop]} label="Last chance"/>
         <Mark layout={screen.layout} lot={rescue.home} label="Room"/>
       }

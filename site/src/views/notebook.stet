@@ -6,12 +6,12 @@ import ../state/game
 import ../state/messages { Needed }
 import ../state/moves
 import ../state/playback
-import ../state/review
+import ../state/ledger_state
 import ./help { Hint }
 import ./scores { GoalList, TallyRow }
 
 pub view Notebook() {
-  <aside class.beside-ledger={review.ledger is not none}>
+  <aside class.beside-ledger={ledger_state.ledger is not none}>
     <Notes/>
     <section class="hint" data-keep-clear={Needed.hint.name}><Hint/></section>
   </aside>

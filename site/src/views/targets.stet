@@ -6,7 +6,7 @@ import ../state/drag
 import ../state/game
 import ../state/hand
 import ../state/messages { Needed }
-import ../state/review
+import ../state/ledger_state
 import ../state/screen
 import ./descriptions { spot_name }
 
@@ -28,8 +28,8 @@ pub view LedgerTargets() {
       spot={:lot(lot)}
       class="lookup"
       aria-label={spot_name(game.street, :lot(lot))}
-      aria-pressed={review.pressed_lot == lot}
-      on.click={review.press_lot(lot)}
+      aria-pressed={ledger_state.pressed_lot == lot}
+      on.click={ledger_state.press_lot(lot)}
     />
   }
 }
