@@ -146,7 +146,7 @@ pub fn messages(tab: BrowserTab) -> List<Text> {
   tab.texts(css(".toast")).map(it => it.strip_suffix(" ×") else panic("the message has no button"))
 }
 
-// Every message is in the window, and covers neither the tray, Harvest! nor the marked spot.
+// Every message is in the window, and covers neither the tray, Harvest! nor the spotlight.
 pub fn expect_clear_messages(tab: BrowserTab, width: Int, height: Int) {
   needed = tab.bounding_boxes(css(".tray, .main-action, #spotlight"))
   for message in tab.bounding_boxes(css(".toast")) {

@@ -140,28 +140,28 @@ test "a plot's route begins at the plot" {
 
 fn verdict(tab: BrowserTab) -> Text { tab.texts(css(".verdict")).join("") }
 
-fn marked(tab: BrowserTab, label: Str) -> Text? {
-  tab.attribute(css("#board .mark", text: label), "transform")
+fn framed(tab: BrowserTab, label: Str) -> Text? {
+  tab.attribute(css("#board .verdict-frame", text: label), "transform")
 }
 
 fn lot_at(tab: BrowserTab, number: Int) -> Text? {
   tab.attribute(css("[data-lot='{number}']"), "transform")
 }
 
-test "a last chance is named and marked, for the street that was harvested" {
+test "a last chance is named and framed, for the street that was harvested" {
   tab = harvest_good_hedges()
   for step in [wanderers, "Rearrange", "Hedge", "No. 3 to No. 4, fence", "Undo", "Redo"] {
     tab.click(step)
     expect verdict(tab) == "Last chance: No. 3. There was room at No. 13, 2 gifts away."
-    expect marked(tab, "Last chance") == lot_at(tab, 3) and marked(tab, "Room") == lot_at(tab, 13)
+    expect framed(tab, "Last chance") == lot_at(tab, 3) and framed(tab, "Room") == lot_at(tab, 13)
   }
 
   read_ledger(tab)
   tab.click("2 cucumbers from No. 9 (9, 4, 5, 10, composted)")
   expect verdict(tab) == "Last chance: No. 9. There was room at No. 13, 2 gifts away."
-  expect marked(tab, "Last chance") == lot_at(tab, 9) and marked(tab, "Room") == lot_at(tab, 13)
+  expect framed(tab, "Last chance") == lot_at(tab, 9) and framed(tab, "Room") == lot_at(tab, 13)
   tab.click(ledger_rows(tab)[16])
-  expect verdict(tab) == "" and tab.count(css(".mark")) == 0
+  expect verdict(tab) == "" and tab.count(css(".verdict-frame")) == 0
 }
 
 test "there's no room if the summer ends with none, whatever there was at the time" {
@@ -172,7 +172,7 @@ test "there's no room if the summer ends with none, whatever there was at the ti
   for step in [rows[0], "Next vegetable"] {
     tab.click(step)
     expect verdict(tab) == "No room. When the summer ended, no home had room for zucchini."
-    expect tab.count(css(".mark")) == 0
+    expect tab.count(css(".verdict-frame")) == 0
   }
 }
 

@@ -11,7 +11,7 @@ import ./rules/street { Edge }
 
 with test_tabs
 
-test "the mark lasts a moment from the latest press, and a press that changes nothing has none" {
+test "the spotlight lasts a moment from the latest press, and a press that changes nothing has none" {
   tab = open_summer("Over the Fence")
   open_hint(tab)
   for _ in 0..2 {
@@ -25,7 +25,7 @@ test "the mark lasts a moment from the latest press, and a press that changes no
   expect ask_for_piece(tab) == already_the_answer and tab.count(css("#spotlight")) == 0
 }
 
-test "the mark goes with the street that it was on" {
+test "the spotlight goes with the street that it was on" {
   tab = open_summer("Good Hedges")
   open_hint(tab)
   tab.click(nudge_button)
@@ -34,13 +34,13 @@ test "the mark goes with the street that it was on" {
   expect tab.count(css("#spotlight")) == 0
 }
 
-fn expect_marked_in_view(tab: BrowserTab, target: Str, window: BoundingBox) {
-  mark = tab.bounding_box(css("#spotlight"))
-  expect mark == tab.bounding_box(target) and is_within(mark, window)
-  expect not mark.overlaps(tab.bounding_box(css(".bench")))
+fn expect_spotlight_in_view(tab: BrowserTab, target: Str, window: BoundingBox) {
+  spotlight = tab.bounding_box(css("#spotlight"))
+  expect spotlight == tab.bounding_box(target) and is_within(spotlight, window)
+  expect not spotlight.overlaps(tab.bounding_box(css(".bench")))
 }
 
-test "on a phone, Enter alone builds The Great Glut, and each piece is marked and in view" {
+test "on a phone, Enter alone builds The Great Glut, with each piece in view and in the spotlight" {
   set_time_limit(120s)
   (width, height) = each((390, 800), (320, 568), (800, 400))
   tab = open_summer("The Great Glut", window: (width, height))
@@ -54,7 +54,7 @@ test "on a phone, Enter alone builds The Great Glut, and each piece is marked an
   ] {
     expect tab.is_focused(nudge_button)
     tab.press("enter")
-    expect_marked_in_view(tab, target, window_box(width, height))
+    expect_spotlight_in_view(tab, target, window_box(width, height))
     if height >= 568 { expect is_clear_of_messages(tab, css("#spotlight")) }
   }
 
@@ -63,7 +63,7 @@ test "on a phone, Enter alone builds The Great Glut, and each piece is marked an
   expect tab.is_visible(already_the_answer)
 }
 
-test "the place of a hedge that's taken away during a harvest is marked and in view" {
+test "the place of a hedge that's taken away during a harvest is in the spotlight and in view" {
   (width, height) = each((320, 568), (1280, 720))
   var street = copy grumps_row.answer
   street.add_hedge(Edge(0, 1))
@@ -73,11 +73,11 @@ test "the place of a hedge that's taken away during a harvest is marked and in v
   read_ledger(tab)
   tab.press_in(hint_title, "enter")
   tab.press_in(nudge_button, "enter")
-  mark = tab.bounding_box(css("#spotlight"))
-  expect is_within(mark, window_box(width, height))
-  expect not mark.overlaps(tab.bounding_box(css(".bench")))
+  spotlight = tab.bounding_box(css("#spotlight"))
+  expect is_within(spotlight, window_box(width, height))
+  expect not spotlight.overlaps(tab.bounding_box(css(".bench")))
 
-  // The mark doesn't stop the hedge from being put back.
+  // The spotlight doesn't stop the hedge from being put back.
   tab.click("Hedge")
   expect tab.bounding_box(css("#spotlight")) == tab.bounding_box("No. 1 to No. 2, fence")
   tab.click("No. 1 to No. 2, fence")
@@ -91,7 +91,7 @@ test "in a wide window that's too short for the page, the keyboard still scrolls
   expect is_within(tab.bounding_box(css("#spotlight")), window_box(1000, 340))
 }
 
-test "on a phone, The Great Glut's thirteen messages are clear of the tray, Harvest! and the mark" {
+test "on a phone, The Great Glut's thirteen messages keep off the tray, Harvest! and the spotlight" {
   set_time_limit(120s)
   (width, height) = each((320, 568), (390, 800))
   tab = open_summer("The Great Glut", window: (width, height))

@@ -6,4 +6,4 @@
 text { fill: white; font: 700 25px var(--font-heading); text-anchor: middle }
 .frame { fill: none; stroke: var(--verdict); stroke-width: 7 }
 .tag { fill: var(--verdict) }
-.mark text { font: 700 22px var(--font-sans) }
+.verdict-frame text { font: 700 22px var(--font-sans) }

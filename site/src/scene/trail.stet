@@ -44,9 +44,10 @@ view Arrow(from: Point, to: Point) {
   />
 }
 
-// A frame round a lot, with a tag beside its number, where it hides no gate or hedge.
-pub view Mark(layout: Layout, lot: Int, label: Str) {
-  <g class="mark" transform="translate({layout.center(lot).pair()})">
+// A frame round a lot that a verdict names. Its tag is beside the lot's number, where it hides no
+// gate or hedge.
+pub view VerdictFrame(layout: Layout, lot: Int, label: Str) {
+  <g class="verdict-frame" transform="translate({layout.center(lot).pair()})">
     <rect class="frame" x="-86" y="-86" width="172" height="172" rx="14"/>
     <rect class="tag" x="-53" y="-86" width="139" height="30" rx="12"/>
     <text x="17" y="-64">{label}</text>

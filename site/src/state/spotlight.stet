@@ -1,4 +1,4 @@
-// The spot that a neighbor has just changed, which is marked for a moment.
+// The spot that a neighbor has just changed, which is in the spotlight for a moment.
 import ../rules/pieces { Spot }
 
 pub var spot: Spot? = none

@@ -4,7 +4,7 @@ import ../scene/boundaries { BoundaryArt }
 import ../scene/gardens { LotArt }
 import ../scene/ground { Ground }
 import ../scene/paths { Connections, FriendlyPaths }
-import ../scene/trail { Mark, Trail }
+import ../scene/trail { Trail, VerdictFrame }
 import ../state/game
 import ../state/playback
 import ../state/ledger_state
@@ -45,8 +45,8 @@ view Picture() {
     if ledger_state.ledger is some(ledger) and ledger_state.choice is some(choice) {
       <Trail layout={screen.layout} street={ledger.street} trip={choice.row.trip}/>
       if ledger_state.verdict is some(:last_chance(stop, rescue)) {
-        <Mark layout={screen.layout} lot={choice.row.trip.stops[stop]} label="Last chance"/>
-        <Mark layout={screen.layout} lot={rescue.home} label="Room"/>
+        <VerdictFrame layout={screen.layout} lot={choice.row.trip.stops[stop]} label="Last chance"/>
+        <VerdictFrame layout={screen.layout} lot={rescue.home} label="Room"/>
       }
     }
     if playback.is_harvest { <Travelers/> }

@@ -1,5 +1,5 @@
-// The unseen buttons that lie over the street. They're HTML, since a shape inside an SVG can't
-// stop a finger from scrolling the page.
+// The unseen buttons that lie over the street, and the spotlight, which has the shape of one.
+// They're HTML, since a shape inside an SVG can't stop a finger from scrolling the page.
 import icons { Icon }
 import ../rules/pieces { Spot, piece_at }
 import ../state/drag
