@@ -18,7 +18,7 @@ test "each summer has its own street and goals" {
   expect tab.count(css(".boundary-gate")) == 3 and tab.count(css(".boundary-hedge")) == 2
 }
 
-test "the help gives the rules and describes each piece" {
+test "How to play gives the rules and describes each piece" {
   tab = open_tab("/")
   tab.click("How to play")
   expect tab.texts(css(".cast li"))[1]

@@ -5,7 +5,7 @@ import ../scene/vegetables { CropIcon }
 import ../state/game
 import ../state/moves
 import ../state/progress
-import ./help { Help }
+import ./how_to_play { HowToPlay }
 
 pub view Masthead() {
   <header>
@@ -43,7 +43,7 @@ pub view Masthead() {
 }
 
 view Tools() {
-  var shows_help = false
+  var shows_rules = false
 
   <div class="tools">
     <Tool label="Undo" disabled={not game.history.can_undo()} on.click={moves.undo()}>
@@ -55,9 +55,9 @@ view Tools() {
     <Tool label="Clear" disabled={game.street == game.summer.kit.bare} on.click={moves.clear()}>
       <Icon name={icons.shovel}/>
     </Tool>
-    <Tool label="How to play" on.click={@shows_help = true}><Icon name={icons.book_open}/></Tool>
+    <Tool label="How to play" on.click={@shows_rules = true}><Icon name={icons.book_open}/></Tool>
   </div>
-  if @shows_help { <Help on.close={@shows_help = false}/> }
+  if @shows_rules { <HowToPlay on.close={@shows_rules = false}/> }
 }
 
 view Tool(label: Str, children: view(), ...button) {

@@ -7,7 +7,7 @@ import ../state/messages { Needed }
 import ../state/moves
 import ../state/playback
 import ../state/ledger_state
-import ./help { Hint }
+import ./hint { Hint }
 import ./scores { GoalList, TallyRow }
 
 pub view Notebook() {

@@ -1,16 +1,14 @@
-// The rules, and help for someone who's stuck.
+// The dialog that gives the rules, the pieces and the keys.
 import widgets/dialog
 import widgets/shortcuts
 import ../rules/pieces { all_pieces }
 import ../scene/piece_icon { PieceIcon }
-import ../state/game
 import ../state/keys
 import ../state/messages { Needed }
-import ../state/moves
 import ./descriptions { describe }
 
-pub view Help(on.close) {
-  <dialog.Dialog class="help" aria-label="How to play" on.close={on.close()}>
+pub view HowToPlay(on.close) {
+  <dialog.Dialog class="how-to-play" aria-label="How to play" on.close={on.close()}>
     <h2 tabindex="-1" autofocus>"How to play"</h2>
     <p>
       "Arrange the street so that every vegetable finds a kitchen, and then press Harvest. "
@@ -46,24 +44,4 @@ pub view Help(on.close) {
       <button class="primary" on.click={on.close()}>"Got it"</button>
     </footer>
   </dialog.Dialog>
-}
-
-pub view Hint() {
-  <details key={game.summer.id}>
-    <summary>"Ask a neighbor for a hint"</summary>
-    <p>{game.summer.hint}</p>
-    <div class="offers">
-      if not game.summer.is_free() {
-        <button
-          class="small"
-          on.click={moves.ask_for_piece(is_by_keyboard: event.click_count == 0)}
-        >
-          "Place one piece for me"
-        </button>
-      }
-      <button class="small" on.click={moves.show_answer()}>
-        if game.summer.is_free() { "Show me an example" } else { "Show me an answer" }
-      </button>
-    </div>
-  </details>
 }
