@@ -1,6 +1,7 @@
 import widgets/tooltips
 import ./gazette/gazette { Gazette }
 import ./ledger/panel { LedgerPanel }
+import ./state/first_screen  // Importing it starts its task.
 import ./state/keys
 import ./state/playback
 import ./state/ledger_state

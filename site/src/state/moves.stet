@@ -8,6 +8,7 @@ import ./hand
 import ./messages
 import ./playback
 import ./ledger_state
+import ./screen
 import ./spotlight
 
 // Nothing that refers to the street may outlast a change to it. The ledger has its own copy.
@@ -88,7 +89,7 @@ pub fn ask_for_piece(is_by_keyboard: Bool) {
   game.rebuild(game.current.nudged())
 
   // In a wide window, the button has to stay under the mouse.
-  spotlight.shine_on(spot, is_by_keyboard or Window.matches_media("(max-width: 899px)"))
+  spotlight.shine_on(spot, is_by_keyboard or screen.is_narrow())
 }
 
 pub fn show_answer() {
