@@ -24,7 +24,11 @@ pub fn let_go() {
 }
 
 pub fn put_back() {
-  drag.end_at(none)
+  // In mid-drag, this is a drop off the street, which also says what was taken away.
+  if drag.pointer is not none { return drag.end_at(none) }
+
+  // A press that hasn't moved yet mustn't go on to become a drag.
+  drag.cancel()
   hand.put_back()
 }
 
