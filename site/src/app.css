@@ -1,4 +1,5 @@
 main {
+  --greatest-width: 1640px;
   --notebook-width: 330px;
   display: grid;
   grid-template:
@@ -8,7 +9,7 @@ main {
     "bench bench" auto
     / minmax(0, 1fr) var(--notebook-width);
   gap: 10px 20px;
-  max-width: 1640px;
+  max-width: var(--greatest-width);
   height: max(100dvh, 600px);
   min-height: 0;
   margin: 0 auto;
@@ -38,7 +39,8 @@ main {
   /* While the hint is open, or there's a ledger, a message keeps off the notebook. That's centered
      with the page in a very wide window. */
   main:is(.with-ledger, :has(:global(details[open]))) :global(.messages) {
-    --toasts-inset: auto calc(max(0px, 50vw - 820px) + 30px + var(--notebook-width)) 8.5rem auto;
+    --beside-page: max(0px, (100vw - var(--greatest-width)) / 2);
+    --toasts-inset: auto calc(var(--beside-page) + 30px + var(--notebook-width)) 8.5rem auto;
   }
 }
 
