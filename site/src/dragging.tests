@@ -6,7 +6,7 @@ import ./helpers { expect_clear_messages, messages, open_summer, place }
 import ./rules/almanac { own_street }
 import ./rules/pieces { all_pieces, count_of, piece_at, spots_of }
 import ./rules/street { Street }
-import ./views/descriptions { spot_name }
+import ./words/descriptions { spot_name }
 
 with test_tabs
 

@@ -9,11 +9,12 @@ import ./helpers {
   window_box,
 }
 import ./rules/almanac { good_hedges, grumps_row }
-import ./rules/nudge { describe_nudge, nudge, spot_to_nudge }
+import ./rules/nudge { nudge, spot_to_nudge }
 import ./rules/pieces { piece_at, set_piece, spots_of }
 import ./rules/sketch
 import ./rules/street { Edge, Street }
 import ./rules/summer { Summer }
+import ./words/descriptions { describe_nudge }
 
 with test_tabs
 

@@ -7,7 +7,7 @@ import ../rules/street { address }
 import ../rules/verdict { Verdict }
 import ../scene/trail { stop_letter }
 import ../state/ledger_state { Choice }
-import ../views/descriptions { spot_name }
+import ../words/descriptions { spot_name }
 
 pub view Explanation(ledger: Ledger, choice: Choice) {
   (trip, count, turn) = (choice.row.trip, choice.row.turns.size, choice.turn())

@@ -1,3 +1,4 @@
+import ../words/descriptions { describe_chore }
 import ./harvest { harvest_of }
 import ./summary { Tally, tally }
 
@@ -19,5 +20,5 @@ test "the largest puzzle adds up as it did in a separate prototype" {
 
 test "a plot can't be left out of reach" {
   street = street_of("*|.|P|K|z\n- - - - -\nz|.|F|.|~\n=========\nz|B|S|.|*")
-  expect plot_thickens.chore(street) == "Nobody can reach the plot at No. 6."
+  expect plot_thickens.chore(street).map(describe_chore) == "Nobody can reach the plot at No. 6."
 }

@@ -1,8 +1,7 @@
 // A neighbor's help, which takes a street toward its summer's answer one piece at a time.
 import ./building { Held, Kit }
 import ./pieces {
-  Piece, Spot, comes_before, count_of, describe_removal, is_on, is_unchanged, piece_at, set_piece,
-  spots_of,
+  Piece, Spot, comes_before, count_of, is_on, is_unchanged, piece_at, set_piece, spots_of,
 }
 import ./street { Boundary, Edge, Grid, Street }
 import ./summer { Summer }
@@ -106,16 +105,6 @@ fn first_stray(summer: Summer, street: Street, piece: Piece) -> Spot {
   spots_of(street.grid)
       .first_where(it => piece_at(street, it) == piece and piece_at(summer.answer, it) != piece)
     else panic("the answer has more of a piece than its kit")
-}
-
-// `street` is as it was before the nudge.
-pub fn describe_nudge(summer: Summer, street: Street, spot: Spot) -> Text {
-  if piece_at(summer.answer, spot) is some(piece) {
-    article = if piece.goes_on_edge() { "a" } else { "the" }
-    return "A neighbor put {article} {piece.title().lower_ascii()} {spot.whereabouts()}."
-  }
-
-  describe_removal("A neighbor", street, spot)
 }
 
 pub spec fn is_wrong(summer: Summer, street: Street, spot: Spot) -> Bool {

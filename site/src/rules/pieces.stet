@@ -1,6 +1,6 @@
 // The things that a player places, and the spots where they go.
 import ./households { Crop, Household }
-import ./street { Edge, Grid, Street, address }
+import ./street { Edge, Grid, Street }
 
 pub type Piece = house(Household) | plot(Crop) | gate | hedge
 pub type Spot = lot(Int) | edge(Edge)
@@ -21,19 +21,6 @@ pub fn Piece.title(self) -> Text {
 }
 
 pub fn Piece.goes_on_edge(self) -> Bool { self is :gate | :hedge }
-
-pub fn Spot.whereabouts(self) -> Text {
-  match self {
-    :lot(lot) => "at {address(lot)}"
-    :edge(edge) => "between {address(edge.low)} and {address(edge.high)}"
-  }
-}
-
-// `street` still has the piece.
-pub fn describe_removal(who: Str, street: Street, spot: Spot) -> Text {
-  piece = piece_at(street, spot) else panic("there's nothing to take away")
-  "{who} took away the {piece.title().lower_ascii()} {spot.whereabouts()}."
-}
 
 pub spec fn is_on(grid: Grid, spot: Spot) -> Bool {
   match spot {

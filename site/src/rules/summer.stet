@@ -6,7 +6,7 @@ import ./harvest { Trip }
 import ./pieces { Piece, all_pieces }
 import ./rights_of_way { can_reach }
 import ./sketch
-import ./street { Street, address }
+import ./street { Street }
 
 pub data Summer {
   // Saved games and shared links use the id, so it mustn't change.
@@ -43,24 +43,22 @@ pub fn Summer.ribbons(self, trips: [Trip]) -> Int {
   @goals.count(goal => goal.is_met(trips))
 }
 
+// A reason that a street can't be harvested yet.
+pub type Chore = nobody_home | unplaced(List<Piece>) | out_of_reach(plot: Int)
+
 // What has to be done before the harvest, if anything. A puzzle can't be made easier by leaving a
 // surplus in the tray or out of reach.
-pub fn Summer.chore(self, street: Street) -> Text? {
+pub fn Summer.chore(self, street: Street) -> Chore? {
   claim (result is none) == @is_ready(street)
 
-  if street.homes().is_empty() { return "Somebody has to live here first." }
+  if street.homes().is_empty() { return Chore.nobody_home }
   if @is_free() { return none }
 
   unplaced = all_pieces.filter(piece => not piece.goes_on_edge() and @kit.left(street, piece) > 0)
-  if unplaced.size > 2 { return "Place every household and plot first." }
-  if unplaced.size > 0 {
-    return "Place {unplaced.map(piece => "the {piece.title().lower_ascii()}").join(" and ")} first."
-  }
+  if unplaced.size > 0 { return Chore.unplaced(unplaced) }
 
   for lot, content in street.lots {
-    if content is :plot(_) and tender_of(street, lot) is none {
-      return "Nobody can reach the plot at {address(lot)}."
-    }
+    if content is :plot(_) and tender_of(street, lot) is none { return Chore.out_of_reach(lot) }
   }
 
   none

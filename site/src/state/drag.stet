@@ -2,8 +2,9 @@
 import page
 import ../rules/building { Held }
 import ../rules/dropping { spot_taken }
-import ../rules/pieces { Spot, describe_removal }
+import ../rules/pieces { Spot }
 import ../scene/layout { Point }
+import ../words/descriptions { describe_removal }
 import ./game
 import ./hand
 import ./messages

@@ -1,7 +1,8 @@
 // The things that a player does which touch more than one part of the state.
-import ../rules/nudge { describe_nudge, spot_to_nudge }
+import ../rules/nudge { spot_to_nudge }
 import ../rules/street { Street }
 import ../rules/summer { Summer }
+import ../words/descriptions { describe_chore, describe_nudge }
 import ./drag
 import ./game
 import ./hand
@@ -55,7 +56,7 @@ pub fn catch_up() {
 
 pub fn toggle_harvest() {
   if playback.is_harvest { return playback.stop() }
-  if game.chore is some(chore) { return messages.warn(chore) }
+  if game.chore is some(chore) { return messages.warn(describe_chore(chore)) }
   tidy_up()
   ledger_state.discard()
   playback.start()

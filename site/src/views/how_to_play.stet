@@ -5,7 +5,7 @@ import ../rules/pieces { all_pieces }
 import ../scene/piece_icon { PieceIcon }
 import ../state/keys
 import ../state/messages { Needed }
-import ./descriptions { describe }
+import ../words/descriptions { describe }
 
 pub view HowToPlay(on.close) {
   <dialog.Dialog class="how-to-play" aria-label="How to play" on.close={on.close()}>

@@ -5,10 +5,10 @@ import ../rules/pieces { Spot, piece_at }
 import ../state/drag
 import ../state/game
 import ../state/hand
-import ../state/messages { Needed }
 import ../state/ledger_state
+import ../state/messages { Needed }
 import ../state/screen
-import ./descriptions { spot_name }
+import ../words/descriptions { spot_name }
 
 pub view Targets() {
   for lot in 0..game.street.lots.size { <Target spot={:lot(lot)}/> }

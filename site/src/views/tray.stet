@@ -7,7 +7,7 @@ import ../state/game
 import ../state/hand
 import ../state/moves
 import ../state/playback
-import ./descriptions { describe }
+import ../words/descriptions { describe }
 
 pub view Tray() {
   <div class="tray" role="group" aria-label="Tray">
