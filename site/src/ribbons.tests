@@ -87,7 +87,7 @@ test "an answer that's the same as a street that you've set aside wins" {
   expect tab.count(css(".no-ribbon")) == 0 and tab.texts(css("dialog .primary")) == ["Next summer"]
 }
 
-test "ribbons that an answer won in an earlier version stay" {
+test "saved ribbons stay, even if no street of yours would win them" {
   tab = open_blank_tab()
   tab.store(:local, "too-many-zucchini", `{"ribbons":{"fence":2,"glut":3}}`)
   tab.visit("/")

@@ -14,7 +14,7 @@ test "no ribbon is won by doing nothing" {
     or summer.ribbons(harvest_of(summer.kit.bare)) == 0
 }
 
-test "the largest puzzle adds up as it did in a separate prototype" {
+test "the largest puzzle's answer finds a kitchen for all 52 vegetables" {
   expect tally(harvest_of(great_glut.answer)) == Tally { eaten: 34, preserved: 18 }
 }
 

@@ -66,7 +66,7 @@ fn scattered(summer: Summer, draws: [u8]) -> Street {
   street
 }
 
-// The ticket's order, in its own words.
+// The order that README.md gives, worded apart from the code that it checks.
 fn rank(answer: Street, spot: Spot) -> (Bool, Bool, Int, Int) {
   is_taken_away = piece_at(answer, spot) is none
   match spot {
