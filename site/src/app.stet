@@ -3,8 +3,8 @@ import ./gazette/gazette { Gazette }
 import ./ledger/panel { LedgerPanel }
 import ./state/first_screen  // Importing it starts its task.
 import ./state/keys
-import ./state/playback
 import ./state/ledger_state
+import ./state/playback
 import ./state/sharing { BrowserCopier, Copier }
 import ./views/bench { Bench }
 import ./views/board { Board }

@@ -5,8 +5,8 @@ import ../rules/harvest { Fate }
 import ../rules/ledger { Ledger, Row }
 import ../rules/street { address }
 import ../rules/summary { tally }
-import ../state/playback
 import ../state/ledger_state
+import ../state/playback
 import ./explanation { Explanation }
 
 pub view LedgerPanel(ledger: Ledger) {

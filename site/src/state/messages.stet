@@ -8,7 +8,8 @@ import ../scene/gaps { Band, lowest_gap }
 // - A notice confirms what the player asked for, as after Clear.
 // - A warning says that something was refused or went wrong. Any error is one of these.
 //
-// `kind` is the widget's label for the sort, and gives it its color. It means nothing more.
+// Each sort borrows one of the widget's kinds, for its color and for how the widget stacks it. No
+// other file knows which.
 pub table Sort | kind: toasts.Kind | duration: Duration | caption: Str {
   news         | :success          | 5s                 | ""
   link         | :error            | 30s                | "Copy this link: "

@@ -6,9 +6,9 @@ import ../words/descriptions { describe_chore, describe_nudge }
 import ./drag
 import ./game
 import ./hand
+import ./ledger_state
 import ./messages
 import ./playback
-import ./ledger_state
 import ./screen
 import ./spotlight
 

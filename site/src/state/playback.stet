@@ -3,8 +3,8 @@
 import ../rules/harvest { Neighborhood, harvest_of }
 import ../rules/schedule { begun_by, last_beat, over_by, schedule }
 import ./game
-import ./progress
 import ./ledger_state
+import ./progress
 
 const milliseconds_per_beat = 850.0
 const hurry = 3.0

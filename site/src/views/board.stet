@@ -6,8 +6,8 @@ import ../scene/ground { Ground }
 import ../scene/paths { Connections, FriendlyPaths }
 import ../scene/trail { Trail, VerdictFrame }
 import ../state/game
-import ../state/playback
 import ../state/ledger_state
+import ../state/playback
 import ../state/screen
 import ../state/spotlight
 import ./targets { LedgerTargets, Spotlight, Targets }

@@ -3,10 +3,10 @@ import ../rules/beds { beds_of }
 import ../rules/households { Crop, appetite }
 import ../scene/vegetables { CropIcon }
 import ../state/game
+import ../state/ledger_state
 import ../state/messages { Needed }
 import ../state/moves
 import ../state/playback
-import ../state/ledger_state
 import ./hint { Hint }
 import ./scores { GoalList, TallyRow }
 
